@@ -4,6 +4,7 @@
 // sectors than those of the next zone in. Numbering goes once round track 0 of each surface in
 // turn, then round track 1 of each, and so on. Everything counts from 0.
 import json { Json }
+import ./runs { Run }
 
 part layout_lemmas
 
@@ -114,6 +115,27 @@ pub fn Layout.place_of(self, sector: Int) -> Place {
   prove 0 <= laps / @surfaces < @tracks_per_zone
   prove @zone_of(track) == zone and track % @tracks_per_zone == laps / @surfaces
   Place { surface: laps % @surfaces, track, position: offset % lap_size }
+}
+
+// The sectors of one track of one surface, which are numbered without a break.
+pub fn Layout.lap(self, surface: Int, track: Int) -> Run {
+  require 0 <= surface < @surfaces and 0 <= track < @track_count()
+  claim result.size() == @sectors_on(track) and result.end <= @sector_count()
+  claim every sector in 0..@sector_count() {
+    place = @place_of(sector)
+    result.has(sector) == (place.surface == surface and place.track == track)
+      and (not result.has(sector) or place.position == sector - result.start)
+  }
+
+  start = @sector_at(Place { surface, track, position: 0 })
+  prove @sector_at(Place { surface, track, position: @sectors_on(track) - 1 }) < @sector_count()
+  prove every sector in start..start + @sectors_on(track) {
+    @place_of(sector) == Place { surface, track, position: sector - start }
+  } by {
+    every_place_has_its_own_number(self, Place { surface, track, position: sector - start })
+  }
+
+  Run { start, end: start + @sectors_on(track) }
 }
 
 // With the claim on `place_of`, this pairs sector numbers and places off one to one.
