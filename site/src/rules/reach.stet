@@ -107,3 +107,12 @@ fn wrap_onto(lap: Run, low: Int, high: Int) -> List<Run> {
 
   runs
 }
+
+// The zero angle is no edge: a track's last sector is near the first of it, and of the tracks
+// beside it, even in another zone.
+pub proof fn the_zero_angle_is_no_edge(layout: Layout, last: Place, first: Place, reach: Reach) {
+  require layout.has_place(last) and last.position == layout.sectors_on(last.track) - 1
+  require layout.has_place(first) and first.position == 0 and first.surface == last.surface
+  require reach.sectors >= 1 and (first.track - last.track).abs() <= reach.tracks
+  claim is_near(layout, last, first, reach) and is_near(layout, first, last, reach)
+}
