@@ -1,0 +1,95 @@
+import ./geometry { Point, place_under }
+
+// Its tracks are 26 / 240 mm apart, and track 0 has 1,200 sectors at a radius of 45.946 mm.
+const usual = Layout {}
+
+fn block(first_track: Int, tracks: Int, first_position: Int, positions: Int) -> Shape {
+  var places = List<Place>()
+  for track in first_track..first_track + tracks {
+    for position in first_position..first_position + positions {
+      places.push(Place {
+        surface: 0,
+        track,
+        position: position.floor_mod(usual.sectors_on(track)),
+      })
+    }
+  }
+
+  measure(usual, places)
+}
+
+fn line(from: Point, to: Point) -> Shape {
+  var places = Set<Place>()
+  for step in 0..=2000 {
+    spot = from.toward(to, F64(step) / 2000.0).polar()
+    places.add(place_under(usual, 0, spot) else panic("the line leaves the tracks"))
+  }
+
+  measure(usual, places.keys())
+}
+
+test "one error is a spot as long as its sector" {
+  shape = block(0, 1, 7, 1)
+  expect shape.kind == :spot and shape.length.is_near(0.2406, 0.0001)
+}
+
+test "a quarter of a track is an arc" {
+  shape = block(0, 1, 100, 300)
+  expect shape.kind == :arc and shape.length.is_near(72.17, 0.01)
+  expect shape.sweep.size.is_near(0.25, 1e-9) and not shape.sweep.crosses_zero()
+}
+
+test "an arc over the zero angle measures the same as it does anywhere else" (shift: u16) {
+  start = Int(shift) % 1200
+  shape = block(0, 2, start, 100)
+  expect shape.kind == :arc and shape.length.is_near(24.03, 0.01)
+  expect shape.sweep.start.is_near(F64(start) / 1200.0, 1e-9)
+  expect shape.sweep.crosses_zero() == (start > 1100)
+}
+
+test "an arc that only ends or begins at the zero angle doesn't cross it" {
+  expect not block(0, 1, 1100, 100).sweep.crosses_zero()
+    and not block(0, 1, 0, 9).sweep.crosses_zero()
+  expect block(0, 1, 1101, 100).sweep.crosses_zero()
+}
+
+test "a whole track is an arc that closes" {
+  shape = block(0, 1, 0, 1200)
+  expect shape.kind == :arc and shape.length.is_near(288.69, 0.01) and shape.sweep.is_whole_turn()
+}
+
+test "a line toward the hub is a scratch" {
+  shape = block(5, 30, 0, 1)
+  expect shape.kind == :scratch and shape.length.is_near(3.25, 0.001)
+  expect (shape.outer_track, shape.inner_track) == (5, 34)
+}
+
+test "a spot becomes a scratch or an arc at 2 mm" {
+  expect block(0, 18, 0, 1).kind == :spot and block(0, 19, 0, 1).kind == :scratch
+  expect block(0, 1, 0, 8).kind == :spot and block(0, 1, 0, 9).kind == :arc
+}
+
+test "a long patch is still a spot while it's a quarter as wide" {
+  // Ten tracks are 1.083 mm, and a sector there is 0.238 mm.
+  expect block(0, 10, 0, 18).kind == :spot and block(0, 10, 0, 19).kind == :scratch
+}
+
+test "a band is an arc once it's ten times as long as it's deep" {
+  expect block(0, 10, 0, 45).kind == :scratch and block(0, 10, 0, 46).kind == :arc
+}
+
+test "a straight scratch has its true length, whichever way it's turned" (degrees: u16, slant: u8) {
+  turn = F64(degrees) / 360.0
+  from = Polar { radius: 44.0, turn }.point()
+  to = Polar { radius: 24.0, turn: turn + F64(slant % 50) / 360.0 }.point()
+  shape = line(from, to)
+
+  // Each end may be out by a sector, which is about a quarter of a millimeter.
+  expect shape.kind == :scratch and shape.length.is_near(from.distance_to(to), 0.5)
+}
+
+test "any errors have a length" (layout: Layout, first: u32, more: List<u32>) {
+  numbers = Set.of((more + [first]).map(number => Int(number) % layout.sector_count()))
+  shape = measure(layout, numbers.keys().map(number => layout.place_of(number)))
+  expect shape.length.is_finite() and shape.length > 0.0 and 0.0 < shape.sweep.size <= 1.0
+}
