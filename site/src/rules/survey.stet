@@ -1,0 +1,163 @@
+// All that the page works out from a list of errors: the defects, and the spares that they need.
+import json { Json }
+import ./grouping { are_neighbors, are_on, group_errors }
+import ./layout { Layout }
+import ./reach { Reach }
+import ./runs { Run, RunSet }
+import ./sectors { Sectors }
+import ./shape { Kind, Shape, measure }
+import ./spares { needs_spare, spares_for }
+
+pub type Gap = Int where 0 <= it <= 7
+pub type MarginWidth = Int where 0 <= it <= 5
+pub type Pool = Int where it >= 0, "The number of spares can't be negative."
+
+// `gap` is how many good tracks or sectors may lie between two errors of one defect.
+pub data Settings {
+  layout: Layout = Layout {},
+  gap: Gap = 2,
+  margin_tracks: MarginWidth = 1,
+  margin_sectors: MarginWidth = 2,
+  spare_pool: Pool = 10_000,
+}
+
+pub Settings is Json
+
+pub fn Settings.reach(self) -> Reach { Reach { tracks: @gap + 1, sectors: @gap + 1 } }
+
+pub fn Settings.margin(self) -> Reach { Reach { tracks: @margin_tracks, sectors: @margin_sectors } }
+
+// `spares` is what the defect would need if it were the only one.
+pub data Defect { surface: Int, errors: List<Int>, shape: Shape, spares: Int }
+
+// `errors` has those that are on the drive, and `strays` counts the others. The longest defect
+// comes first, and `owners` gives each error's defect by its index.
+pub data Survey {
+  settings: Settings,
+  errors: Sectors,
+  strays: Int,
+  defects: List<Defect>,
+  owners: Map<Int, Int>,
+  spares: RunSet,
+  spare_count: Int,
+}
+
+pub fn survey_of(settings: Settings, reported: Sectors) -> Survey {
+  spec layout = settings.layout
+  claim every sector: Int {
+    result.errors.numbers.has(sector)
+      == (reported.numbers.has(sector) and layout.has_sector(sector))
+  }
+
+  claim are_defects_of(settings, result.errors, result.defects)
+  claim result.spare_count == range_list(0, layout.sector_count())
+    .count(sector => needs_spare(layout, result.errors.numbers, settings.margin(), sector))
+
+  errors = reported.within(Run { start: 0, end: settings.layout.sector_count() })
+  defects = find_defects(settings, errors)
+  spares = spares_for(settings.layout, errors.numbers, settings.margin())
+  strays = reported.size() - errors.size()
+  Survey {
+    settings,
+    errors,
+    strays,
+    owners: owners_of(defects),
+    defects,
+    spare_count: spares.size(),
+    spares,
+  }
+}
+
+// Each error is in exactly one defect, which is on its surface and has all its neighbors.
+pub spec fn are_defects_of(settings: Settings, errors: Sectors, defects: [Defect]) -> Bool {
+  defects.sum(defect => defect.errors.size) == errors.size()
+    and (every error in errors.numbers {
+      any defect in defects { defect.errors.has(error) }
+    })
+    and every defect in defects { is_whole_on_one_surface(settings, errors, defect) }
+}
+
+pub spec fn is_whole_on_one_surface(settings: Settings, errors: Sectors, defect: Defect) -> Bool {
+  layout = settings.layout
+  (every error in defect.errors {
+    layout.has_sector(error) and layout.place_of(error).surface == defect.surface
+  })
+    and every a in errors.numbers {
+      every b in errors.numbers {
+        if are_neighbors(layout, a, b, settings.reach()) {
+          defect.errors.has(a) == defect.errors.has(b)
+        }
+      }
+    }
+}
+
+fn find_defects(settings: Settings, errors: Sectors) -> List<Defect> {
+  proved require are_on(settings.layout, errors.numbers)
+  claim are_defects_of(settings, errors, result)
+
+  groups = group_errors(settings.layout, errors, settings.reach())
+  var defects = List<Defect>()
+  for at, group in groups {
+    invariant defects.size == at and every i in 0..at {
+      defects[i].errors == groups[i]
+        and defects[i].surface == settings.layout.place_of(groups[i][0]).surface
+    }
+
+    invariant defects.sum(defect => defect.errors.size) == groups[..at].sum(it => it.size)
+
+    defects.push(defect_from(settings, group))
+  }
+
+  // Lengths are compared to the micrometer, so that rounding doesn't decide a tie.
+  defects.sort_by(defect => -(defect.shape.length * 1000.0).round().to_int_clamped(0))
+  defects
+}
+
+fn defect_from(settings: Settings, errors: [Int]) -> Defect {
+  proved require are_on(settings.layout, errors) and not errors.is_empty()
+  claim result.errors == errors and result.surface == settings.layout.place_of(errors[0]).surface
+  claim result.spares == range_list(0, settings.layout.sector_count())
+    .count(sector => needs_spare(settings.layout, errors, settings.margin(), sector))
+
+  layout = settings.layout
+  Defect {
+    surface: layout.place_of(errors[0]).surface,
+    errors,
+    shape: measure(layout, errors.map(error => layout.place_of(error))),
+    spares: spares_for(layout, errors, settings.margin()).size(),
+  }
+}
+
+fn owners_of(defects: [Defect]) -> Map<Int, Int> {
+  var owners = Map<Int, Int>()
+  for index, defect in defects {
+    for error in defect.errors { owners[error] = index }
+  }
+
+  owners
+}
+
+// The kind of defect that a sector is part of, or none if it's good.
+pub fn Survey.kind_at(self, sector: Int) -> Kind? { @defects[try @owners.get(sector)].shape.kind }
+
+pub fn Survey.count_of(self, kind: Kind) -> Int {
+  @defects.count(defect => defect.shape.kind == kind)
+}
+
+// What adding up the defects' own needs would count too many times.
+pub fn Survey.overlap(self) -> Int { @defects.sum(defect => defect.spares) - @spare_count }
+
+pub type Verdict = passes(left: Int) | too_few_spares(missing: Int) | wrong_layout
+
+pub fn Survey.verdict(self) -> Verdict {
+  claim (result is :passes(_)) == (@strays <= 0 and @spare_count <= @settings.spare_pool)
+
+  left = @settings.spare_pool - @spare_count
+  if @strays > 0 {
+    :wrong_layout
+  } else if left < 0 {
+    :too_few_spares(-left)
+  } else {
+    :passes(left)
+  }
+}

@@ -1,0 +1,39 @@
+import ./helpers { at }
+
+const usual = Layout {}
+
+// Two lone errors, four sectors apart, and an arc of ten on the next surface.
+fn three_defects() -> Sectors {
+  var errors: List<Int> = [at(usual, 0, 5, 100), at(usual, 0, 5, 104)]
+  for position in 100..110 { errors.push(at(usual, 1, 5, position)) }
+  Sectors.of(errors)
+}
+
+test "defects come longest first, and margins that meet are counted once" {
+  survey = survey_of(Settings {}, three_defects())
+  summary = survey.defects.map(it => (it.shape.kind, it.surface, it.errors.size, it.spares))
+  expect summary == [(:arc, 1, 10, 42), (:spot, 0, 1, 15), (:spot, 0, 1, 15)]
+  expect survey.spare_count == 69 and survey.overlap() == 3
+  expect survey.kind_at(at(usual, 1, 5, 109)) == :arc and survey.kind_at(0) is none
+}
+
+test "a gap of three joins errors that have three good sectors between them" {
+  expect survey_of(Settings { gap: 3 }, three_defects()).defects.size == 2
+}
+
+test "a drive passes while its spares are just enough" {
+  expect survey_of(Settings { spare_pool: 69 }, three_defects()).verdict() == :passes(0)
+  expect survey_of(Settings { spare_pool: 68 }, three_defects()).verdict() == :too_few_spares(1)
+}
+
+test "a drive doesn't pass if some errors are beyond its last sector" {
+  survey = survey_of(Settings {}, Sectors.of([863_999, 864_000]))
+  expect survey.errors.numbers == [863_999] and survey.strays == 1
+  expect survey.verdict() == :wrong_layout
+}
+
+test "any numbers can be surveyed with any settings" (settings: Settings, numbers: List<Int>) {
+  survey = survey_of(settings, Sectors.of(numbers))
+  expect survey.overlap() >= 0 and survey.spare_count >= survey.errors.size()
+  expect survey.errors.numbers.all(error => survey.kind_at(error) is not none)
+}
