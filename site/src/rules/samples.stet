@@ -37,6 +37,9 @@ fn Workbench.mishandle(edit self) {
   @rub(2, Polar { radius: 27.0, turn: 0.9 }, 0.22, 0.2)
   @scratch(3, at(45.0, 130.0), at(24.0, 112.0), 0.1)
   @scatter(spots: 12, specks: 22)
+
+  // This chip is too far from a scratch to join it, and near enough that their margins overlap.
+  @scratch(0, at(39.9, 230.5), at(38.9, 231.0), 0.0)
 }
 
 fn Workbench.crash_heads(edit self) {

@@ -1,0 +1,51 @@
+// SVG paths for what's on a platter, in millimeters from the spindle.
+import ../rules/geometry { Point, Polar, mix, radius_at, turn_at }
+import ../rules/layout { Layout }
+import ../rules/runs { Run, RunSet }
+
+pub fn coordinates(point: Point) -> Text { "{point.x.round_to(4)} {point.y.round_to(4)}" }
+
+// One arc of a path can't close a circle, so this goes a quarter turn at most at a time.
+pub fn arc_path(radius: F64, from: F64, to: F64) -> Text {
+  var path = "M{coordinates(Polar { radius, turn: from }.point())}"
+  pieces = ((to - from) * 4.0).ceil().to_int_clamped(1, 8)
+  for piece in 1..=pieces {
+    end = Polar { radius, turn: mix(from, to, F64(piece) / F64(pieces)) }.point()
+    path.add("A{radius.round_to(4)} {radius.round_to(4)} 0 0 1 {coordinates(end)}")
+  }
+
+  path
+}
+
+// A line down the middle of those of the sectors that are on one surface. Drawn as wide as a track,
+// it covers just those sectors.
+pub fn runs_path(layout: Layout, surface: Int, runs: [Run]) -> Text {
+  var path = ""
+  for run in runs {
+    var start = run.start
+    while start < run.end {
+      place = layout.place_of(start)
+      count = min(run.end - start, layout.sectors_on(place.track) - place.position)
+      if place.surface == surface {
+        radius = radius_at(layout, F64(place.track) + 0.5)
+        path.add(arc_path(radius, turn_at(layout, place, 0.0), turn_at(layout, place, F64(count))))
+      }
+
+      start += count
+    }
+  }
+
+  path
+}
+
+pub fn sectors_path(layout: Layout, surface: Int, sectors: [Int]) -> Text {
+  runs = sectors.map(sector => Run { start: sector, end: sector + 1 })
+  runs_path(layout, surface, RunSet.of(runs).runs)
+}
+
+test "a run that goes on to the next surface is drawn on each, up to the zero angle" {
+  runs = [Run { start: 900, end: 1500 }]
+  expect runs_path(Layout {}, 0, runs) == "M-45.9458 0A45.9458 45.9458 0 0 1 0 -45.9458"
+  expect runs_path(Layout {}, 1, runs) == "M0 -45.9458A45.9458 45.9458 0 0 1 45.9458 0"
+  expect runs_path(Layout {}, 2, runs) == ""
+}

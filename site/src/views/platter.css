@@ -1,0 +1,20 @@
+/* The frame is square like its picture, but lets it spread over the whole stage when zoomed in. */
+.platter {
+  width: min(100cqw, 100cqh);
+  height: min(100cqw, 100cqh);
+  position: static;
+  margin: auto;
+  overflow: visible;
+}
+
+.platter :global(.zoomable-frame) { overflow: visible; }
+
+#platter { display: block; width: 100%; height: 100%; fill: none; }
+
+/* --hair is about one pixel, however far the picture is zoomed in. */
+.margins { stroke: var(--margin); opacity: 0.55; }
+.marks { stroke: var(--kind); }
+
+/* A sector is far smaller than a pixel at first, so each has a bead that keeps it in sight. */
+.beads { stroke-width: calc(var(--hair) * 2.6); stroke-linecap: round; }
+.kind-spot .beads { stroke-width: calc(var(--hair) * 4.5); }

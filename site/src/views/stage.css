@@ -1,0 +1,50 @@
+.stage { display: flex; padding: 0; overflow: hidden; background: var(--well); }
+
+.surfaces {
+  flex: none;
+  flex-direction: column;
+  gap: 4px;
+  padding: 8px;
+  margin: 0;
+  border: 0;
+  border-inline-end: 1px solid var(--border);
+  box-shadow: none;
+  background: var(--card);
+  overflow: auto;
+}
+
+.surfaces :global([role="tab"]) {
+  display: grid;
+  flex: none;
+  justify-items: center;
+  gap: 2px;
+  height: auto;
+  padding: 6px;
+  margin: 0;
+  border: 1px solid transparent;
+  border-radius: var(--radius);
+  box-shadow: none;
+  font-size: 0.72rem;
+}
+
+.surfaces :global([aria-selected="true"]) { border-color: var(--ring); background: var(--selected); }
+
+.thumbnail { width: 58px; height: 58px; fill: none; }
+.thumbnail circle { stroke: #2a3346; stroke-width: 31; }
+.thumbnail path { stroke: var(--kind); stroke-width: 2.4; stroke-linecap: round; }
+
+.table-top {
+  container-type: size;
+  position: relative;
+  display: flex;
+  flex: 1;
+  padding: 0;
+  margin: 0;
+  overflow: clip;
+}
+
+@media (max-width: 700px) {
+  .stage { flex-direction: column; }
+  .surfaces { flex-direction: row; border-inline-end: 0; }
+  .table-top { flex: none; aspect-ratio: 1; }
+}

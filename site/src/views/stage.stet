@@ -1,0 +1,34 @@
+// The middle of the page: a thumbnail for each surface, and the one that's chosen.
+import widgets/tabs
+import ../state/camera
+import ../state/drive
+import ./platter { Platter }
+
+pub view Stage() {
+  live surfaces = List.filled_by(drive.layout.surfaces, surface => Int(surface))
+
+  <section class="stage panel" aria-label="Platters">
+    <tabs.Tabs
+      id="surfaces"
+      class="surfaces"
+      aria-label="Surfaces"
+      items={@surfaces}
+      selected={camera.surface}
+      on.select={camera.show_surface(value)}
+      is_vertical
+    >
+      view label(surface) { <Thumbnail surface={surface}/> }
+    </tabs.Tabs>
+    <tabs.Panel id="surfaces" class="table-top"><Platter/></tabs.Panel>
+  </section>
+}
+
+view Thumbnail(surface: Int) {
+  <svg class="thumbnail" viewBox="-49 -49 98 98" aria-hidden="true">
+    <circle r="32"/>
+    for marks in drive.marks.get(surface) else [] {
+      <path class="kind-{marks.kind.name}" d={marks.path}/>
+    }
+  </svg>
+  <span>"Surface {surface}"</span>
+}

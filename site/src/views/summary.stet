@@ -1,0 +1,60 @@
+// The drive's totals, and whether it has spares enough.
+import ../rules/shape { Kind }
+import ../state/drive
+
+pub view Summary() {
+  live survey = drive.survey
+
+  <section id="found" aria-label="Found">
+    <p class="total">
+      <strong>{@survey.errors.size().with_commas()}</strong>
+      if @survey.errors.size() == 1 { " bad sector" } else { " bad sectors" }
+    </p>
+    <ul class="kinds">
+      for kind in Kind.all {
+        count = @survey.count_of(kind)
+        <li class="kind-{kind.name}">
+          <strong>{count.with_commas()}</strong>
+          " {if count == 1 { kind.singular } else { kind.plural }}"
+        </li>
+      }
+    </ul>
+  </section>
+  <Spares/>
+}
+
+view Spares() {
+  live survey = drive.survey
+  live pool = @survey.settings.spare_pool
+  live used = min(F64(@survey.spare_count) / F64(max(@pool, 1)), 1.0)
+
+  <section id="spares" aria-label="Spares">
+    <dl class="ledger">
+      <div>
+        <dt>"Defects one by one"</dt>
+        <dd>{(@survey.spare_count + @survey.overlap()).with_commas()}</dd>
+      </div>
+      <div><dt>"Less overlaps"</dt><dd>{@survey.overlap().with_commas()}</dd></div>
+      <div class="sum"><dt>"Spares needed"</dt><dd>{@survey.spare_count.with_commas()}</dd></div>
+    </dl>
+    <div class="gauge" class.over={@survey.spare_count > @pool}>
+      <div style.width="{(@used * 100.0).round_to(1)}%"></div>
+    </div>
+    <p id="verdict" role="status">
+      match @survey.verdict() {
+        :passes(left) => {
+          <span class="badge success">"Pass"</span>
+          " {left.with_commas()} of {@pool.with_commas()} left"
+        }
+        :too_few_spares(missing) => {
+          <span class="badge danger">"Fail"</span>
+          " {missing.with_commas()} over its {@pool.with_commas()}"
+        }
+        :wrong_layout => {
+          <span class="badge warning">"Check the layout"</span>
+          " It has no place for {@survey.strays.with_noun("error", "errors")} in the list."
+        }
+      }
+    </p>
+  </section>
+}
