@@ -1,0 +1,94 @@
+// Reads and writes a list of sector numbers as text.
+import ./runs { Run, RunSet }
+import ./sectors { Sectors }
+
+// A range takes only a few characters to type, so without a limit a slip could hang the page.
+pub const max_errors = 50_000
+
+// Test logs often put one of these before a number.
+const labels: List<Text> = ["lba", "lba:", "sector", "sector:"]
+
+pub table Mistake | advice: Str {
+  not_a_number    | "isn't a sector number or a range"
+  backward        | "is a range that runs backward"
+  unclear_commas  | "could be one number or several, so drop its commas or put a space after each"
+}
+
+type Unreadable { word: Text, mistake: Mistake }
+
+// Lines count from 1, and `size` is the whole line's.
+pub data Problem { key line: Size, size: Size, word: Text, mistake: Mistake }
+
+// A line that has a problem adds nothing to `found`, since its other numbers may be a date or a
+// count.
+pub data Reading { found: RunSet, problems: List<Problem> }
+
+pub fn read_list(text: Str) -> Reading {
+  var runs = List<Run>(), problems = List<Problem>()
+  for index, line in (text.strip_prefix("\u{feff}") else text).lines() {
+    found = read_line(line) catch e {
+      problems.push(Problem { line: index + 1, size: line.size, word: e.word, mistake: e.mistake })
+      continue
+    }
+
+    runs.append(found)
+  }
+
+  Reading { found: RunSet.of(runs), problems }
+}
+
+// Gives none if there are too many.
+pub fn Reading.sectors(self) -> Sectors? {
+  if @found.size() > max_errors { return none }
+  Sectors.of(@found.runs.flat_map(run => List.filled_by(run.size(), i => run.start + i)))
+}
+
+fn read_line(line: Str) -> List<Run> {
+  (content, _) = line.cut('#')
+  tidied = content.replace("–", "-").replace(" - ", "-").replace(";", " ").replace("\u{a0}", " ")
+  var runs = List<Run>()
+  for word in tidied.words() {
+    if labels.has(word.lower_ascii()) { continue }
+    if may_have_thousands(word) { fail Unreadable { word, mistake: :unclear_commas } }
+    for entry in word.split(',') {
+      if not entry.is_empty() { runs.push(read_entry(entry)) }
+    }
+  }
+
+  runs
+}
+
+// "12,345" is one number to a person, and two to a spreadsheet.
+fn may_have_thousands(word: Str) -> Bool {
+  (word.strip_suffix(",") else word).split('-').list().any(number => {
+    groups = number.split(',').list()
+    groups.size > 1 and 1 <= groups[0].size <= 3 and groups[1..].all(group => group.size == 3)
+  })
+}
+
+fn read_entry(entry: Str) -> Run {
+  (from, to) = entry.cut('-')
+  (some(first), some(last)) = (read_number(from), read_number(to else from))
+    else fail Unreadable { word: entry, mistake: :not_a_number }
+  if last < first { fail Unreadable { word: entry, mistake: :backward } }
+  Run { start: first, end: last + 1 }
+}
+
+fn read_number(text: Str) -> Int? {
+  lower = text.lower_ascii()
+  number = try if lower.strip_prefix("0x") is some(hex) {
+    hex.parse_digits(16)
+  } else {
+    lower.parse_digits(10)
+  }
+
+  // A run ends one past its last number, so that has to fit too.
+  if number < Int.max_value() { number } else { none }
+}
+
+// Writes a line for each run, which `read_list` can read back.
+pub fn write_list(runs: [Run]) -> Text {
+  runs
+    .map(run => if run.size() == 1 { "{run.start}\n" } else { "{run.start}-{run.end - 1}\n" })
+    .join("")
+}

@@ -1,0 +1,50 @@
+fn numbers(text: Str) -> List<Int> { read_list(text).sectors()?.numbers else panic("too many") }
+
+fn problems(text: Str) -> List<(Size, Text, Mistake)> {
+  read_list(text).problems.map(problem => (problem.line, problem.word, problem.mistake))
+}
+
+test "numbers may be unsorted, repeated, in ranges or in hex" {
+  expect numbers("9, 3;3\t0x1F\r\n5-7 6 - 8\n\n20–21,1000,") == [3, 5, 6, 7, 8, 9, 20, 21, 31, 1000]
+}
+
+test "comments, labels and a byte order mark are passed over" {
+  text = "\u{feff}# Drive 7\nLBA: 12  # retried 3 times\nsector 14"
+  expect numbers(text) == [12, 14] and problems(text) == []
+}
+
+test "a line with a mistake is reported, and none of it is read" {
+  text = "1\nrun 7 of 9\n9-5\n-4\n2.5\n99999999999999999999\n9223372036854775807\n2"
+  expect numbers(text) == [1, 2]
+  expect problems(text) == [
+    (2, "run", :not_a_number),
+    (3, "9-5", :backward),
+    (4, "-4", :not_a_number),
+    (5, "2.5", :not_a_number),
+    (6, "99999999999999999999", :not_a_number),
+    (7, "9223372036854775807", :not_a_number),
+  ]
+}
+
+test "commas that may mark thousands are never guessed at" {
+  for text in ["12,345", "1,234,567, 8", "900-1,200"] {
+    expect numbers(text) == [] and problems(text)[0].2 == :unclear_commas
+  }
+
+  expect numbers("12, 345") == [12, 345] and numbers("1200,345") == [345, 1200]
+}
+
+test "the limit counts different sectors, and a huge range isn't spelled out" {
+  expect numbers("1-50000 1-50000").size == 50_000
+  expect read_list("0-50000").sectors() is none
+  expect read_list("0-9223372036854775806").sectors() is none
+}
+
+test "what's written reads back" (spans: List<(u32, u8)>) {
+  set = RunSet.of(spans.map(((start, size)) => Run { start, end: Int(start) + size + 1 }))
+  expect read_list(write_list(set.runs)) == Reading { found: set, problems: [] }
+}
+
+test "any text can be read" (text: Text) {
+  expect read_list(text).problems.size <= text.lines().size
+}
