@@ -35,10 +35,6 @@
   background: var(--card);
 }
 
-.masthead { grid-area: masthead; display: flex; flex-wrap: wrap; align-items: center; gap: 8px; }
-.masthead > svg { width: 26px; height: 26px; margin-inline-start: 4px; color: var(--primary-text); }
-.masthead h1 { margin: 0; font-size: 1.15rem; }
-
 .stage { grid-area: stage; }
 
 .totals { grid-area: totals; display: grid; align-content: start; gap: 12px; overflow: auto; }

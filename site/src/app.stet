@@ -1,14 +1,13 @@
-import icons { Icon }
+import widgets/tooltips
 import ./views/stage { Stage }
 import ./views/summary { Summary }
+import ./views/toolbar { Toolbar }
 
 view Page() {
   <main class="bench dark">
-    <header class="masthead">
-      <Icon name={icons.disc_3}/>
-      <h1>"Disk Surface Error Viewer"</h1>
-    </header>
+    <Toolbar/>
     <aside class="totals panel" aria-label="The drive"><Summary/></aside>
     <Stage/>
+    <tooltips.Tooltips/>
   </main>
 }

@@ -1,15 +1,62 @@
-// The drive that's on the bench, and what's been worked out about it.
+// The drive that's on the bench, and what's been worked out about it. Both its errors and its
+// settings are kept in the browser.
+import json { Json }
+import storage
+import extra/undo
 import ../drawing/paths { sectors_path }
+import ../rules/error_list { max_errors }
 import ../rules/layout { Layout }
-import ../rules/samples { make_up }
+import ../rules/samples { Sample, make_up }
+import ../rules/sectors { Sectors }
 import ../rules/shape { Kind }
 import ../rules/survey { Settings, survey_of }
 
-pub var settings = Settings {}
-var errors = make_up(:handling, Layout {}, 7)
+const undo_steps = 30
 
+// Each sample but the lucky dip is the same every time.
+const sample_seed = 7
+
+data Report { name: Text, errors: List<Int> } where errors.size <= max_errors
+Report is Json
+
+fn first_report() -> Report {
+  Report { name: Sample.handling.title, errors: make_up(:handling, Layout {}, sample_seed).numbers }
+}
+
+// Undo would erase what another tab has loaded, so the history ends there.
+live saved_report = storage.slot("report", first_report(), on.outside_change: @history.clear())
+live saved_settings = storage.slot("settings", Settings {})
+var history = undo.History<Report>.new(max_steps: undo_steps)
+
+pub live name = @saved_report.value.name
+pub live reported = Sectors.of(@saved_report.value.errors)
+pub live settings = @saved_settings.value
 pub live layout = @settings.layout
-pub live survey = survey_of(@settings, @errors)
+pub live survey = survey_of(@settings, @reported)
+pub live can_undo = @history.can_undo()
+pub live can_redo = @history.can_redo()
+
+pub fn load(name: Str, errors: Sectors) {
+  report = Report { name, errors: errors.numbers }
+  if report == @saved_report.value { return }
+  @history.record(@saved_report.value)
+  @saved_report.set(report)
+}
+
+pub fn load_sample(sample: Sample) {
+  seed = if sample == :surprise { Random.below(1 << 30) } else { sample_seed }
+  load(sample.title, make_up(sample, @layout, seed))
+}
+
+pub fn undo_load() {
+  var report = copy @saved_report.value
+  if @history.undo(edit report) { @saved_report.set(report) }
+}
+
+pub fn redo_load() {
+  var report = copy @saved_report.value
+  if @history.redo(edit report) { @saved_report.set(report) }
+}
 
 // What's drawn of one kind of defect on one surface.
 pub data Marks { key kind: Kind, path: Text }

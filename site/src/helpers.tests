@@ -1,0 +1,27 @@
+// A small drive for the page's tests, all of whose figures were worked out by hand.
+import test_tabs { BrowserTab, css, open_tab }
+
+// In the outer zone of the usual layout, a sector's number is 4,800 × track + 1,200 × surface +
+// position. With the usual margin, a lone error needs 3 × 5 spares.
+//
+// - A scratch down position 300 of tracks 5 to 34 on surface 0, which needs 32 × 5.
+// - An arc over the zero angle on track 10 of surface 1, of 100 sectors, which needs 3 × 104.
+// - Two spots on track 20 of surface 0, at positions 600 and 604, whose margins share 3.
+pub fn known_errors() -> Text {
+  scratch = List.filled_by(30, i => "{4800 * (i + 5) + 300}").join("\n")
+  "{scratch}\n49200-49249, 50350-50399\n96600 96604"
+}
+
+pub fn load(tab: BrowserTab, text: Str) {
+  tab.click("Paste errors")
+  tab.paste("Sector numbers", text)
+  tab.click("Load")
+}
+
+pub fn open_known_drive() -> BrowserTab {
+  tab = open_tab("/")
+  load(tab, known_errors())
+  tab
+}
+
+pub fn text_of(tab: BrowserTab, selector: Str) -> Text { tab.texts(css(selector)).join(" | ") }

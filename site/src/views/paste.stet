@@ -1,0 +1,114 @@
+// The dialog in which to paste a list of errors, or open a file of them.
+import uploads
+import extra/code_view { CodeField, Mark }
+import widgets/dialog
+import ../rules/error_list { Problem, max_errors, read_list }
+import ../rules/runs { Run }
+import ../rules/sectors { Sectors }
+import ../state/drive
+
+const pasted_name = "Pasted list"
+const problems_shown = 4
+
+// That's forty bytes for each error in the longest list.
+const max_file_size = 2_000_000
+
+const example = """
+  # One or more to a line, with ranges if you like
+  4805
+  9605, 14406
+  250300-250420
+  0x5A1F0
+  """
+
+// These outlast the dialog, so that closing it by mistake loses nothing.
+var draft = ""
+var draft_name: Text = pasted_name
+
+pub view PasteDialog(on.load: (Text, Sectors), on.close) {
+  var file_problem = ""
+  live reading = read_list(@draft)
+  live sectors = @reading.sectors()
+  live marks = @reading.problems.map(it => Mark { line: it.line, start: 0, end: it.size })
+
+  action open(file: File) {
+    restart if running
+
+    name = Files.name(file)
+    if Files.size(file) > max_file_size {
+      @file_problem = "{name} is over 2 MB, which is too large."
+    } else if await Files.read_text(file) is some(text) {
+      (@draft, @draft_name, @file_problem) = (text, name, "")
+    } else {
+      @file_problem = "{name} isn't a text file."
+    }
+  }
+
+  fn load() {
+    errors = @sectors else return
+    on.load((@draft_name, errors))
+    (@draft, @draft_name) = ("", pasted_name)
+  }
+
+  <dialog.Dialog aria-labelledby="paste-title" class="paste" on.close={on.close()}>
+    <form on.submit={load()}>
+      <h2 id="paste-title">"Paste errors"</h2>
+      <p class="muted">
+        "Give the numbers of the bad sectors, or drop a text file here. This layout's sectors go "
+        "from 0 to {(drive.layout.sector_count() - 1).with_commas()}."
+      </p>
+      <uploads.DropZone on.files={if value.first() is some(file) { open(file) }}>
+        <CodeField
+          aria-label="Sector numbers"
+          placeholder={example}
+          autofocus
+          value={edit @draft}
+          marks={@marks}
+          on.input={(@draft_name, @file_problem) = (pasted_name, "")}
+        />
+      </uploads.DropZone>
+      <div id="reading" role="status">
+        if not @file_problem.is_empty() { <p class="danger">{@file_problem}</p> }
+        <Tally sectors={@sectors}/>
+        <Problems problems={@reading.problems}/>
+      </div>
+      <footer>
+        <uploads.FileButton
+          multiple={false}
+          on.files={if value.first() is some(file) { open(file) }}
+        >
+          "Open a file"
+        </uploads.FileButton>
+        <button type="button" on.click={on.close()}>"Cancel"</button>
+        <button class="primary" disabled={(@sectors?.size() else 0) == 0}>
+          if @reading.problems.is_empty() { "Load" } else { "Load the rest" }
+        </button>
+      </footer>
+    </form>
+  </dialog.Dialog>
+}
+
+view Tally(sectors: Sectors?) {
+  if sectors is some(found) {
+    strays = found.size() - found.within(Run { start: 0, end: drive.layout.sector_count() }).size()
+    <p>"{found.size().with_noun("bad sector")} read."</p>
+    if strays > 0 {
+      <p class="warning">"This layout has no place for {strays.with_commas()} of them."</p>
+    }
+  } else {
+    <p class="danger">
+      "That's more than the {max_errors.with_commas()} errors that the page can hold."
+    </p>
+  }
+}
+
+view Problems(problems: [Problem]) {
+  for problem in problems[..min(problems.size, problems_shown)] {
+    <p class="danger">
+      "Line {problem.line}: “{problem.word.first_bytes(40)}” {problem.mistake.advice}."
+    </p>
+  }
+  if problems.size > problems_shown {
+    <p class="danger">"{(problems.size - problems_shown).with_noun("more line")} can't be read."</p>
+  }
+}

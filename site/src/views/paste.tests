@@ -1,0 +1,90 @@
+import test_tabs { css, open_tab, role }
+import ../helpers { known_errors, load, open_known_drive, text_of }
+
+with test_tabs
+
+test "pasted errors are counted, grouped and given their spares" {
+  tab = open_known_drive()
+  expect not tab.is_visible(role(:dialog)) and text_of(tab, "#drive-name") == "Pasted list"
+  expect text_of(tab, ".total") == "132 bad sectors"
+  expect text_of(tab, ".kinds li") == "1 scratch | 1 arc | 2 spots"
+  expect text_of(tab, ".ledger dd") == "502 | 3 | 499"
+  expect text_of(tab, "#verdict") == "Pass 9,501 of 10,000 left"
+}
+
+test "a line that can't be read is named, and the rest can be loaded" {
+  tab = open_tab("/")
+  tab.click("Paste errors")
+  expect tab.is_disabled("Load")
+  tab.paste("Sector numbers", "5\noops 6\n7-9")
+  expect text_of(tab, "#reading p")
+    == "4 bad sectors read. | Line 2: “oops” isn't a sector number or a range."
+  tab.click("Load the rest")
+  expect text_of(tab, ".total") == "4 bad sectors"
+}
+
+test "a list that's too long can't be loaded" {
+  tab = open_tab("/")
+  tab.click("Paste errors")
+  tab.paste("Sector numbers", "0-999999999")
+  expect tab.has_text(css("#reading"), "more than the 50,000") and tab.is_disabled("Load")
+}
+
+test "errors beyond the last sector are warned of, and the drive doesn't pass" {
+  tab = open_tab("/")
+  tab.click("Paste errors")
+  tab.paste("Sector numbers", "863999-864001")
+  expect tab.is_visible("This layout has no place for 2 of them.")
+  tab.click("Load")
+  expect text_of(tab, ".total") == "1 bad sector"
+  expect text_of(tab, "#verdict") == "Check the layout It has no place for 2 errors in the list."
+}
+
+test "closing the dialog keeps both the drive and the draft, and loading clears the draft" {
+  tab = open_known_drive()
+  tab.click("Paste errors")
+  expect tab.value("Sector numbers") == ""
+  tab.paste("Sector numbers", "17")
+  tab.press("escape")
+  expect text_of(tab, ".total") == "132 bad sectors"
+  tab.click("Paste errors")
+  expect tab.value("Sector numbers") == "17"
+}
+
+test "a dropped file names the drive, and one that isn't text is refused" {
+  tab = open_tab("/")
+  tab.add_file("photo.jpg", "image/jpeg", [0xff, 0xd8, 0xff])
+  tab.add_file("bay-7.txt", "text/plain", known_errors().bytes)
+  tab.click("Paste errors")
+  tab.drop_files(css(".drop-zone"), ["photo.jpg"])
+  expect tab.is_visible("photo.jpg isn't a text file.")
+  tab.drop_files(css(".drop-zone"), ["bay-7.txt"])
+  tab.click("Load")
+  expect text_of(tab, "#drive-name") == "bay-7.txt" and text_of(tab, ".total") == "132 bad sectors"
+}
+
+test "Undo brings back the list that a sample replaced, and it outlasts a reload" {
+  tab = open_known_drive()
+  tab.click("Make up a drive")
+  tab.click("Head crash")
+  expect text_of(tab, ".kinds .kind-arc") == "5 arcs"
+  tab.click("Undo")
+  tab.click("Redo")
+  expect text_of(tab, "#drive-name") == "Head crash" and tab.is_disabled("Redo")
+  tab.click("Undo")
+  tab.reload()
+  expect text_of(tab, ".total") == "132 bad sectors"
+}
+
+test "a second tab's list shows in the first, whose Undo can't erase it" {
+  first = open_known_drive()
+  load(open_tab("/"), "1-3")
+  expect text_of(first, ".total") == "3 bad sectors" and first.is_disabled("Undo")
+}
+
+test "a list still loads when the browser can't save it" {
+  tab = open_tab("/")
+  tab.set_storage_full(true)
+  load(tab, "1-3")
+  expect text_of(tab, ".total") == "3 bad sectors"
+}

@@ -1,0 +1,66 @@
+// The bar along the top, and the dialogs that it opens.
+import icons { Icon }
+import widgets/menus
+import ../rules/samples { Sample }
+import ../rules/sectors { Sectors }
+import ../state/drive
+import ./paste { PasteDialog }
+
+type Sheet = paste
+
+var open_sheet: Sheet? = none
+
+pub view Toolbar() {
+  <header class="masthead">
+    <Icon name={icons.disc_3}/>
+    <h1>"Disk Surface Error Viewer"</h1>
+    <span id="drive-name" class="muted">{drive.name}</span>
+    <div class="actions">
+      <button
+        class="ghost icon"
+        aria-label="Undo"
+        data-tip="Undo"
+        disabled={not drive.can_undo}
+        on.click={drive.undo_load()}
+      >
+        <Icon name={icons.undo_2}/>
+      </button>
+      <button
+        class="ghost icon"
+        aria-label="Redo"
+        data-tip="Redo"
+        disabled={not drive.can_redo}
+        on.click={drive.redo_load()}
+      >
+        <Icon name={icons.redo_2}/>
+      </button>
+      <SampleMenu/>
+      <button class="primary" on.click={@open_sheet = :paste}>
+        <Icon name={icons.clipboard_paste}/>"Paste errors"
+      </button>
+    </div>
+  </header>
+  match @open_sheet {
+    some(:paste) => <PasteDialog
+      on.load={
+        drive.load(value.0, value.1)
+        @open_sheet = none
+      }
+      on.close={@open_sheet = none}
+    />
+    none => {}
+  }
+}
+
+view SampleMenu() {
+  <menus.Menu>
+    view label() { <Icon name={icons.dices}/>"Make up a drive" }
+    for sample in Sample.all {
+      <menus.MenuItem on.click={drive.load_sample(sample)}>{sample.title}</menus.MenuItem>
+    }
+    <hr/>
+    <menus.MenuItem on.click={drive.load("Clean drive", Sectors.of([]))}>
+      "Clean drive"
+    </menus.MenuItem>
+  </menus.Menu>
+}
