@@ -1,4 +1,5 @@
 import widgets/tooltips
+import ./views/line { NumberLine }
 import ./views/stage { Stage }
 import ./views/summary { Summary }
 import ./views/toolbar { Toolbar }
@@ -8,6 +9,7 @@ view Page() {
     <Toolbar/>
     <aside class="totals panel" aria-label="The drive"><Summary/></aside>
     <Stage/>
+    <NumberLine/>
     <tooltips.Tooltips/>
   </main>
 }

@@ -2,6 +2,10 @@
 import ../rules/geometry { Point, Polar, mix, radius_at, turn_at }
 import ../rules/layout { Layout }
 import ../rules/runs { Run, RunSet }
+import ../rules/shape { Kind }
+
+// What's drawn of one kind of defect.
+pub data Marks { key kind: Kind, path: Text }
 
 pub fn coordinates(point: Point) -> Text { "{point.x.round_to(4)} {point.y.round_to(4)}" }
 

@@ -47,6 +47,12 @@ pub fn RunSet.of(runs: [Run]) -> RunSet {
 
 pub fn RunSet.size(self) -> Int { @runs.sum(run => run.size()) }
 
+// The runs that have any sector of `wanted`.
+pub fn RunSet.runs_meeting(self, wanted: Run) -> [Run] {
+  first = @runs.partition_point(run => run.end <= wanted.start)
+  @runs[first..@runs.partition_point(run => run.start < wanted.end)]
+}
+
 // Adding up the runs' sizes counts each sector that they cover exactly once.
 pub proof fn counts_each_once(runs: [Run], limit: Int) {
   require are_apart(runs) and limit >= 0 and every run in runs { run.end <= limit }

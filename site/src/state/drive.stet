@@ -3,7 +3,7 @@
 import json { Json }
 import storage
 import extra/undo
-import ../drawing/paths { sectors_path }
+import ../drawing/paths { Marks, sectors_path }
 import ../rules/error_list { max_errors }
 import ../rules/layout { Layout }
 import ../rules/samples { Sample, make_up }
@@ -57,9 +57,6 @@ pub fn redo_load() {
   var report = copy @saved_report.value
   if @history.redo(edit report) { @saved_report.set(report) }
 }
-
-// What's drawn of one kind of defect on one surface.
-pub data Marks { key kind: Kind, path: Text }
 
 // These are kept for each surface, since a thumbnail and the platter both draw them.
 pub live marks = List.filled_by(@layout.surfaces, surface => marks_on(surface))

@@ -1,0 +1,106 @@
+// What's drawn on the number line, in a picture that's `line_width` by `line_height`.
+import ../rules/layout { Layout }
+import ../rules/runs { Run }
+import ../rules/sectors { Sectors }
+import ../rules/shape { Kind }
+import ../rules/survey { Survey }
+import ./paths { Marks }
+import ./stretch { Stretch }
+
+pub const line_width = 1000.0
+pub const line_height = 100.0
+
+const most_columns = 400.0
+const tallest_bar = 74.0
+
+// Closer in than this many tracks, the line is marked off in tracks and not in zones.
+const most_laps = 60
+
+// The errors in one run of sectors. `counts` has a number for each kind of defect.
+pub data Column { run: Run, counts: List<Int> }
+
+// How many sectors each column stands for.
+pub fn column_size(view: Stretch) -> Int { (view.span / most_columns).ceil().to_int_clamped(1) }
+
+// Columns begin at multiples of their size, so they hold still while the line slides.
+pub fn columns_of(survey: Survey, errors: Sectors, view: Stretch) -> List<Column> {
+  (size, shown) = (column_size(view), view.shown())
+  reach = Run { start: shown.start / size * size, end: shown.end.ceil_div(size) * size }
+  (first, end) = errors.indexes_in(reach)
+  var columns = List<Column>()
+  for error in errors.numbers[first..end] {
+    kind = survey.kind_at(error) else continue
+    if columns.last()?.run.has(error) != true {
+      start = error / size * size
+      columns.push(Column { run: Run { start, end: start + size }, counts: Kind.all.map(_ => 0) })
+    }
+
+    columns[columns.size - 1].counts[Int(kind)] += 1
+  }
+
+  columns
+}
+
+pub fn fullest(columns: [Column]) -> Int { columns.map(column => column.counts.sum()).max() else 1 }
+
+// A bar's height goes by the cube root of its count, so that one error shows beside a hundred.
+// The kinds share it in proportion.
+pub fn bars_of(columns: [Column], view: Stretch, fullest_count: Int) -> List<Marks> {
+  var bars = Kind.all.map(kind => Marks { kind, path: "" })
+  for column in columns {
+    count = F64(column.counts.sum())
+    height = max(tallest_bar * (count / F64(fullest_count)).cbrt(), 6.0)
+    var bottom = line_height
+    for i, part in column.counts {
+      if part == 0 { continue }
+      top = bottom - height * F64(part) / count
+      bars[i].path.add(block(view, column.run, top, bottom, filled: 0.8))
+      bottom = top
+    }
+  }
+
+  bars
+}
+
+// A rectangle over the middle of a run, or over all of it.
+pub fn block(view: Stretch, run: Run, top: F64, bottom: F64, filled: F64 = 1.0) -> Text {
+  (from, to) = (view.share_of(run.start), view.share_of(run.end))
+  inset = (to - from) * (1.0 - filled) / 2.0
+  (left, right) = (x_of(from + inset), x_of(to - inset))
+  "M{left} {bottom.round_to(1)}V{top.round_to(1)}H{right}V{bottom.round_to(1)}Z"
+}
+
+// A browser draws badly what's far outside its picture, so this stops just beyond the edges.
+fn x_of(share: F64) -> F64 { (share.clamp(-0.01, 1.01) * line_width).round_to(2) }
+
+// A zone or a track. `left` and `width` are shares of the view.
+pub data Band { key start: Int, left: F64, width: F64, title: Text, detail: Text, is_shaded: Bool }
+
+// Among tracks, those of `surface` are shaded.
+pub fn bands_of(layout: Layout, view: Stretch, surface: Int) -> List<Band> {
+  shown = view.shown()
+  shows_tracks = shown.size() <= most_laps * layout.sectors_on(layout.place_of(shown.end - 1).track)
+  var bands = List<Band>(), next = shown.start
+  while next < shown.end {
+    place = layout.place_of(next)
+    (zone, lap) = (layout.zone_of(place.track), layout.lap(place.surface, place.track))
+    run = if shows_tracks {
+      lap
+    } else {
+      Run { start: layout.zone_start(zone), end: layout.zone_start(zone + 1) }
+    }
+
+    (title, detail, is_shaded) = if shows_tracks {
+      ("Track {place.track}", "surface {place.surface}", place.surface == surface)
+    } else {
+      ("Zone {zone}", "{lap.size().with_commas()} a track", zone % 2 == 1)
+    }
+
+    left = max(view.share_of(run.start), 0.0)
+    width = min(view.share_of(run.end), 1.0) - left
+    bands.push(Band { start: run.start, left, width, title, detail, is_shaded })
+    next = run.end
+  }
+
+  bands
+}
