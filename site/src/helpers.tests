@@ -25,3 +25,23 @@ pub fn open_known_drive() -> BrowserTab {
 }
 
 pub fn text_of(tab: BrowserTab, selector: Str) -> Text { tab.texts(css(selector)).join(" | ") }
+
+pub fn path_of(tab: BrowserTab, selector: Str) -> Text { tab.attribute(css(selector), "d") else "" }
+
+// How many separate marks a path has.
+pub fn pieces(tab: BrowserTab, selector: Str) -> Int {
+  path_of(tab, selector).bytes.count(c => c == 'M')
+}
+
+pub fn click_at(tab: BrowserTab, selector: Str, x: F64, y: F64) {
+  tab.point_at(css(selector), x, y)
+  tab.pointer_down()
+  tab.pointer_up()
+}
+
+// The number line is 1,000 wide, so at first each unit is 864 sectors.
+pub fn start_brush(tab: BrowserTab, from: F64, to: F64) {
+  tab.point_at(css("#line"), from, 50.0)
+  tab.pointer_down()
+  tab.point_at(css("#line"), to, 50.0)
+}

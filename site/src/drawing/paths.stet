@@ -2,7 +2,9 @@
 import ../rules/geometry { Point, Polar, mix, radius_at, turn_at }
 import ../rules/layout { Layout }
 import ../rules/runs { Run, RunSet }
+import ../rules/sectors { Sectors }
 import ../rules/shape { Kind }
+import ../rules/survey { Survey }
 
 // What's drawn of one kind of defect.
 pub data Marks { key kind: Kind, path: Text }
@@ -45,6 +47,23 @@ pub fn runs_path(layout: Layout, surface: Int, runs: [Run]) -> Text {
 pub fn sectors_path(layout: Layout, surface: Int, sectors: [Int]) -> Text {
   runs = sectors.map(sector => Run { start: sector, end: sector + 1 })
   runs_path(layout, surface, RunSet.of(runs).runs)
+}
+
+// Gives each surface a layer for each kind of defect, in which to draw these errors.
+pub fn marks_by_surface(survey: Survey, errors: Sectors) -> List<List<Marks>> {
+  layout = survey.settings.layout
+  var layers = List.filled(layout.surfaces, Kind.all.map(_ => List<Int>()))
+  for error in errors.numbers {
+    defect = survey.defects[survey.owners[error]]
+    layers[defect.surface][Int(defect.shape.kind)].push(error)
+  }
+
+  List.filled_by(layout.surfaces, surface => {
+    Kind.all.map(kind => Marks {
+      kind,
+      path: sectors_path(layout, surface, layers[surface][Int(kind)]),
+    })
+  })
 }
 
 test "a run that goes on to the next surface is drawn on each, up to the zero angle" {

@@ -3,12 +3,11 @@
 import json { Json }
 import storage
 import extra/undo
-import ../drawing/paths { Marks, sectors_path }
+import ../drawing/paths { marks_by_surface }
 import ../rules/error_list { max_errors }
 import ../rules/layout { Layout }
 import ../rules/samples { Sample, make_up }
 import ../rules/sectors { Sectors }
-import ../rules/shape { Kind }
 import ../rules/survey { Settings, survey_of }
 
 const undo_steps = 30
@@ -59,11 +58,4 @@ pub fn redo_load() {
 }
 
 // These are kept for each surface, since a thumbnail and the platter both draw them.
-pub live marks = List.filled_by(@layout.surfaces, surface => marks_on(surface))
-
-fn marks_on(surface: Int) -> List<Marks> {
-  Kind.all.map(kind => {
-    defects = @survey.defects.filter(it => it.surface == surface and it.shape.kind == kind)
-    Marks { kind, path: sectors_path(@layout, surface, defects.flat_map(it => it.errors)) }
-  })
-}
+pub live marks = marks_by_surface(@survey, @survey.errors)

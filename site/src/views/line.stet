@@ -1,16 +1,10 @@
 // The errors as the drive's test listed them: in order of sector number, on one long line.
 import icons { Icon }
-import extra/gestures
-import ../drawing/bars {
-  bands_of, bars_of, block, column_size, columns_of, fullest, line_height, line_width,
-}
+import icons { Icon }
+import ../drawing/bars { column_size }
 import ../drawing/stretch { Stretch }
-import ../state/camera
-import ../state/drive
 import ../state/line_camera
-
-// Further out than this many sectors to a column, margins are too thin to see.
-const margins_shown_from = 12
+import ./plot { Plot, percent }
 
 pub view NumberLine() {
   live view = line_camera.stretch
@@ -59,58 +53,6 @@ pub view NumberLine() {
     </ol>
     <Overview view={@view}/>
   </section>
-}
-
-fn percent(share: F64) -> F64 { (share * 100.0).round_to(3) }
-
-fn turn_wheel(event: PointerEvent) {
-  event.prevent_default()
-  is_sideways = event.dx.abs() > event.dy.abs()
-  line_camera.follow(gestures.wheel(event, always_zooms: not is_sideways), event.width)
-}
-
-fn press_key(event: KeyEvent) {
-  motion = gestures.key(event, line_width, line_height) else return
-  event.prevent_default()
-  line_camera.follow(motion, line_width)
-}
-
-view Plot(view: Stretch) {
-  live columns = columns_of(drive.survey, drive.survey.errors, view)
-
-  <div class="plot">
-    <ol class="bands" aria-hidden="true">
-      for band in bands_of(drive.layout, view, camera.surface) {
-        <li
-          class.shaded={band.is_shaded}
-          style.left="{percent(band.left)}%"
-          style.width="{percent(band.width)}%"
-        >
-          <span>{band.title}</span><small>" · {band.detail}"</small>
-        </li>
-      }
-    </ol>
-    <svg
-      id="line"
-      viewBox="0 0 {line_width} {line_height}"
-      preserveAspectRatio="none"
-      role="img"
-      aria-label="The errors in order of sector number"
-      tabindex="0"
-      on.wheel={turn_wheel(event)}
-      on.keydown={press_key(event)}
-    >
-      if column_size(view) <= margins_shown_from { <path class="margins" d={margins_path(view)}/> }
-      for bars in bars_of(@columns, view, fullest(@columns)) {
-        <path class="bars kind-{bars.kind.name}" d={bars.path}/>
-      }
-    </svg>
-  </div>
-}
-
-fn margins_path(view: Stretch) -> Text {
-  runs = drive.survey.spares.runs_meeting(view.shown())
-  runs.map(run => block(view, run, line_height - 14.0, line_height)).join("")
 }
 
 // A bar for the whole drive, whose thumb is the part that's in view.

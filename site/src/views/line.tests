@@ -10,7 +10,7 @@ test "the line begins with the whole drive, and puts the arc where its numbers a
 
   // Its two halves fall in columns 22 and 23, which are 2.5 wide. The first also has a part of the
   // scratch, and so is the fullest, with 51.
-  expect tab.attribute(css("#line .bars.kind-arc"), "d")
+  expect tab.attribute(css("#line .all .bars.kind-arc"), "d")
     == "M55.25 98.5V26H57.25V98.5ZM57.75 100V26.5H59.75V100Z"
 }
 

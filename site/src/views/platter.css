@@ -18,3 +18,10 @@
 /* A sector is far smaller than a pixel at first, so each has a bead that keeps it in sight. */
 .beads { stroke-width: calc(var(--hair) * 2.6); stroke-linecap: round; }
 .kind-spot .beads { stroke-width: calc(var(--hair) * 4.5); }
+
+.dimmed { opacity: 0.35; }
+.selected .beads { stroke-width: calc(var(--hair) * 4); }
+.selected .kind-spot .beads { stroke-width: calc(var(--hair) * 6); }
+.range { stroke: rgb(130 160 255 / 0.22); }
+.hover { stroke: rgb(255 255 255 / 0.55); }
+.cursor { stroke: white; stroke-width: 1.6; }

@@ -1,33 +1,116 @@
 // One surface, with its errors where they really lie.
-import extra/zoomable { Zoom, Zoomable }
-import ../drawing/paths { runs_path }
-import ../rules/geometry { track_pitch }
-import ../state/camera
+import ../drawing/paths { Marks, runs_path }
+import ../rules/geometry { Point, middle_of, track_pitch }
+import ../rules/selection { snap_on_platter }
+import ../state/camera { picture_size }
 import ../state/drive
-import ./disc { Disc }
+import ../state/picking
+import ./disc { Disc, Upright }
 
-var zoom = Zoom.new()
+// How far from an error the pointer may be, in pixels, and still mean it.
+const mouse_slack = 9.0
+const finger_slack = 18.0
+
+// How far a click may slip.
+const click_slack = 6.0
+
+live pitch = track_pitch(drive.layout)
+
+fn point_of(event: PointerEvent) -> Point {
+  Point {
+    x: (event.x / event.width - 0.5) * picture_size,
+    y: (event.y / event.height - 0.5) * picture_size,
+  }
+}
+
+fn sector_under(event: PointerEvent) -> Int? {
+  slack = (if event.touch { finger_slack } else { mouse_slack }) * picture_size / event.width
+  snap_on_platter(drive.survey, camera.surface, point_of(event), slack)
+}
+
+// A press that will be a click unless it moves, or another finger joins it. The lens takes the
+// pointer for itself, so the picture hears only the start of a gesture.
+data Press { on_screen: Point, sector: Int? }
+
+var press: Press? = none
+
+fn on_screen(event: PointerEvent) -> Point { Point { x: event.client_x, y: event.client_y } }
+
+fn begin_press(event: PointerEvent) {
+  is_first = @press is none and event.button == 0
+  @press = if is_first {
+    Press { on_screen: on_screen(event), sector: sector_under(event) }
+  } else {
+    none
+  }
+}
+
+fn follow_press(event: PointerEvent) {
+  if @press is some(held) and held.on_screen.distance_to(on_screen(event)) > click_slack {
+    @press = none
+  }
+}
+
+fn end_press() {
+  held = @press.take() else return
+  if held.sector is some(sector) { picking.pick_sector(sector) } else { picking.clear() }
+}
 
 pub view Platter() {
-  live pitch = track_pitch(drive.layout)
   live margins = runs_path(drive.layout, camera.surface, drive.survey.spares.runs)
 
-  <Zoomable label="Platter" class="platter" zoom={edit @zoom} most={48.0} fills wheel_zooms>
+  <camera.Lens
+    class="platter"
+    on.pointermove={follow_press(event)}
+    on.pointerup={end_press()}
+    on.pointercancel={@press = none}
+  >
     <svg
       id="platter"
-      viewBox="-54 -54 108 108"
+      viewBox="{-picture_size / 2.0} {-picture_size / 2.0} {picture_size} {picture_size}"
       role="img"
       aria-label="The errors on surface {camera.surface}"
-      style.--hair="{0.2 / @zoom.scale}px"
+      style.--hair="{0.2 / camera.scale}px"
+      on.pointerdown={begin_press(event)}
+      on.pointermove={picking.hover(sector_under(event))}
+      on.pointerleave={picking.hover(none)}
     >
-      <Disc layout={drive.layout} scale={@zoom.scale}/>
-      <path class="margins" d={@margins} stroke-width={@pitch}/>
-      for marks in drive.marks[camera.surface] {
-        <g class="marks kind-{marks.kind.name}">
-          <path class="beads" d={marks.path}/>
-          <path class="cells" d={marks.path} stroke-width={@pitch}/>
-        </g>
+      <Disc layout={drive.layout} scale={camera.scale}/>
+      if picking.current is :range(run) {
+        <path
+          class="range"
+          d={runs_path(drive.layout, camera.surface, [run])}
+          stroke-width={@pitch}
+        />
       }
+      <path class="margins" d={@margins} stroke-width={@pitch}/>
+      <g class="all" class.dimmed={picking.is_dimming}>
+        <Errors marks={drive.marks[camera.surface]}/>
+      </g>
+      <g class="selected"><Errors marks={picking.marks[camera.surface]}/></g>
+      <Ring class="hover" sector={picking.hovered}/>
+      <Ring class="cursor" sector={picking.current.cursor()}/>
     </svg>
-  </Zoomable>
+  </camera.Lens>
+}
+
+view Errors(marks: [Marks]) {
+  for layer in marks {
+    <g class="marks kind-{layer.kind.name}">
+      <path class="beads" d={layer.path}/>
+      <path class="cells" d={layer.path} stroke-width={@pitch}/>
+    </g>
+  }
+}
+
+// Rings a sector, if it's on the surface that's on show.
+view Ring(sector: Int?, ...circle) {
+  if sector is some(number) and drive.layout.place_of(number).surface == camera.surface {
+    <Upright
+      at={middle_of(drive.layout, drive.layout.place_of(number)).point()}
+      scale={camera.scale}
+    >
+      <circle r="7" .../>
+    </Upright>
+  }
 }

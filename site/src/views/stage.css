@@ -32,6 +32,7 @@
 .thumbnail { width: 58px; height: 58px; fill: none; }
 .thumbnail circle { stroke: #2a3346; stroke-width: 31; }
 .thumbnail path { stroke: var(--kind); stroke-width: 2.4; stroke-linecap: round; }
+.thumbnail .dimmed { opacity: 0.35; }
 
 .table-top {
   container-type: size;

@@ -1,7 +1,9 @@
 // The middle of the page: a thumbnail for each surface, and the one that's chosen.
 import widgets/tabs
+import ../drawing/paths { Marks }
 import ../state/camera
 import ../state/drive
+import ../state/picking
 import ./platter { Platter }
 
 pub view Stage() {
@@ -26,9 +28,14 @@ pub view Stage() {
 view Thumbnail(surface: Int) {
   <svg class="thumbnail" viewBox="-49 -49 98 98" aria-hidden="true">
     <circle r="32"/>
-    for marks in drive.marks.get(surface) else [] {
-      <path class="kind-{marks.kind.name}" d={marks.path}/>
-    }
+    <g class="all" class.dimmed={picking.is_dimming}>
+      <Layers marks={drive.marks.get(surface) else []}/>
+    </g>
+    <g class="selected"><Layers marks={picking.marks.get(surface) else []}/></g>
   </svg>
   <span>"Surface {surface}"</span>
+}
+
+view Layers(marks: [Marks]) {
+  for layer in marks { <path class="kind-{layer.kind.name}" d={layer.path}/> }
 }

@@ -1,0 +1,67 @@
+// What a person has picked, and which errors that selects. Both pictures draw the same answer.
+import ./geometry { Point, middle_of, place_under, track_pitch }
+import ./runs { Run }
+import ./sectors { Sectors }
+import ./survey { Survey }
+
+// A pick names sectors and not defects, so it still makes sense when the errors are regrouped.
+pub type Pick = nothing | sector(Int) | range(Run)
+
+// A bad sector brings its whole defect, which is given by its index.
+pub type Selection =
+  | nothing
+  | good_sector(sector: Int)
+  | defect(index: Int, sector: Int)
+  | range(Run)
+
+pub fn selection_of(survey: Survey, pick: Pick) -> Selection {
+  total = survey.settings.layout.sector_count()
+  match pick {
+    :sector(sector) if survey.owners.get(sector) is some(index) => :defect(index, sector)
+    :sector(sector) if 0 <= sector < total => :good_sector(sector)
+    :range(run) if run.start < total => :range(Run { start: run.start, end: min(run.end, total) })
+    else => :nothing
+  }
+}
+
+pub fn Selection.errors(self, survey: Survey) -> Sectors {
+  match self {
+    :defect(index, _) => Sectors.of(survey.defects[index].errors)
+    :range(run) => survey.errors.within(run)
+    :nothing | :good_sector(_) => Sectors.of([])
+  }
+}
+
+// The one sector that was pointed out, if there was one.
+pub fn Selection.cursor(self) -> Int? {
+  match self {
+    :good_sector(sector) | :defect(_, sector) => sector
+    :nothing | :range(_) => none
+  }
+}
+
+// The nearest error within `slack` sectors on the number line, or else `sector` itself.
+pub fn snap_on_line(errors: Sectors, sector: Int, slack: Int) -> Int {
+  nearby = errors.within(Run { start: max(sector - slack, 0), end: sector + slack + 1 })
+  nearby.numbers.min_by(error => (error - sector).abs()) else sector
+}
+
+// The nearest error within `slack` millimeters on a surface, or else the sector under the point.
+pub fn snap_on_platter(survey: Survey, surface: Int, point: Point, slack: F64) -> Int? {
+  layout = survey.settings.layout
+  depth = geometry.rim_radius - point.polar().radius
+  track_at = [depth - slack, depth + slack].map(
+    it => (it / track_pitch(layout)).floor().to_int_clamped(0, layout.track_count() - 1)
+  )
+  var found = place_under(layout, surface, point.polar()).map(place => layout.sector_at(place))
+  if found is some(sector) and survey.owners.has(sector) { return sector }
+  var nearest = slack
+  for track in track_at[0]..=track_at[1] {
+    for error in survey.errors.within(layout.lap(surface, track)).numbers {
+      distance = middle_of(layout, layout.place_of(error)).point().distance_to(point)
+      if distance < nearest { (found, nearest) = (some(error), distance) }
+    }
+  }
+
+  found
+}

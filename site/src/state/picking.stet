@@ -1,0 +1,37 @@
+// The one selection that the number line, the platters and the list all share.
+import ../drawing/paths { marks_by_surface }
+import ../rules/selection { Pick, selection_of }
+import ./camera
+import ./drive
+import ./line_camera
+
+pub var pick = Pick.nothing
+var pointed: Int? = none
+
+pub live current = selection_of(drive.survey, @pick)
+pub live errors = @current.errors(drive.survey)
+pub live marks = marks_by_surface(drive.survey, @errors)
+
+// While some errors are selected, the others are dimmed.
+pub live is_dimming = @errors.size() > 0
+
+// The sector that's under the pointer, in either picture.
+pub live hovered = if @pointed is some(sector) and drive.layout.has_sector(sector) {
+  some(sector)
+} else {
+  none
+}
+
+pub fn hover(sector: Int?) { @pointed = sector }
+
+pub fn set_pick(pick: Pick) { @pick = pick }
+
+pub fn clear() { @pick = :nothing }
+
+// Both pictures move, if they have to, so that the sector is in sight.
+pub fn pick_sector(sector: Int) {
+  @pick = :sector(sector)
+  place = drive.layout.place_of(sector)
+  camera.reveal_place(place)
+  if not line_camera.stretch.shown().has(sector) { line_camera.center_on(F64(sector) + 0.5) }
+}
