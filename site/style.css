@@ -39,3 +39,5 @@
 
 .totals { grid-area: totals; display: grid; align-content: start; gap: 12px; overflow: auto; }
 .totals > * + * { padding-top: 12px; border-top: 1px solid var(--border); }
+
+.findings { grid-area: findings; display: flex; flex-direction: column; gap: 8px; min-height: 0; }

@@ -1,4 +1,5 @@
 import widgets/tooltips
+import ./views/details { Details }
 import ./views/line { NumberLine }
 import ./views/stage { Stage }
 import ./views/summary { Summary }
@@ -10,6 +11,7 @@ view Page() {
     <aside class="totals panel" aria-label="The drive"><Summary/></aside>
     <Stage/>
     <NumberLine/>
+    <div class="findings"><Details/></div>
     <tooltips.Tooltips/>
   </main>
 }

@@ -144,6 +144,13 @@ pub fn Survey.count_of(self, kind: Kind) -> Int {
   @defects.count(defect => defect.shape.kind == kind)
 }
 
+// How many spares the errors in a run need, with their margins.
+pub fn Survey.spares_within(self, run: Run) -> Int {
+  layout = @settings.layout
+  errors = @errors.within(Run { start: 0, end: layout.sector_count() }).within(run)
+  spares_for(layout, errors.numbers, @settings.margin()).size()
+}
+
 // What adding up the defects' own needs would count too many times.
 pub fn Survey.overlap(self) -> Int { @defects.sum(defect => defect.spares) - @spare_count }
 

@@ -31,6 +31,20 @@ pub fn look_at(point: Point, scale: F64) {
 
 pub fn show_all() { @zoom = Zoom.new() }
 
+// Zooms in until these places fill most of the frame.
+pub fn frame(places: [Place]) {
+  points = places.map(place => middle_of(drive.layout, place).point())
+  var low = points.first() else return
+  var high = low
+  for point in points {
+    low = Point { x: min(low.x, point.x), y: min(low.y, point.y) }
+    high = Point { x: max(high.x, point.x), y: max(high.y, point.y) }
+  }
+
+  size = max(high.x - low.x, high.y - low.y) * 1.4 + 1.0
+  look_at(low.toward(high, 0.5), picture_size / size)
+}
+
 pub fn reveal_place(place: Place) {
   @wanted_surface = place.surface
   point = middle_of(drive.layout, place).point()

@@ -1,5 +1,6 @@
 // The one selection that the number line, the platters and the list all share.
 import ../drawing/paths { marks_by_surface }
+import ../rules/runs { Run }
 import ../rules/selection { Pick, selection_of }
 import ./camera
 import ./drive
@@ -34,4 +35,24 @@ pub fn pick_sector(sector: Int) {
   place = drive.layout.place_of(sector)
   camera.reveal_place(place)
   if not line_camera.stretch.shown().has(sector) { line_camera.center_on(F64(sector) + 0.5) }
+}
+
+pub fn zoom_to_selection() {
+  (layout, numbers) = (drive.layout, @errors.numbers)
+  run = match @current {
+    :nothing => return
+    :range(run) => run
+    :good_sector(sector) => Run { start: sector, end: sector + 1 }
+    :defect(_, _) => Run { start: numbers[0], end: numbers[numbers.size - 1] + 1 }
+  }
+
+  line_camera.show_run(run)
+
+  // A range may have errors on several surfaces. The one on show stays if it has any.
+  places = (if numbers.is_empty() { [run.start] } else { numbers }).map(it => layout.place_of(it))
+  if not places.any(place => place.surface == camera.surface) {
+    camera.show_surface(places[0].surface)
+  }
+
+  camera.frame(places.filter(place => place.surface == camera.surface))
 }

@@ -1,0 +1,30 @@
+// How the page puts its measurements into words.
+import ../rules/layout { Layout }
+import ../rules/shape { Shape, Sweep }
+
+pub fn millimeters(length: F64) -> Text { "{length.to_fixed(if length < 1.0 { 2 } else { 1 })} mm" }
+
+pub fn degrees(turn: F64) -> Text { "{(turn * 360.0).to_fixed(1)}°" }
+
+pub fn span_text(first: Int, last: Int) -> Text {
+  if first == last { first.with_commas() } else { "{first.with_commas()} to {last.with_commas()}" }
+}
+
+pub fn sweep_text(sweep: Sweep) -> Text {
+  if sweep.is_whole_turn() { return "All round" }
+  end = sweep.start + sweep.size
+  "{degrees(sweep.start)} to {degrees(if sweep.crosses_zero() { end - 1.0 } else { end })}"
+}
+
+pub fn place_text(layout: Layout, sector: Int) -> Text {
+  place = layout.place_of(sector)
+  "surface {place.surface}, track {place.track.with_commas()}, position {place.position.with_commas()}"
+}
+
+// People number the defects from 1.
+pub fn defect_name(shape: Shape, index: Int) -> Text { "{shape.kind.label} {index + 1}" }
+
+expect sweep_text(Sweep { start: 0.75, size: 0.5 }) == "270.0° to 90.0°"
+expect sweep_text(Sweep { start: 0.75, size: 0.25 }) == "270.0° to 360.0°"
+expect sweep_text(Sweep { start: 0.0, size: 1.0 }) == "All round"
+expect millimeters(0.2406) == "0.24 mm" and millimeters(72.17) == "72.2 mm"

@@ -1,0 +1,17 @@
+/* Its height is the same for any selection, so that the list below holds still under the pointer. */
+#details { display: flex; flex: none; flex-direction: column; gap: 6px; min-height: 10.5rem; }
+
+header { display: flex; align-items: center; gap: 4px; }
+h2 { margin: 0 auto 0 0; font-size: 1.1rem; }
+.name { color: var(--kind); }
+.badge { vertical-align: 2px; }
+
+p { margin: 0; color: var(--muted-foreground); font-size: 0.85rem; line-height: 1.45; }
+h2 + p { font-size: 0.95rem; }
+.hint { margin-top: auto; color: var(--foreground); font-size: 0.95rem; }
+
+dl { display: grid; grid-template-columns: 1fr 1fr 1.25fr; gap: 4px 8px; margin: 0; }
+dl div { display: block; }
+dt { color: var(--muted-foreground); font-size: 0.75rem; font-weight: 400; }
+dd { margin: 0; line-height: 1.2; }
+.main dd { font-size: 1.3rem; font-weight: 650; }

@@ -1,0 +1,100 @@
+// The measurements of whatever is selected.
+import icons { Icon }
+import ../drawing/words { defect_name, degrees, millimeters, place_text, span_text, sweep_text }
+import ../rules/geometry { middle_of }
+import ../rules/runs { Run }
+import ../rules/survey { Defect }
+import ../state/drive
+import ../state/picking
+
+pub view Details() {
+  <section id="details" class="panel" aria-label="Selection">
+    match picking.current {
+      :nothing => <Welcome/>
+      :good_sector(sector) => <GoodSector sector={sector}/>
+      :defect(index, _) => if drive.survey.defects.get(index) is some(defect) {
+        <DefectFacts defect={defect} index={index}/>
+      }
+      :range(run) => <RangeFacts run={run}/>
+    }
+  </section>
+}
+
+view Welcome() {
+  <h2>"One list, two pictures"</h2>
+  <p>
+    "A scratch spoils a sector or two on each track, and those are thousands of numbers apart. "
+    "On the line they look like noise. On the platter they join up."
+  </p>
+  <p class="hint">"Click a mark in either picture, or drag along the line."</p>
+}
+
+view Heading(children: view()) {
+  <header>
+    <h2>children()</h2>
+    <button class="small" on.click={picking.zoom_to_selection()}>
+      <Icon name={icons.scan_search}/>"Zoom to it"
+    </button>
+    <button class="ghost icon small" aria-label="Clear the selection" on.click={picking.clear()}>
+      <Icon name={icons.x}/>
+    </button>
+  </header>
+}
+
+view Fact(name: Str, value: Str, ...div) {<div ...><dt>{name}</dt><dd>{value}</dd></div>}
+
+view DefectFacts(defect: Defect, index: Int) {
+  live shape = defect.shape
+  live numbers = span_text(defect.errors.min() else 0, defect.errors.max() else 0)
+
+  <Heading>
+    <span class="name kind-{@shape.kind.name}">{defect_name(@shape, index)}</span>
+    if @shape.sweep.crosses_zero() { " " <span class="badge">"Crosses 0°"</span> }
+  </Heading>
+  <dl>
+    <Fact class="main" name="Length" value={millimeters(@shape.length)}/>
+    <Fact class="main" name="Bad sectors" value={defect.errors.size.with_commas()}/>
+    <Fact class="main" name="Spares needed" value={defect.spares.with_commas()}/>
+    <Fact name="Surface" value="{defect.surface}"/>
+    <Fact name="Tracks" value={span_text(@shape.outer_track, @shape.inner_track)}/>
+    <Fact name="Angle" value={sweep_text(@shape.sweep)}/>
+  </dl>
+  <p>"On the line: {@numbers}"</p>
+}
+
+view GoodSector(sector: Int) {
+  live place = drive.layout.place_of(sector)
+  live middle = middle_of(drive.layout, @place)
+  live is_retired =
+    not drive.survey.spares.runs_meeting(Run { start: sector, end: sector + 1 }).is_empty()
+
+  <Heading>"Sector {sector.with_commas()}"</Heading>
+  <dl>
+    <Fact class="main" name="Zone" value="{drive.layout.zone_of(@place.track)}"/>
+    <Fact class="main" name="Radius" value={millimeters(@middle.radius)}/>
+    <Fact class="main" name="Angle" value={degrees(@middle.turn)}/>
+  </dl>
+  <p>"It's at {place_text(drive.layout, sector)}."</p>
+  <p>
+    if @is_retired {
+      "It passed the test, but it's in a safety margin, so it takes a spare."
+    } else {
+      "It passed the test, and stays in use."
+    }
+  </p>
+}
+
+view RangeFacts(run: Run) {
+  live survey = drive.survey
+  live defects = Set.of(picking.errors.numbers.filter_map(error => @survey.owners.get(error))).size
+
+  <Heading>{span_text(run.start, run.end - 1)}</Heading>
+  <dl>
+    <Fact class="main" name="Defects met" value={@defects.with_commas()}/>
+    <Fact class="main" name="Bad sectors" value={picking.errors.size().with_commas()}/>
+    <Fact class="main" name="Spares needed" value={@survey.spares_within(run).with_commas()}/>
+  </dl>
+  <p>
+    "From {place_text(drive.layout, run.start)}"<br/>"to {place_text(drive.layout, run.end - 1)}."
+  </p>
+}

@@ -1,0 +1,53 @@
+import test_tabs { css }
+import ../helpers { click_at, open_known_drive, start_brush, text_of }
+
+with test_tabs
+
+test "a scratch is measured" {
+  tab = open_known_drive()
+  click_at(tab, "#platter", 44.0, 0.0)
+  expect text_of(tab, "#details h2") == "Scratch 2"
+
+  // Thirty tracks are 3.25 mm, which may round either way.
+  expect text_of(tab, "#details dd").replace("3.3", "3.2")
+    == "3.2 mm | 30 | 160 | 0 | 5 to 34 | 90.0° to 90.3°"
+  expect text_of(tab, "#details p") == "On the line: 24,300 to 163,500"
+  tab.click("Clear the selection")
+  expect text_of(tab, "#details h2") == "One list, two pictures"
+}
+
+test "an arc over the zero angle is one defect, of a twelfth of its track" {
+  tab = open_known_drive()
+  tab.click("Surface 1")
+  click_at(tab, "#platter", -5.0, -44.6)
+  expect text_of(tab, "#details h2") == "Arc 1 Crosses 0°"
+  expect text_of(tab, "#details dd") == "23.5 mm | 100 | 312 | 1 | 10 | 345.0° to 15.0°"
+}
+
+test "a good sector is placed on the platter" {
+  tab = open_known_drive()
+  click_at(tab, "#platter", -30.05, 0.0)
+  expect text_of(tab, "#details dd").starts_with("3 | 30.0 mm | 2")
+  expect tab.is_visible("It passed the test, and stays in use.")
+}
+
+test "a range counts the spares of its own errors, each once" {
+  tab = open_known_drive()
+
+  // That has track 20 of the scratch, and both spots.
+  start_brush(tab, 108.0, 115.0)
+  tab.pointer_up()
+  expect text_of(tab, "#details dd") == "3 | 3 | 42"
+}
+
+test "Zoom to it brings a defect up close in both pictures" {
+  tab = open_known_drive()
+  click_at(tab, "#platter", 44.0, 0.0)
+  tab.click("Surface 3")
+  tab.click("Zoom to it")
+  expect text_of(tab, "#line-range") == "Sectors 13,859 to 173,941, 401 to a bar"
+  scratch = tab.bounding_box(css("#platter .selected .kind-scratch .cells"))
+  stage = tab.bounding_box(css(".table-top"))
+  expect scratch.width > stage.width / 3.0
+  expect stage.x < scratch.x and scratch.x + scratch.width < stage.x + stage.width
+}
