@@ -20,7 +20,7 @@
     "masthead masthead masthead" auto
     "totals stage findings" minmax(0, 1fr)
     "line line line" auto
-    / 15.5rem minmax(0, 1fr) clamp(24rem, 29vw, 32rem);
+    / 15rem minmax(0, 1fr) clamp(25rem, 29vw, 32rem);
   gap: 8px;
   height: 100dvh;
   min-height: 42rem;
@@ -41,3 +41,18 @@
 .totals > * + * { padding-top: 12px; border-top: 1px solid var(--border); }
 
 .findings { grid-area: findings; display: flex; flex-direction: column; gap: 8px; min-height: 0; }
+
+#defects {
+  --row-background: var(--card);
+  flex: 1;
+  min-height: 0;
+  margin: 0;
+  padding: 0;
+  border: 1px solid var(--border);
+  border-radius: 10px;
+  background: var(--card);
+  font-size: 0.85rem;
+}
+
+#defects :is(td, th) { height: 2.1rem; padding: 0 8px 0 0; }
+#defects :is(td, th):first-child { padding-inline-start: 12px; }

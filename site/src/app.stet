@@ -1,4 +1,5 @@
 import widgets/tooltips
+import ./views/defects { Defects }
 import ./views/details { Details }
 import ./views/line { NumberLine }
 import ./views/stage { Stage }
@@ -11,7 +12,7 @@ view Page() {
     <aside class="totals panel" aria-label="The drive"><Summary/></aside>
     <Stage/>
     <NumberLine/>
-    <div class="findings"><Details/></div>
+    <div class="findings"><Details/><Defects/></div>
     <tooltips.Tooltips/>
   </main>
 }

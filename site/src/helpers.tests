@@ -21,6 +21,7 @@ pub fn load(tab: BrowserTab, text: Str) {
 pub fn open_known_drive() -> BrowserTab {
   tab = open_tab("/")
   load(tab, known_errors())
+  tab.click("Surface 0")
   tab
 }
 

@@ -13,6 +13,9 @@ pub live current = selection_of(drive.survey, @pick)
 pub live errors = @current.errors(drive.survey)
 pub live marks = marks_by_surface(drive.survey, @errors)
 
+// The indexes of the defects that have any error in the selection.
+pub live defects = Set.of(@errors.numbers.filter_map(error => drive.survey.owners.get(error)))
+
 // While some errors are selected, the others are dimmed.
 pub live is_dimming = @errors.size() > 0
 
@@ -35,6 +38,11 @@ pub fn pick_sector(sector: Int) {
   place = drive.layout.place_of(sector)
   camera.reveal_place(place)
   if not line_camera.stretch.shown().has(sector) { line_camera.center_on(F64(sector) + 0.5) }
+}
+
+pub fn pick_defect(index: Int) {
+  members = drive.survey.defects[index].errors
+  pick_sector(members[members.size / 2])
 }
 
 pub fn zoom_to_selection() {

@@ -85,14 +85,11 @@ view GoodSector(sector: Int) {
 }
 
 view RangeFacts(run: Run) {
-  live survey = drive.survey
-  live defects = Set.of(picking.errors.numbers.filter_map(error => @survey.owners.get(error))).size
-
   <Heading>{span_text(run.start, run.end - 1)}</Heading>
   <dl>
-    <Fact class="main" name="Defects met" value={@defects.with_commas()}/>
+    <Fact class="main" name="Defects met" value={picking.defects.size.with_commas()}/>
     <Fact class="main" name="Bad sectors" value={picking.errors.size().with_commas()}/>
-    <Fact class="main" name="Spares needed" value={@survey.spares_within(run).with_commas()}/>
+    <Fact class="main" name="Spares needed" value={drive.survey.spares_within(run).with_commas()}/>
   </dl>
   <p>
     "From {place_text(drive.layout, run.start)}"<br/>"to {place_text(drive.layout, run.end - 1)}."

@@ -47,7 +47,7 @@ test "Zoom to it brings a defect up close in both pictures" {
   tab.click("Zoom to it")
   expect text_of(tab, "#line-range") == "Sectors 13,859 to 173,941, 401 to a bar"
   scratch = tab.bounding_box(css("#platter .selected .kind-scratch .cells"))
-  stage = tab.bounding_box(css(".table-top"))
+  stage = tab.bounding_box(css(".turntable"))
   expect scratch.width > stage.width / 3.0
   expect stage.x < scratch.x and scratch.x + scratch.width < stage.x + stage.width
 }

@@ -12,6 +12,15 @@ test "pasted errors are counted, grouped and given their spares" {
   expect text_of(tab, "#verdict") == "Pass 9,501 of 10,000 left"
 }
 
+test "a new drive is shown whole, on the surface that has its longest defect" {
+  tab = open_tab("/")
+  tab.click("Zoom in")
+  tab.click("Zoom in on the line")
+  load(tab, known_errors())
+  expect tab.is_visible(role(:img, "The errors on surface 1"))
+  expect tab.is_disabled("Show all") and tab.is_disabled("Show the whole line")
+}
+
 test "a line that can't be read is named, and the rest can be loaded" {
   tab = open_tab("/")
   tab.click("Paste errors")

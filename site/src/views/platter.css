@@ -12,14 +12,14 @@
 #platter { display: block; width: 100%; height: 100%; fill: none; }
 
 /* --hair is about one pixel, however far the picture is zoomed in. */
-.margins { stroke: var(--margin); opacity: 0.55; }
+.margins { stroke: var(--margin); opacity: 0.32; }
 .marks { stroke: var(--kind); }
 
 /* A sector is far smaller than a pixel at first, so each has a bead that keeps it in sight. */
 .beads { stroke-width: calc(var(--hair) * 2.6); stroke-linecap: round; }
 .kind-spot .beads { stroke-width: calc(var(--hair) * 4.5); }
 
-.dimmed { opacity: 0.35; }
+.dimmed { opacity: 0.45; }
 .selected .beads { stroke-width: calc(var(--hair) * 4); }
 .selected .kind-spot .beads { stroke-width: calc(var(--hair) * 6); }
 .range { stroke: rgb(130 160 255 / 0.22); }

@@ -34,7 +34,7 @@
 .thumbnail path { stroke: var(--kind); stroke-width: 2.4; stroke-linecap: round; }
 .thumbnail .dimmed { opacity: 0.35; }
 
-.table-top {
+.turntable {
   container-type: size;
   position: relative;
   display: flex;
@@ -47,5 +47,5 @@
 @media (max-width: 700px) {
   .stage { flex-direction: column; }
   .surfaces { flex-direction: row; border-inline-end: 0; }
-  .table-top { flex: none; aspect-ratio: 1; }
+  .turntable { flex: none; aspect-ratio: 1; }
 }

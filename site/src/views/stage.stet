@@ -21,7 +21,7 @@ pub view Stage() {
     >
       view label(surface) { <Thumbnail surface={surface}/> }
     </tabs.Tabs>
-    <tabs.Panel id="surfaces" class="table-top"><Platter/></tabs.Panel>
+    <tabs.Panel id="surfaces" class="turntable"><Platter/></tabs.Panel>
   </section>
 }
 

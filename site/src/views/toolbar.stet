@@ -3,6 +3,7 @@ import icons { Icon }
 import widgets/menus
 import ../rules/samples { Sample }
 import ../rules/sectors { Sectors }
+import ../state/commands
 import ../state/drive
 import ./paste { PasteDialog }
 
@@ -43,7 +44,7 @@ pub view Toolbar() {
   match @open_sheet {
     some(:paste) => <PasteDialog
       on.load={
-        drive.load(value.0, value.1)
+        commands.open_list(value.0, value.1)
         @open_sheet = none
       }
       on.close={@open_sheet = none}
@@ -56,10 +57,10 @@ view SampleMenu() {
   <menus.Menu>
     view label() { <Icon name={icons.dices}/>"Make up a drive" }
     for sample in Sample.all {
-      <menus.MenuItem on.click={drive.load_sample(sample)}>{sample.title}</menus.MenuItem>
+      <menus.MenuItem on.click={commands.open_sample(sample)}>{sample.title}</menus.MenuItem>
     }
     <hr/>
-    <menus.MenuItem on.click={drive.load("Clean drive", Sectors.of([]))}>
+    <menus.MenuItem on.click={commands.open_list("Clean drive", Sectors.of([]))}>
       "Clean drive"
     </menus.MenuItem>
   </menus.Menu>

@@ -1,0 +1,25 @@
+// What a person can ask for that changes several parts of the page's state at once.
+import ../rules/samples { Sample }
+import ../rules/sectors { Sectors }
+import ./camera
+import ./drive
+import ./line_camera
+import ./picking
+
+pub fn open_list(name: Str, errors: Sectors) {
+  drive.load(name, errors)
+  look_afresh()
+}
+
+pub fn open_sample(sample: Sample) {
+  drive.load_sample(sample)
+  look_afresh()
+}
+
+// A new drive is seen whole, on the surface that has its longest defect.
+fn look_afresh() {
+  picking.clear()
+  line_camera.show_all()
+  camera.show_all()
+  camera.show_surface(drive.survey.defects.first()?.surface else 0)
+}

@@ -1,0 +1,64 @@
+// Every defect, in a table that can be sorted.
+import fields
+import extra/data_table
+import ../drawing/words { defect_name, millimeters }
+import ../rules/shape { Kind }
+import ../state/drive
+import ../state/picking
+
+data Row { index: Int, name: Text, kind: Kind, surface: Int, length: F64, errors: Int, spares: Int }
+pub Row is fields.Fields
+
+live rows = List.filled_by(drive.survey.defects.size, index => {
+  defect = drive.survey.defects[index]
+  Row {
+    index,
+    name: defect_name(defect.shape, index),
+    kind: defect.shape.kind,
+    surface: defect.surface,
+    length: defect.shape.length,
+    errors: defect.errors.size,
+    spares: defect.spares,
+  }
+})
+
+pub view Defects() {
+  live columns = [
+    data_table.column("kind", "Defect", width: 104),
+    data_table.column("surface", "Surface", width: 72),
+    data_table.column("length", "Length", width: 82),
+    data_table.column("errors", "Bad", width: 56),
+    data_table.column("spares", "Spares", width: 68),
+  ]
+  live table = data_table.table(@rows, row => "{row.index}", @columns, is_paged: false)
+
+  task follow_selection {
+    restart on picking.current
+
+    if picking.current is :defect(index, _) { Window.reveal_row("defects", "{index}") }
+  }
+
+  <data_table.Table
+    id="defects"
+    table={@table}
+    label="Defects"
+    empty="There are no defects on this drive."
+    cards={false}
+  >
+    view cell(row, field) {
+      match field {
+        "kind" => <button
+          class="plain row-link kind-{row.kind.name}"
+          aria-current={if picking.defects.has(row.index) { "true" } else { none }}
+          on.click={picking.pick_defect(row.index)}
+        >
+          {row.name}
+        </button>
+        "length" => "{millimeters(row.length)}"
+        "errors" => "{row.errors.with_commas()}"
+        "spares" => "{row.spares.with_commas()}"
+        else => "{row.surface}"
+      }
+    }
+  </data_table.Table>
+}
