@@ -8,7 +8,7 @@ import ../rules/error_list { max_errors }
 import ../rules/layout { Layout }
 import ../rules/samples { Sample, make_up }
 import ../rules/sectors { Sectors }
-import ../rules/survey { Settings, survey_of }
+import ../rules/survey { Gap, MarginWidth, Pool, Settings, survey_of }
 
 const undo_steps = 30
 
@@ -35,6 +35,9 @@ pub live survey = survey_of(@settings, @reported)
 pub live can_undo = @history.can_undo()
 pub live can_redo = @history.can_redo()
 
+// These are kept for each surface, since a thumbnail and the platter both draw them.
+pub live marks = marks_by_surface(@survey, @survey.errors)
+
 pub fn load(name: Str, errors: Sectors) {
   report = Report { name, errors: errors.numbers }
   if report == @saved_report.value { return }
@@ -57,5 +60,16 @@ pub fn redo_load() {
   if @history.redo(edit report) { @saved_report.set(report) }
 }
 
-// These are kept for each surface, since a thumbnail and the platter both draw them.
-pub live marks = marks_by_surface(@survey, @survey.errors)
+pub fn set_gap(gap: Gap) { @saved_settings.change(it => it.gap = gap) }
+
+pub fn set_margin_tracks(width: MarginWidth) {
+  @saved_settings.change(it => it.margin_tracks = width)
+}
+
+pub fn set_margin_sectors(width: MarginWidth) {
+  @saved_settings.change(it => it.margin_sectors = width)
+}
+
+pub fn set_layout(layout: Layout, spare_pool: Pool) {
+  @saved_settings.change(it => it = Settings { ..it, layout, spare_pool })
+}
