@@ -8,7 +8,7 @@ test "the defects are listed longest first, and can be sorted another way" {
   lines = tab.texts(css("#defects tbody tr:has(.row-link)"))
   expect lines.size == 4 and lines[0] == "Arc 1 1 23.5 mm 100 312"
   expect lines[2..] == ["Spot 3 0 0.23 mm 1 15", "Spot 4 0 0.23 mm 1 15"]
-  tab.click("Surface")
+  tab.click(role(:button, "Surface"))
   expect text_of(tab, ".row-link") == "Scratch 2 | Spot 3 | Spot 4 | Arc 1"
 }
 

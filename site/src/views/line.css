@@ -3,7 +3,7 @@
 header { display: flex; flex-wrap: wrap; align-items: center; gap: 0 12px; margin-bottom: 4px; }
 h2 { margin: 0; font-size: 0.95rem; }
 p { margin: 0; font-size: 0.85rem; }
-.zoom-buttons { display: flex; margin-inline-start: auto; }
+.zoom-buttons { display: flex; }
 ol, li { margin: 0; padding: 0; list-style: none; }
 
 .ticks { position: relative; height: 1.3rem; color: var(--muted-foreground); font-size: 0.75rem; }
@@ -26,5 +26,6 @@ ol, li { margin: 0; padding: 0; list-style: none; }
 @media (max-width: 700px) {
   .ticks li:nth-child(even), .ticks .last { display: none; }
   #line-range { order: 1; width: 100%; }
+  .zoom-buttons { margin-inline-start: auto; }
   #overview { height: 18px; }
 }

@@ -4,6 +4,7 @@ import icons { Icon }
 import ../drawing/bars { column_size }
 import ../drawing/stretch { Stretch }
 import ../state/line_camera
+import ./locator { Locator }
 import ./plot { Plot, percent }
 
 pub view NumberLine() {
@@ -16,6 +17,7 @@ pub view NumberLine() {
         "Sectors {@view.shown().start.with_commas()} to {(@view.shown().end - 1).with_commas()}, "
         "{column_size(@view).with_commas()} to a bar"
       </p>
+      <Locator/>
       <div class="zoom-buttons">
         <button
           class="ghost icon small"

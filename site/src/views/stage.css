@@ -44,6 +44,22 @@
   overflow: clip;
 }
 
+#readout {
+  position: absolute;
+  top: 6px;
+  left: 6px;
+  margin: 0;
+  padding: 4px 8px;
+  border-radius: 6px;
+  background: rgb(11 14 20 / 0.85);
+  color: var(--muted-foreground);
+  font-size: 0.78rem;
+  line-height: 1.35;
+  pointer-events: none;
+}
+
+#readout b { display: block; color: var(--foreground); }
+
 @media (max-width: 700px) {
   .stage { flex-direction: column; }
   .surfaces { flex-direction: row; border-inline-end: 0; }

@@ -1,6 +1,7 @@
 // The middle of the page: a thumbnail for each surface, and the one that's chosen.
 import widgets/tabs
 import ../drawing/paths { Marks }
+import ../drawing/words { defect_name, place_text }
 import ../state/camera
 import ../state/drive
 import ../state/picking
@@ -21,8 +22,23 @@ pub view Stage() {
     >
       view label(surface) { <Thumbnail surface={surface}/> }
     </tabs.Tabs>
-    <tabs.Panel id="surfaces" class="turntable"><Platter/></tabs.Panel>
+    <tabs.Panel id="surfaces" class="turntable"><Platter/><Readout/></tabs.Panel>
   </section>
+}
+
+// Says which sector the pointer is on, in either picture.
+view Readout() {
+  if picking.hovered is some(sector) {
+    <p id="readout">
+      <b>
+        "Sector {sector.with_commas()}"
+        if drive.survey.owners.get(sector) is some(index) {
+          " · {defect_name(drive.survey.defects[index].shape, index)}"
+        }
+      </b>
+      " {place_text(drive.layout, sector)}"
+    </p>
+  }
 }
 
 view Thumbnail(surface: Int) {
