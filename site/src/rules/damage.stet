@@ -1,14 +1,11 @@
 // Turns marks on a platter into the sectors that they spoil.
-import math
-import ./geometry { Point, Polar, place_under, track_pitch }
+import ./geometry { Point, Polar, mix, place_under, shortest_sector, track_pitch }
 import ./layout { Layout }
 
 // The sectors that a line through these points passes over, in that order. A part of the line
 // that's off the tracks spoils nothing.
 pub fn sectors_along(layout: Layout, surface: Int, path: [Point]) -> List<Int> {
-  // No sector is shorter than it would be if the fullest track were at the hub.
-  shortest_sector = math.tau * geometry.hub_radius / F64(layout.sectors_on(0))
-  stride = min(track_pitch(layout), shortest_sector) / 3.0
+  stride = min(track_pitch(layout), shortest_sector(layout)) / 3.0
   var found = Set<Int>()
   for i, to in path {
     from = path[max(i - 1, 0)]
@@ -36,8 +33,8 @@ pub fn bowed_path(from: Point, to: Point, bow: F64) -> List<Point> {
 pub fn spiral_path(from: Polar, to: Polar) -> List<Point> {
   List.filled_by(401, i => {
     share = F64(i) / 400.0
-    radius = geometry.mix(from.radius, to.radius, share)
-    Polar { radius, turn: geometry.mix(from.turn, to.turn, share) }.point()
+    radius = mix(from.radius, to.radius, share)
+    Polar { radius, turn: mix(from.turn, to.turn, share) }.point()
   })
 }
 

@@ -33,6 +33,14 @@ pub fn track_pitch(layout: Layout) -> F64 { (rim_radius - hub_radius) / F64(layo
 // A whole number gives that track's outer edge.
 pub fn radius_at(layout: Layout, track: F64) -> F64 { rim_radius - track * track_pitch(layout) }
 
+// The track at a radius, or the nearest to it.
+pub fn track_at(layout: Layout, radius: F64) -> Int {
+  ((rim_radius - radius) / track_pitch(layout)).floor().to_int_clamped(0, layout.track_count() - 1)
+}
+
+// No sector is shorter than it would be if the fullest track were at the hub.
+pub fn shortest_sector(layout: Layout) -> F64 { tau * hub_radius / F64(layout.sectors_on(0)) }
+
 // The angle at which a sector begins, or with a `share` of 1, at which it ends.
 pub fn turn_at(layout: Layout, place: Place, share: F64) -> F64 {
   (F64(place.position) + share) / F64(layout.sectors_on(place.track))

@@ -1,5 +1,5 @@
 // What a person has picked, and which errors that selects. Both pictures draw the same answer.
-import ./geometry { Point, middle_of, place_under, track_pitch }
+import ./geometry { Point, middle_of, place_under, track_at }
 import ./runs { Run }
 import ./sectors { Sectors }
 import ./survey { Survey }
@@ -49,14 +49,11 @@ pub fn snap_on_line(errors: Sectors, sector: Int, slack: Int) -> Int {
 // The nearest error within `slack` millimeters on a surface, or else the sector under the point.
 pub fn snap_on_platter(survey: Survey, surface: Int, point: Point, slack: F64) -> Int? {
   layout = survey.settings.layout
-  depth = geometry.rim_radius - point.polar().radius
-  track_at = [depth - slack, depth + slack].map(
-    it => (it / track_pitch(layout)).floor().to_int_clamped(0, layout.track_count() - 1)
-  )
-  var found = place_under(layout, surface, point.polar()).map(place => layout.sector_at(place))
+  spot = point.polar()
+  var found = place_under(layout, surface, spot).map(place => layout.sector_at(place))
   if found is some(sector) and survey.owners.has(sector) { return sector }
   var nearest = slack
-  for track in track_at[0]..=track_at[1] {
+  for track in track_at(layout, spot.radius + slack)..=track_at(layout, spot.radius - slack) {
     for error in survey.errors.within(layout.lap(surface, track)).numbers {
       distance = middle_of(layout, layout.place_of(error)).point().distance_to(point)
       if distance < nearest { (found, nearest) = (some(error), distance) }

@@ -15,6 +15,8 @@ pub live surface = min(@wanted_surface, drive.layout.surfaces - 1)
 pub live scale = @zoom.scale
 pub live center = Point { x: (@zoom.x - 0.5) * picture_size, y: (@zoom.y - 0.5) * picture_size }
 
+pub live is_on_the_hub = @scale >= 4.0 and @center.distance_to(Point { x: 0.0, y: 0.0 }) < 0.01
+
 // Far enough to see single sectors, unless the tracks are very fine.
 live most_scale = (5.0 / track_pitch(drive.layout)).clamp(8.0, 200.0)
 
@@ -41,7 +43,7 @@ pub fn frame(places: [Place]) {
     high = Point { x: max(high.x, point.x), y: max(high.y, point.y) }
   }
 
-  size = max(high.x - low.x, high.y - low.y) * 1.4 + 1.0
+  size = max(high.x - low.x, high.y - low.y) * 1.4 + 3.0
   look_at(low.toward(high, 0.5), picture_size / size)
 }
 

@@ -1,5 +1,7 @@
 // The one selection that the number line, the platters and the list all share.
 import ../drawing/paths { marks_by_surface }
+import ../rules/geometry { middle_of }
+import ../rules/layout { Place }
 import ../rules/runs { Run }
 import ../rules/selection { Pick, selection_of }
 import ./camera
@@ -63,4 +65,22 @@ pub fn zoom_to_selection() {
   }
 
   camera.frame(places.filter(place => place.surface == camera.surface))
+}
+
+// The buttons and keys zoom in on the very middle, where there's only the hub. This turns them to
+// the selection, or else to the surface's longest defect.
+task steer_off_the_hub {
+  run while camera.is_on_the_hub
+
+  longest = drive.survey.defects.first_where(defect => defect.surface == camera.surface)
+  chosen = @current.cursor().map(sector => drive.layout.place_of(sector))
+  place = if chosen is some(it) and it.surface == camera.surface {
+    it
+  } else if longest is some(defect) {
+    drive.layout.place_of(defect.errors[defect.errors.size / 2])
+  } else {
+    Place { surface: camera.surface, track: drive.layout.track_count() / 2, position: 0 }
+  }
+
+  camera.look_at(middle_of(drive.layout, place).point(), camera.scale)
 }

@@ -9,7 +9,7 @@
 
 .platter :global(.zoomable-frame) { overflow: visible; }
 
-#platter { display: block; width: 100%; height: 100%; fill: none; }
+#platter { display: block; width: 100%; height: 100%; fill: none; cursor: crosshair; user-select: none; }
 
 /* --hair is about one pixel, however far the picture is zoomed in. */
 .margins { stroke: var(--margin); opacity: 0.32; }
@@ -22,6 +22,6 @@
 .dimmed { opacity: 0.45; }
 .selected .beads { stroke-width: calc(var(--hair) * 4); }
 .selected .kind-spot .beads { stroke-width: calc(var(--hair) * 6); }
+#platter.close .beads { display: none; }
 .range { stroke: rgb(130 160 255 / 0.22); }
-.hover { stroke: rgb(255 255 255 / 0.55); }
-.cursor { stroke: white; stroke-width: 1.6; }
+.grid { stroke: rgb(8 10 16 / 0.55); stroke-width: var(--hair); }

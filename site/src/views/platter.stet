@@ -1,11 +1,13 @@
 // One surface, with its errors where they really lie.
+import ../drawing/close_up { grid_path, shows_sectors }
 import ../drawing/paths { Marks, runs_path }
-import ../rules/geometry { Point, middle_of, track_pitch }
+import ../rules/geometry { Point, track_pitch }
 import ../rules/selection { snap_on_platter }
 import ../state/camera { picture_size }
 import ../state/drive
 import ../state/picking
-import ./disc { Disc, Upright }
+import ./callouts { Callouts }
+import ./disc { Disc }
 
 // How far from an error the pointer may be, in pixels, and still mean it.
 const mouse_slack = 9.0
@@ -59,6 +61,10 @@ fn end_press() {
 pub view Platter() {
   live margins = runs_path(drive.layout, camera.surface, drive.survey.spares.runs)
 
+  // The stage may be much wider than the frame, so the grid goes on well past that.
+  live grid =
+    grid_path(drive.layout, camera.center.polar(), 1.2 * picture_size / camera.scale, camera.scale)
+
   <camera.Lens
     class="platter"
     on.pointermove={follow_press(event)}
@@ -70,6 +76,7 @@ pub view Platter() {
       viewBox="{-picture_size / 2.0} {-picture_size / 2.0} {picture_size} {picture_size}"
       role="img"
       aria-label="The errors on surface {camera.surface}"
+      class.close={shows_sectors(drive.layout, camera.scale)}
       style.--hair="{0.2 / camera.scale}px"
       on.pointerdown={begin_press(event)}
       on.pointermove={picking.hover(sector_under(event))}
@@ -88,8 +95,8 @@ pub view Platter() {
         <Errors marks={drive.marks[camera.surface]}/>
       </g>
       <g class="selected"><Errors marks={picking.marks[camera.surface]}/></g>
-      <Ring class="hover" sector={picking.hovered}/>
-      <Ring class="cursor" sector={picking.current.cursor()}/>
+      <path class="grid" d={@grid}/>
+      <Callouts/>
     </svg>
   </camera.Lens>
 }
@@ -100,17 +107,5 @@ view Errors(marks: [Marks]) {
       <path class="beads" d={layer.path}/>
       <path class="cells" d={layer.path} stroke-width={@pitch}/>
     </g>
-  }
-}
-
-// Rings a sector, if it's on the surface that's on show.
-view Ring(sector: Int?, ...circle) {
-  if sector is some(number) and drive.layout.place_of(number).surface == camera.surface {
-    <Upright
-      at={middle_of(drive.layout, drive.layout.place_of(number)).point()}
-      scale={camera.scale}
-    >
-      <circle r="7" .../>
-    </Upright>
   }
 }

@@ -60,6 +60,8 @@
 
 #readout b { display: block; color: var(--foreground); }
 
+.swatch { color: var(--margin); font-weight: 600; }
+
 @media (max-width: 700px) {
   .stage { flex-direction: column; }
   .surfaces { flex-direction: row; border-inline-end: 0; }

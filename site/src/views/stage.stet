@@ -1,5 +1,6 @@
 // The middle of the page: a thumbnail for each surface, and the one that's chosen.
 import widgets/tabs
+import ../drawing/close_up { shows_sectors }
 import ../drawing/paths { Marks }
 import ../drawing/words { defect_name, place_text }
 import ../state/camera
@@ -26,7 +27,7 @@ pub view Stage() {
   </section>
 }
 
-// Says which sector the pointer is on, in either picture.
+// Says which sector the pointer is on, in either picture, or else explains a close view.
 view Readout() {
   if picking.hovered is some(sector) {
     <p id="readout">
@@ -38,6 +39,8 @@ view Readout() {
       </b>
       " {place_text(drive.layout, sector)}"
     </p>
+  } else if shows_sectors(drive.layout, camera.scale) {
+    <p id="readout">"Each cell is a sector. " <span class="swatch">"Violet"</span>" is a safety margin."</p>
   }
 }
 
