@@ -5,6 +5,7 @@ import ./camera
 import ./drive
 import ./line_camera
 import ./picking
+import ./winding
 
 pub fn open_list(name: Str, errors: Sectors) {
   drive.load(name, errors)
@@ -19,6 +20,7 @@ pub fn open_sample(sample: Sample) {
 // A new drive is seen whole, on the surface that has its longest defect.
 fn look_afresh() {
   picking.clear()
+  winding.skip_to_platter()
   line_camera.show_all()
   camera.show_all()
   camera.show_surface(drive.survey.defects.first()?.surface else 0)

@@ -7,6 +7,7 @@ import ../rules/selection { Pick, selection_of }
 import ./camera
 import ./drive
 import ./line_camera
+import ./winding
 
 pub var pick = Pick.nothing
 var pointed: Int? = none
@@ -56,6 +57,7 @@ pub fn zoom_to_selection() {
     :defect(_, _) => Run { start: numbers[0], end: numbers[numbers.size - 1] + 1 }
   }
 
+  winding.skip_to_platter()
   line_camera.show_run(run)
 
   // A range may have errors on several surfaces. The one on show stays if it has any.

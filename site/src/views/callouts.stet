@@ -25,7 +25,11 @@ pub view Callouts() {
     <Upright at={beyond_start(shape.spine, 2.6 / camera.scale)} scale={camera.scale}>
       <g
         class="tag kind-{shape.kind.name}"
-        class.faint={picking.is_dimming and not picking.defects.has(index)} on.pointerdown={event.stop_propagation(); picking.pick_defect(index)}
+        class.faint={picking.is_dimming and not picking.defects.has(index)}
+        on.pointerdown={
+          event.stop_propagation()
+          picking.pick_defect(index)
+        }
       >
         <circle r="8.5"/>
         <text>"{index + 1}"</text>

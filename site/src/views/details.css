@@ -7,7 +7,7 @@ h2 { margin: 0 auto 0 0; font-size: 1.1rem; }
 .badge { vertical-align: 2px; }
 
 p { margin: 0; color: var(--muted-foreground); font-size: 0.85rem; line-height: 1.45; }
-h2 + p { font-size: 0.95rem; }
+header + p { font-size: 0.95rem; }
 .hint { margin-top: auto; color: var(--foreground); font-size: 0.95rem; }
 
 dl { display: grid; grid-template-columns: 1fr 1fr 1.25fr; gap: 4px 8px; margin: 0; }

@@ -6,6 +6,7 @@ import ../rules/runs { Run }
 import ../rules/survey { Defect }
 import ../state/drive
 import ../state/picking
+import ../state/winding
 
 pub view Details() {
   <section id="details" class="panel" aria-label="Selection">
@@ -21,7 +22,12 @@ pub view Details() {
 }
 
 view Welcome() {
-  <h2>"One list, two pictures"</h2>
+  <header>
+    <h2>"One list, two pictures"</h2>
+    <button class="small" on.click={winding.demonstrate()}>
+      <Icon name={icons.play}/>"Watch it wrap"
+    </button>
+  </header>
   <p>
     "A scratch spoils a sector or two on each track, and those are thousands of numbers apart. "
     "On the line they look like noise. On the platter they join up."

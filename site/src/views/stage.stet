@@ -6,7 +6,9 @@ import ../drawing/words { defect_name, place_text }
 import ../state/camera
 import ../state/drive
 import ../state/picking
+import ../state/winding
 import ./platter { Platter }
+import ./unwrapped { FormSwitch, Unwrapped }
 
 pub view Stage() {
   live surfaces = List.filled_by(drive.layout.surfaces, surface => Int(surface))
@@ -23,7 +25,9 @@ pub view Stage() {
     >
       view label(surface) { <Thumbnail surface={surface}/> }
     </tabs.Tabs>
-    <tabs.Panel id="surfaces" class="turntable"><Platter/><Readout/></tabs.Panel>
+    <tabs.Panel id="surfaces" class="turntable">
+      if winding.is_platter { <Platter/><Readout/> } else { <Unwrapped/> } <FormSwitch/>
+    </tabs.Panel>
   </section>
 }
 
@@ -40,7 +44,9 @@ view Readout() {
       " {place_text(drive.layout, sector)}"
     </p>
   } else if shows_sectors(drive.layout, camera.scale) {
-    <p id="readout">"Each cell is a sector. " <span class="swatch">"Violet"</span>" is a safety margin."</p>
+    <p id="readout">
+      "Each cell is a sector. " <span class="swatch">"Violet"</span>" is a safety margin."
+    </p>
   }
 }
 

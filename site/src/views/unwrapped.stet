@@ -1,0 +1,58 @@
+// A surface on its way between being a line and being a platter.
+import ../drawing/wrapping { Form, dots_path, thinned, tracks_path }
+import ../rules/layout { Place }
+import ../rules/sectors { Sectors }
+import ../rules/shape { Kind }
+import ../state/camera { picture_size }
+import ../state/drive
+import ../state/picking
+import ../state/winding
+import ./disc { Disc }
+
+pub view FormSwitch() {
+  <div class="segmented" role="group" aria-label="Show the surface as">
+    for form in Form.all {
+      <button class="small" aria-pressed={winding.form == form} on.click={winding.turn_into(form)}>
+        {form.label}
+      </button>
+    }
+  </div>
+}
+
+pub view Unwrapped() {
+  <svg
+    id="unwrapped"
+    viewBox="{-picture_size / 2.0} {-picture_size / 2.0} {picture_size} {picture_size}"
+    role="img"
+    aria-label="Surface {camera.surface}, unwrapped"
+  >
+    <g opacity={((winding.progress - 1.96) * 25.0).clamp(0.0, 1.0)}>
+      <Disc layout={drive.layout} scale={1.0}/>
+    </g>
+    <path class="tracks" d={tracks_path(drive.layout, camera.surface, winding.progress)}/>
+    for kind in Kind.all {
+      <g class="kind-{kind.name}">
+        <Dots
+          class="all"
+          class.dimmed={picking.is_dimming}
+          places={places_of(drive.survey.errors, kind)}
+        />
+        <Dots class="selected" places={places_of(picking.errors, kind)}/>
+      </g>
+    }
+  </svg>
+  <p id="caption" role="status">{winding.form.caption}</p>
+}
+
+view Dots(places: [Place], ...path) {
+  <path d={dots_path(drive.layout, places, winding.progress)} .../>
+}
+
+fn places_of(errors: Sectors, kind: Kind) -> List<Place> {
+  wanted = errors.numbers.filter(error => {
+    defect = drive.survey.defects[drive.survey.owners[error]]
+    defect.surface == camera.surface and defect.shape.kind == kind
+  })
+
+  thinned(wanted).map(error => drive.layout.place_of(error))
+}
