@@ -1,3 +1,4 @@
+import widgets/toasts
 import widgets/tooltips
 import ./views/defects { Defects }
 import ./views/details { Details }
@@ -15,6 +16,7 @@ view Page() {
     <Stage/>
     <NumberLine/>
     <div class="findings"><Details/><Defects/></div>
+    <toasts.ToastList/>
     <tooltips.Tooltips/>
   </main>
 }

@@ -3,7 +3,7 @@
 import math { tau }
 import ../rules/geometry { Point, Polar, mix, radius_at, shortest_sector, track_at, track_pitch }
 import ../rules/layout { Layout }
-import ./paths { arc_path, coordinates }
+import ./paths { arc_path, coordinates, line_path }
 
 // Lines are left out if they'd be closer than this, in millimeters of the picture at its first
 // size.
@@ -67,7 +67,7 @@ pub fn spine_path(spine: [Polar]) -> Text {
     }
   }
 
-  "M{points.map(point => coordinates(point)).join("L")}"
+  line_path(points)
 }
 
 // A point that's `distance` past the start of a spine, where a label hides none of the defect.

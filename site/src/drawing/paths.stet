@@ -11,6 +11,8 @@ pub data Marks { key kind: Kind, path: Text }
 
 pub fn coordinates(point: Point) -> Text { "{point.x.round_to(4)} {point.y.round_to(4)}" }
 
+pub fn line_path(points: [Point]) -> Text { "M{points.map(point => coordinates(point)).join("L")}" }
+
 // One arc of a path can't close a circle, so this goes a quarter turn at most at a time.
 pub fn arc_path(radius: F64, from: F64, to: F64) -> Text {
   var path = "M{coordinates(Polar { radius, turn: from }.point())}"

@@ -25,3 +25,6 @@
 #platter.close .beads { display: none; }
 .range { stroke: rgb(130 160 255 / 0.22); }
 .grid { stroke: rgb(8 10 16 / 0.55); stroke-width: var(--hair); }
+
+.pad { pointer-events: all; cursor: cell; }
+.stroke { stroke: white; stroke-width: calc(var(--hair) * 2); stroke-linejoin: round; }

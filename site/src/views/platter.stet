@@ -1,11 +1,12 @@
 // One surface, with its errors where they really lie.
 import ../drawing/close_up { grid_path, shows_sectors }
-import ../drawing/paths { Marks, runs_path }
+import ../drawing/paths { Marks, line_path, runs_path }
 import ../rules/geometry { Point, track_pitch }
 import ../rules/selection { snap_on_platter }
 import ../state/camera { picture_size }
 import ../state/drive
 import ../state/picking
+import ../state/scribe
 import ./callouts { Callouts }
 import ./disc { Disc }
 
@@ -97,6 +98,7 @@ pub view Platter() {
       <g class="selected"><Errors marks={picking.marks[camera.surface]}/></g>
       <path class="grid" d={@grid}/>
       <Callouts/>
+      if scribe.is_in_hand { <ScratchPad/> }
     </svg>
   </camera.Lens>
 }
@@ -108,4 +110,24 @@ view Errors(marks: [Marks]) {
       <path class="cells" d={layer.path} stroke-width={@pitch}/>
     </g>
   }
+}
+
+// Covers the picture, and keeps its presses from the lens, which would take them for a drag.
+view ScratchPad() {
+  if scribe.stroke is some(stroke) { <path class="stroke" d={line_path(stroke.points)}/> }
+  <rect
+    class="pad"
+    x={-picture_size / 2.0}
+    y={-picture_size / 2.0}
+    width={picture_size}
+    height={picture_size}
+    on.pointerdown={
+      event.stop_propagation()
+      if event.button == 0 { scribe.begin(event.id, point_of(event)) }
+    }
+    on.pointermove={scribe.extend(event.id, point_of(event))}
+    on.pointerup={scribe.finish()}
+    on.pointercancel={scribe.cancel()}
+    on.dblclick={event.stop_propagation()}
+  />
 }

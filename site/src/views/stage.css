@@ -44,10 +44,14 @@
   overflow: clip;
 }
 
+.scribe { position: absolute; top: 8px; right: 8px; }
+.scribe[aria-pressed="true"] { background: #ff6f5e; color: var(--well); }
+
 #readout {
   position: absolute;
   top: 6px;
   left: 6px;
+  max-width: calc(100% - 8rem);
   margin: 0;
   padding: 4px 8px;
   border-radius: 6px;

@@ -1,4 +1,5 @@
 // The middle of the page: a thumbnail for each surface, and the one that's chosen.
+import icons { Icon }
 import widgets/tabs
 import ../drawing/close_up { shows_sectors }
 import ../drawing/paths { Marks }
@@ -6,6 +7,7 @@ import ../drawing/words { defect_name, place_text }
 import ../state/camera
 import ../state/drive
 import ../state/picking
+import ../state/scribe
 import ../state/winding
 import ./platter { Platter }
 import ./unwrapped { FormSwitch, Unwrapped }
@@ -27,8 +29,15 @@ pub view Stage() {
     </tabs.Tabs>
     <tabs.Panel id="surfaces" class="turntable">
       if winding.is_platter { <Platter/><Readout/> } else { <Unwrapped/> } <FormSwitch/>
+      if winding.is_platter { <ScribeButton/> }
     </tabs.Panel>
   </section>
+}
+
+view ScribeButton() {
+  <button class="small scribe" aria-pressed={scribe.is_in_hand} data-tip="Drag on the platter to add errors" on.click={scribe.toggle()}>
+    <Icon name={icons.pencil_line}/>"Scratch it"
+  </button>
 }
 
 // Says which sector the pointer is on, in either picture, or else explains a close view.

@@ -1,0 +1,47 @@
+import test_tabs { BrowserTab, css }
+import ../helpers { click_at, load, open_known_drive, text_of }
+
+with test_tabs
+
+// This goes down one position of tracks 9 to 36, at the left of the platter.
+fn start_stroke(tab: BrowserTab) {
+  tab.point_at(css("#platter"), -44.97, -0.1)
+  tab.pointer_down()
+  tab.point_at(css("#platter"), -42.05, -0.1)
+}
+
+test "a stroke becomes a scratch that's selected, and one Undo takes it back" {
+  tab = open_known_drive()
+  tab.click("Scratch it")
+  start_stroke(tab)
+  expect text_of(tab, ".total") == "132 bad sectors" and tab.count(css(".stroke")) == 1
+  tab.pointer_up()
+  expect text_of(tab, "#details h2") == "Scratch 3" and text_of(tab, ".total") == "160 bad sectors"
+  expect text_of(tab, "#drive-name") == "Pasted list, scratched"
+
+  // The same stroke again spoils nothing new.
+  start_stroke(tab)
+  tab.pointer_up()
+  tab.click("Undo")
+  expect text_of(tab, ".total") == "132 bad sectors"
+    and text_of(tab, "#drive-name") == "Pasted list"
+}
+
+test "a stroke that's interrupted, or that misses the tracks, spoils nothing" {
+  tab = open_known_drive()
+  tab.click("Scratch it")
+  tab.finger_down(css("#platter"), -40.0, 0.0)
+  tab.finger_move(css("#platter"), -30.0, 0.0)
+  tab.cancel_touch()
+  click_at(tab, "#platter", 0.0, 0.0)
+  expect text_of(tab, ".total") == "132 bad sectors" and tab.count(css(".stroke")) == 0
+}
+
+test "a stroke that would make the list too long is refused" {
+  tab = open_known_drive()
+  load(tab, "800000-849999")
+  tab.click("Scratch it")
+  click_at(tab, "#platter", -44.0, 0.0)
+  expect tab.is_visible("That would make more than 50,000 errors.")
+  expect text_of(tab, ".total") == "50,000 bad sectors"
+}
