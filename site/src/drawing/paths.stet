@@ -46,9 +46,8 @@ pub fn runs_path(layout: Layout, surface: Int, runs: [Run]) -> Text {
   path
 }
 
-pub fn sectors_path(layout: Layout, surface: Int, sectors: [Int]) -> Text {
-  runs = sectors.map(sector => Run { start: sector, end: sector + 1 })
-  runs_path(layout, surface, RunSet.of(runs).runs)
+fn sectors_path(layout: Layout, surface: Int, sectors: [Int]) -> Text {
+  runs_path(layout, surface, RunSet.of_sectors(sectors).runs)
 }
 
 // Gives each surface a layer for each kind of defect, in which to draw these errors.

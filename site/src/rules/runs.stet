@@ -45,6 +45,10 @@ pub fn RunSet.of(runs: [Run]) -> RunSet {
   RunSet { runs: merged }
 }
 
+pub fn RunSet.of_sectors(sectors: [Int]) -> RunSet {
+  RunSet.of(sectors.map(sector => Run { start: sector, end: sector + 1 }))
+}
+
 pub fn RunSet.size(self) -> Int { @runs.sum(run => run.size()) }
 
 // The runs that have any sector of `wanted`.

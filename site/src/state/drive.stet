@@ -15,7 +15,8 @@ const undo_steps = 30
 // Each sample but the lucky dip is the same every time.
 const sample_seed = 7
 
-data Report { name: Text, errors: List<Int> } where errors.size <= max_errors
+// Saved text that breaks these limits is ignored.
+data Report { name: Text, errors: List<Int> } where errors.size <= max_errors, errors.all(error => 0 <= error < Int.max_value())
 Report is Json
 
 fn first_report() -> Report {

@@ -1,6 +1,7 @@
 // The bar along the top, and the dialogs that it opens.
 import icons { Icon }
 import widgets/menus
+import ../rules/exports { defects_csv, errors_list, spares_list }
 import ../rules/samples { Sample }
 import ../rules/sectors { Sectors }
 import ../state/commands
@@ -35,6 +36,7 @@ pub view Toolbar() {
       >
         <Icon name={icons.redo_2}/>
       </button>
+      <ExportMenu/>
       <SampleMenu/>
       <button class="primary" on.click={@open_sheet = :paste}>
         <Icon name={icons.clipboard_paste}/>"Paste errors"
@@ -62,6 +64,27 @@ view SampleMenu() {
     <hr/>
     <menus.MenuItem on.click={commands.open_list("Clean drive", Sectors.of([]))}>
       "Clean drive"
+    </menus.MenuItem>
+  </menus.Menu>
+}
+
+fn download(name: Str, content_type: Str, text: Str) {
+  Files.download(Files.from_bytes(name, content_type, text.bytes))
+}
+
+view ExportMenu() {
+  <menus.Menu class="ghost">
+    view label() { <Icon name={icons.download}/>"Export" }
+    <menus.MenuItem on.click={download("defects.csv", "text/csv", defects_csv(drive.survey))}>
+      "Defects, as CSV"
+    </menus.MenuItem>
+    <menus.MenuItem on.click={download("spares.txt", "text/plain", spares_list(drive.survey))}>
+      "Sectors to swap for spares"
+    </menus.MenuItem>
+    <menus.MenuItem
+      on.click={download("bad-sectors.txt", "text/plain", errors_list(drive.reported))}
+    >
+      "Bad sectors"
     </menus.MenuItem>
   </menus.Menu>
 }
