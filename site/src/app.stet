@@ -1,21 +1,33 @@
+// A drive test's bad sectors, shown on a number line and on the platters.
 import widgets/toasts
 import widgets/tooltips
+import ./state/drive
+import ./state/keys
+import ./state/sheets
 import ./views/defects { Defects }
 import ./views/details { Details }
-import ./views/layout_form { LayoutCard }
-import ./views/tuning { Tuning }
+import ./views/help { HelpDialog }
+import ./views/layout_form { LayoutCard, LayoutDialog }
 import ./views/line { NumberLine }
+import ./views/paste { PasteDialog }
 import ./views/stage { Stage }
 import ./views/summary { Summary }
 import ./views/toolbar { Toolbar }
+import ./views/tuning { Tuning }
 
 view Page() {
-  <main class="bench dark">
+  <main class="bench dark" on.keydown={keys.press(event)} on.paste={paste.take_up(event)}>
     <Toolbar/>
     <aside class="totals panel" aria-label="The drive"><Summary/><Tuning/><LayoutCard/></aside>
     <Stage/>
-    <NumberLine/>
     <div class="findings"><Details/><Defects/></div>
+    <NumberLine/>
+    match sheets.current {
+      some(:paste) => <PasteDialog on.close={sheets.close()}/>
+      some(:layout) => <LayoutDialog settings={drive.settings} on.close={sheets.close()}/>
+      some(:help) => <HelpDialog on.close={sheets.close()}/>
+      none => {}
+    }
     <toasts.ToastList/>
     <tooltips.Tooltips/>
   </main>

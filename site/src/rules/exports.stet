@@ -34,7 +34,12 @@ pub fn defects_csv(survey: Survey) -> Text {
 
 // Each sector that takes a spare is listed once.
 pub fn spares_list(survey: Survey) -> Text {
-  warning = if survey.strays > 0 { "# Incomplete: the layout has no place for {survey.strays} of the errors.\n" } else { "" }
+  warning = if survey.strays > 0 {
+    "# Incomplete: the layout has no place for {survey.strays} of the errors.\n"
+  } else {
+    ""
+  }
+
   "# Sectors to swap for spares: {survey.spare_count}\n{warning}{write_list(survey.spares.runs)}"
 }
 

@@ -16,7 +16,9 @@ const undo_steps = 30
 const sample_seed = 7
 
 // Saved text that breaks these limits is ignored.
-data Report { name: Text, errors: List<Int> } where errors.size <= max_errors, errors.all(error => 0 <= error < Int.max_value())
+data Report { name: Text, errors: List<Int> }
+  where errors.size <= max_errors, errors.all(error => 0 <= error < Int.max_value())
+
 Report is Json
 
 fn first_report() -> Report {

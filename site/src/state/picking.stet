@@ -48,6 +48,14 @@ pub fn pick_defect(index: Int) {
   pick_sector(members[members.size / 2])
 }
 
+// Goes on to the next defect, or with -1 back to the one before, and round at the ends.
+pub fn step(offset: Int) {
+  count = drive.survey.defects.size
+  if count == 0 { return }
+  index = if @current is :defect(at, _) { at + offset } else { min(offset, 0) }
+  pick_defect(index.floor_mod(count))
+}
+
 pub fn zoom_to_selection() {
   (layout, numbers) = (drive.layout, @errors.numbers)
   run = match @current {

@@ -3,16 +3,12 @@ import widgets/dialog
 import ../rules/layout { InnerSectors, Layout, SurfaceCount, ZoneCount, ZoneStep, ZoneWidth }
 import ../rules/survey { Pool, Settings }
 import ../state/drive
+import ../state/sheets
 
 pub view LayoutCard() {
-  var is_editing = false
-
   <section class="layout-card" aria-label="Layout">
     <p id="layout" class="muted">{summary_of(drive.layout)}</p>
-    <button class="small" on.click={@is_editing = true}>"Change the layout"</button>
-    if @is_editing {
-      <LayoutDialog settings={drive.settings} on.close={@is_editing = false}/>
-    }
+    <button class="small" on.click={sheets.open(:layout)}>"Change the layout"</button>
   </section>
 }
 
@@ -22,7 +18,7 @@ fn summary_of(layout: Layout) -> Text {
     + "{outer.with_commas()} sectors at the rim and {inner.with_commas()} at the hub."
 }
 
-view LayoutDialog(settings: Settings, on.close) {
+pub view LayoutDialog(settings: Settings, on.close) {
   var surfaces: SurfaceCount? = settings.layout.surfaces
   var zones: ZoneCount? = settings.layout.zones
   var tracks_per_zone: ZoneWidth? = settings.layout.tracks_per_zone

@@ -5,7 +5,9 @@ import widgets/dialog
 import ../rules/error_list { Problem, max_errors, read_list }
 import ../rules/runs { Run }
 import ../rules/sectors { Sectors }
+import ../state/commands
 import ../state/drive
+import ../state/sheets
 
 const pasted_name = "Pasted list"
 const problems_shown = 4
@@ -25,7 +27,15 @@ const example = """
 var draft = ""
 var draft_name: Text = pasted_name
 
-pub view PasteDialog(on.load: (Text, Sectors), on.close) {
+// Text that's pasted on the page itself opens the dialog, so that it's seen before it's loaded.
+pub fn take_up(event: TextEvent) {
+  if event.in_text_field or event.text.is_blank() or sheets.current is not none { return }
+  event.prevent_default()
+  (@draft, @draft_name) = (event.text, pasted_name)
+  sheets.open(:paste)
+}
+
+pub view PasteDialog(on.close) {
   var file_problem = ""
   live reading = read_list(@draft)
   live sectors = @reading.sectors()
@@ -46,8 +56,9 @@ pub view PasteDialog(on.load: (Text, Sectors), on.close) {
 
   fn load() {
     errors = @sectors else return
-    on.load((@draft_name, errors))
+    commands.open_list(@draft_name, errors)
     (@draft, @draft_name) = ("", pasted_name)
+    on.close()
   }
 
   <dialog.Dialog aria-labelledby="paste-title" class="paste" on.close={on.close()}>

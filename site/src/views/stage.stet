@@ -35,7 +35,12 @@ pub view Stage() {
 }
 
 view ScribeButton() {
-  <button class="small scribe" aria-pressed={scribe.is_in_hand} data-tip="Drag on the platter to add errors" on.click={scribe.toggle()}>
+  <button
+    class="small scribe"
+    aria-pressed={scribe.is_in_hand}
+    data-tip="Drag on the platter to add errors"
+    on.click={scribe.toggle()}
+  >
     <Icon name={icons.pencil_line}/>"Scratch it"
   </button>
 }

@@ -1,4 +1,4 @@
-// The bar along the top, and the dialogs that it opens.
+// The bar along the top.
 import icons { Icon }
 import widgets/menus
 import ../rules/exports { defects_csv, errors_list, spares_list }
@@ -6,11 +6,7 @@ import ../rules/samples { Sample }
 import ../rules/sectors { Sectors }
 import ../state/commands
 import ../state/drive
-import ./paste { PasteDialog }
-
-type Sheet = paste
-
-var open_sheet: Sheet? = none
+import ../state/sheets
 
 pub view Toolbar() {
   <header class="masthead">
@@ -36,23 +32,21 @@ pub view Toolbar() {
       >
         <Icon name={icons.redo_2}/>
       </button>
+      <button
+        class="ghost icon"
+        aria-label="Help"
+        data-tip="How it works"
+        on.click={sheets.open(:help)}
+      >
+        <Icon name={icons.circle_question_mark}/>
+      </button>
       <ExportMenu/>
       <SampleMenu/>
-      <button class="primary" on.click={@open_sheet = :paste}>
+      <button class="primary" on.click={sheets.open(:paste)}>
         <Icon name={icons.clipboard_paste}/>"Paste errors"
       </button>
     </div>
   </header>
-  match @open_sheet {
-    some(:paste) => <PasteDialog
-      on.load={
-        commands.open_list(value.0, value.1)
-        @open_sheet = none
-      }
-      on.close={@open_sheet = none}
-    />
-    none => {}
-  }
 }
 
 view SampleMenu() {

@@ -1,0 +1,35 @@
+// The keyboard's shortcuts.
+import widgets/shortcuts { Command, Listener }
+import ./drive
+import ./picking
+import ./scribe
+import ./sheets
+
+pub type Shortcut = next | previous | zoom | find | back_out | undo | redo | help
+
+pub const commands: List<Command<Shortcut>> = [
+  Command { id: :next, label: "Next defect", keys: "n" },
+  Command { id: :previous, label: "Previous defect", keys: "p" },
+  Command { id: :zoom, label: "Zoom to the selection", keys: "z" },
+  Command { id: :find, label: "Find a sector", keys: "/" },
+  Command { id: :back_out, label: "Stop scratching, or clear the selection", keys: "escape" },
+  Command { id: :undo, label: "Undo", keys: "mod+z" },
+  Command { id: :redo, label: "Redo", keys: "mod+shift+z" },
+  Command { id: :help, label: "Help", keys: "?" },
+]
+
+var listener = Listener()
+
+pub fn press(event: KeyEvent) {
+  shortcut = @listener.press(event, commands) else return
+  match shortcut {
+    :next => picking.step(1)
+    :previous => picking.step(-1)
+    :zoom => picking.zoom_to_selection()
+    :find => Window.focus("find")
+    :back_out => if scribe.is_in_hand { scribe.put_down() } else { picking.clear() }
+    :undo => drive.undo_load()
+    :redo => drive.redo_load()
+    :help => sheets.open(:help)
+  }
+}

@@ -1,0 +1,60 @@
+import test_tabs { css, role }
+import ../helpers { open_known_drive, text_of }
+
+with test_tabs
+
+test "N and P go round the defects, and Escape clears the selection" {
+  tab = open_known_drive()
+  tab.press("p")
+  expect text_of(tab, "#details h2") == "Spot 4"
+  tab.press("n")
+  tab.press("n")
+  expect text_of(tab, "#details h2") == "Scratch 2"
+  tab.press("z")
+  expect tab.is_enabled("Show all")
+  tab.press("escape")
+  expect text_of(tab, "#details h2") == "One list, two pictures"
+}
+
+test "the keys do no harm on a clean drive, and Ctrl+Z brings the errors back" {
+  tab = open_known_drive()
+  tab.click("Make up a drive")
+  tab.click("Clean drive")
+  for key in ["n", "p", "z", "ctrl+z"] { tab.press(key) }
+  expect text_of(tab, ".total") == "132 bad sectors"
+  tab.press("ctrl+shift+z")
+  expect text_of(tab, ".total") == "0 bad sectors"
+  tab.press("/")
+  expect tab.is_focused(css("#find")) and tab.value(css("#find")) == ""
+}
+
+test "Escape in the middle of a stroke spoils nothing" {
+  tab = open_known_drive()
+  tab.click("Scratch it")
+  tab.point_at(css("#platter"), -40.0, 0.0)
+  tab.pointer_down()
+  tab.point_at(css("#platter"), -30.0, 0.0)
+  tab.press("escape")
+  tab.pointer_up()
+  expect text_of(tab, ".total") == "132 bad sectors"
+    and tab.attribute(css(".scribe"), "aria-pressed") == "false"
+}
+
+test "Escape closes the help or a menu, and leaves the selection" {
+  tab = open_known_drive()
+  tab.click("Spot 3")
+  tab.press("?")
+  expect tab.has_text(role(:dialog), "Next defect")
+  tab.press("escape")
+  tab.click("Export")
+  tab.press("escape")
+  expect not tab.is_visible(role(:dialog)) and text_of(tab, "#details h2") == "Spot 3"
+}
+
+test "text that's pasted on the page opens for a look before it's loaded" {
+  tab = open_known_drive()
+  tab.paste(css("#find"), "17")
+  expect not tab.is_visible(role(:dialog))
+  tab.paste(css("h1"), "5-9")
+  expect tab.value("Sector numbers") == "5-9" and text_of(tab, ".total") == "132 bad sectors"
+}

@@ -1,0 +1,48 @@
+// Says how the page works things out, and how to get about in it.
+import widgets/dialog
+import widgets/shortcuts
+import ../rules/geometry { hub_radius, rim_radius }
+import ../rules/shape { arc_slimness, spot_length, spot_slimness }
+import ../state/keys
+
+pub view HelpDialog(on.close) {
+  <dialog.Dialog class="help" aria-labelledby="help-title" on.close={on.close()}>
+    <h2 id="help-title" tabindex="-1" autofocus>"How it works"</h2>
+    <div class="halves">
+      <div><Method/></div>
+      <div>
+        <h3>"Getting about"</h3>
+        <p>
+          "Scroll or pinch to zoom either picture. Drag the platter to move it. Drag along the line "
+          "to select, or with Shift to slide it. With the focus on a picture, the arrows, +, − and "
+          "0 move it too."
+        </p>
+        <shortcuts.Sheet commands={keys.commands}/>
+      </div>
+    </div>
+    <footer><button class="primary" on.click={on.close()}>"Close"</button></footer>
+  </dialog.Dialog>
+}
+
+view Method() {
+  <h3>"Defects"</h3>
+  <p>
+    "Two errors on one surface join if the gap between them is small enough, both in tracks and in "
+    "sectors. A defect is measured along the white line down its middle, on tracks that lie from "
+    "{hub_radius.to_fixed(0)} to {rim_radius.to_fixed(0)} mm from the spindle."
+  </p>
+  <p>
+    "A "
+    <b class="kind-spot">"spot"</b>
+    " is one sector, or under {spot_length.to_fixed(0)} mm long, or under "
+    "{spot_slimness.to_fixed(0)} times as long as it's wide. An " <b class="kind-arc">"arc"</b>
+    " goes at least {arc_slimness.to_fixed(0)} times as far along the tracks as across them. "
+    "Anything else is a " <b class="kind-scratch">"scratch"</b> "."
+  </p>
+  <h3>"Spares"</h3>
+  <p>
+    "Each bad sector takes a spare, and so does each sector in the " <b>"margin"</b>
+    " on every side of it. The list gives what a defect would need on its own. Where two defects' "
+    "margins overlap, the drive's total counts those sectors once."
+  </p>
+}
