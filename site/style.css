@@ -44,6 +44,7 @@
 
 #defects {
   --row-background: var(--card);
+  position: relative;
   flex: 1;
   min-height: 0;
   margin: 0;
@@ -54,5 +55,40 @@
   font-size: 0.85rem;
 }
 
+/* The columns share whatever width there is. */
+#defects table { width: 100% !important; min-width: 0 !important; }
+#defects :is(col, th) { width: auto !important; }
+#defects :is(col, th):first-child { width: 27% !important; }
+#defects :is(col, th):nth-child(2) { width: 19% !important; }
+#defects :is(col, th):nth-child(3) { width: 21% !important; }
+#defects :is(col, th):nth-child(4) { width: 15% !important; }
+#defects th:not([aria-sort$="ending"]) svg { display: none; }
 #defects :is(td, th) { height: 2.1rem; padding: 0 8px 0 0; }
 #defects :is(td, th):first-child { padding-inline-start: 12px; }
+
+/* On a tablet the totals go below, so that both pictures are still in sight at once. */
+@media (max-width: 1150px) {
+  .bench {
+    grid-template:
+      "masthead masthead" auto
+      "stage findings" clamp(24rem, 100dvh - 16rem, 52vw)
+      "line line" auto
+      "totals totals" auto
+      / minmax(0, 1fr) 25rem;
+    height: auto;
+  }
+
+  .totals { grid-template-columns: repeat(auto-fit, minmax(13rem, 1fr)); gap: 20px 28px; }
+  .totals > * { align-content: start; }
+  .totals > * + * { padding-top: 0; border-top: 0; }
+}
+
+@media (max-width: 880px) {
+  .bench { grid-template: "masthead" "stage" "line" "findings" "totals" / minmax(0, 1fr); }
+  .stage { height: min(80vw, 60dvh); }
+  #defects { flex: none; max-height: 19rem; }
+}
+
+@media (max-width: 700px) {
+  .stage { height: auto; }
+}

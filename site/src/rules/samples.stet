@@ -49,6 +49,7 @@ fn Workbench.crash_heads(edit self) {
   @rub(0, Polar { radius: 37.0, turn: 0.45 }, 0.13, 10.0)
   @rub(1, Polar { radius: 42.0, turn: 0.75 }, 0.4, 0.3)
   @rub(1, Polar { radius: 35.0, turn: 0.3 }, 0.18, 0.2)
+  @rub(2, Polar { radius: 44.0, turn: 0.2 }, 0.55, 0.5)
   @scatter(spots: 8, specks: 40)
 }
 

@@ -30,6 +30,8 @@ pub fn Settings.margin(self) -> Reach { Reach { tracks: @margin_tracks, sectors:
 // `spares` is what the defect would need if it were the only one.
 pub data Defect { surface: Int, errors: List<Int>, shape: Shape, spares: Int }
 
+pub fn Defect.middle_error(self) -> Int { @errors[@errors.size / 2] }
+
 // `errors` has those that are on the drive, and `strays` counts the others. The longest defect
 // comes first, and `owners` gives each error's defect by its index.
 pub data Survey {

@@ -43,10 +43,7 @@ pub fn pick_sector(sector: Int) {
   if not line_camera.stretch.shown().has(sector) { line_camera.center_on(F64(sector) + 0.5) }
 }
 
-pub fn pick_defect(index: Int) {
-  members = drive.survey.defects[index].errors
-  pick_sector(members[members.size / 2])
-}
+pub fn pick_defect(index: Int) { pick_sector(drive.survey.defects[index].middle_error()) }
 
 // Goes on to the next defect, or with -1 back to the one before, and round at the ends.
 pub fn step(offset: Int) {
@@ -82,15 +79,18 @@ pub fn zoom_to_selection() {
 task steer_off_the_hub {
   run while camera.is_on_the_hub
 
-  longest = drive.survey.defects.first_where(defect => defect.surface == camera.surface)
-  chosen = @current.cursor().map(sector => drive.layout.place_of(sector))
-  place = if chosen is some(it) and it.surface == camera.surface {
-    it
-  } else if longest is some(defect) {
-    drive.layout.place_of(defect.errors[defect.errors.size / 2])
-  } else {
-    Place { surface: camera.surface, track: drive.layout.track_count() / 2, position: 0 }
+  camera.look_at(middle_of(drive.layout, place_of_interest()).point(), camera.scale)
+}
+
+fn place_of_interest() -> Place {
+  (layout, surface) = (drive.layout, camera.surface)
+  if @current.cursor() is some(sector) and layout.place_of(sector).surface == surface {
+    return layout.place_of(sector)
   }
 
-  camera.look_at(middle_of(drive.layout, place).point(), camera.scale)
+  for defect in drive.survey.defects {
+    if defect.surface == surface { return layout.place_of(defect.middle_error()) }
+  }
+
+  Place { surface, track: layout.track_count() / 2, position: 0 }
 }

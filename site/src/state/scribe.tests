@@ -37,6 +37,16 @@ test "a stroke that's interrupted, or that misses the tracks, spoils nothing" {
   expect text_of(tab, ".total") == "132 bad sectors" and tab.count(css(".stroke")) == 0
 }
 
+test "a finger can scratch up and down without scrolling a phone's page" {
+  tab = open_known_drive()
+  tab.resize(390, 700)
+  tab.click("Scratch it")
+  tab.finger_down(css("#platter"), 1.0, 40.0)
+  tab.finger_move(css("#platter"), 1.0, 25.0)
+  tab.finger_up()
+  expect text_of(tab, ".kinds .kind-scratch") == "2 scratches"
+}
+
 test "a stroke that would make the list too long is refused" {
   tab = open_known_drive()
   load(tab, "800000-849999")

@@ -24,17 +24,19 @@ live rows = List.filled_by(drive.survey.defects.size, index => {
 
 pub view Defects() {
   live columns = [
-    data_table.column("kind", "Defect", width: 104),
-    data_table.column("surface", "Surface", width: 72),
-    data_table.column("length", "Length", width: 82),
-    data_table.column("errors", "Bad", width: 56),
-    data_table.column("spares", "Spares", width: 68),
+    data_table.column("kind", "Defect"),
+    data_table.column("surface", "Surface"),
+    data_table.column("length", "Length"),
+    data_table.column("errors", "Bad"),
+    data_table.column("spares", "Spares"),
   ]
   live table = data_table.table(@rows, row => "{row.index}", @columns, is_paged: false)
 
   task follow_selection {
     restart on picking.current
 
+    // In a narrow window the list is below the pictures, and the whole page would scroll to it.
+    if Window.matches_media("(max-width: 880px)") { return }
     if picking.current is :defect(index, _) { Window.reveal_row("defects", "{index}") }
   }
 

@@ -22,6 +22,13 @@ test "a row selects its defect, and a range marks the rows that it meets" {
   expect text_of(tab, ".row-link[aria-current]") == "Scratch 2 | Spot 3 | Spot 4"
 }
 
+test "the list scrolls to a defect that's picked elsewhere" {
+  tab = open_tab("/")
+  tab.press("p")
+  expect tab.bounding_box(css(".row-link[aria-current]"))
+    .overlaps(tab.bounding_box(css("#defects")))
+}
+
 test "a clean drive has no defects, and passes" {
   tab = open_tab("/")
   tab.click("Scratch 1")

@@ -24,7 +24,13 @@ pub view Details() {
 view Welcome() {
   <header>
     <h2>"One list, two pictures"</h2>
-    <button class="small" on.click={winding.demonstrate()}>
+    <button
+      class="small"
+      on.click={
+        winding.demonstrate()
+        Window.scroll_into_view("stage")
+      }
+    >
       <Icon name={icons.play}/>"Watch it wrap"
     </button>
   </header>
@@ -38,7 +44,13 @@ view Welcome() {
 view Heading(children: view()) {
   <header>
     <h2>children()</h2>
-    <button class="small" on.click={picking.zoom_to_selection()}>
+    <button
+      class="small"
+      on.click={
+        picking.zoom_to_selection()
+        Window.scroll_into_view("stage")
+      }
+    >
       <Icon name={icons.scan_search}/>"Zoom to it"
     </button>
     <button class="ghost icon small" aria-label="Clear the selection" on.click={picking.clear()}>

@@ -76,7 +76,7 @@ test "Undo brings back the list that a sample replaced, and it outlasts a reload
   tab = open_known_drive()
   tab.click("Make up a drive")
   tab.click("Head crash")
-  expect text_of(tab, ".kinds .kind-arc") == "5 arcs"
+  expect text_of(tab, ".kinds .kind-arc") == "6 arcs" and text_of(tab, "#verdict .badge") == "Fail"
   tab.click("Undo")
   tab.click("Redo")
   expect text_of(tab, "#drive-name") == "Head crash" and tab.is_disabled("Redo")

@@ -28,3 +28,4 @@
 
 .pad { pointer-events: all; cursor: cell; }
 .stroke { stroke: white; stroke-width: calc(var(--hair) * 2); stroke-linejoin: round; }
+#platter:has(.pad) { touch-action: none; }

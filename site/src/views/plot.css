@@ -18,6 +18,8 @@
   touch-action: pan-y;
 }
 
+#line:focus:not(:focus-visible) { outline: none; }
+
 .bars { fill: var(--kind); }
 .margins { fill: var(--margin); opacity: 0.55; }
 .dimmed { opacity: 0.28; }

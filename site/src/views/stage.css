@@ -69,5 +69,5 @@
 @media (max-width: 700px) {
   .stage { flex-direction: column; }
   .surfaces { flex-direction: row; border-inline-end: 0; }
-  .turntable { flex: none; aspect-ratio: 1; }
+  .turntable { flex: none; aspect-ratio: 1 / 1.25; }
 }

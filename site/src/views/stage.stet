@@ -15,7 +15,7 @@ import ./unwrapped { FormSwitch, Unwrapped }
 pub view Stage() {
   live surfaces = List.filled_by(drive.layout.surfaces, surface => Int(surface))
 
-  <section class="stage panel" aria-label="Platters">
+  <section id="stage" class="stage panel" aria-label="Platters">
     <tabs.Tabs
       id="surfaces"
       class="surfaces"

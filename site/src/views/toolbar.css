@@ -12,3 +12,12 @@ h1 { margin: 0; font-size: 1.15rem; }
 }
 
 .actions { display: flex; flex-wrap: wrap; gap: 6px; margin-inline-start: auto; }
+
+@media (max-width: 700px) {
+  h1 { font-size: 1rem; }
+  #drive-name { flex: 1; min-width: 4rem; font-size: 0.8rem; }
+  .actions { width: 100%; justify-content: space-between; gap: 2px; }
+  .actions :global(button:not(.icon)) { padding-inline: 8px; font-size: 0.85rem; }
+  .actions :global(button:not(.icon) svg) { display: none; }
+  .actions .icon { width: 1.9rem; min-width: 0; }
+}
