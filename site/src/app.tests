@@ -1,5 +1,5 @@
 import test_tabs { css, open_tab, role, wait }
-import ./helpers { click_at, text_of }
+import ./helpers { click_at, load, start_brush, text_of }
 
 with test_tabs
 
@@ -40,4 +40,17 @@ test "on a phone, picking a defect doesn't scroll the platter away" {
 test "random use breaks nothing" {
   set_time_limit(120s)
   open_tab("/").run_random_steps(60)
+}
+
+test "the longest list, with nearly every error a defect of its own, can be loaded and used" {
+  set_time_limit(120s)
+  tab = open_tab("/")
+  load(tab, List.filled_by(50_000, i => "{i * 17}").join("\n"))
+  expect text_of(tab, ".total") == "50,000 bad sectors"
+  tab.press("p")
+  tab.press("z")
+  start_brush(tab, 0.0, 999.0)
+  tab.pointer_up()
+  tab.type("Margin across", "0")
+  expect text_of(tab, ".ledger .sum dd") == "250,000"
 }

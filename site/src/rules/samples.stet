@@ -1,6 +1,7 @@
 // Made-up drives. The damage is drawn in millimeters, so it suits any layout.
 import random { Rng }
 import ./damage { bowed_path, sectors_along, spiral_path }
+import ./error_list { max_errors }
 import ./geometry { Point, Polar, hub_radius, mix, rim_radius }
 import ./layout { Layout }
 import ./sectors { Sectors }
@@ -24,6 +25,8 @@ pub fn make_up(sample: Sample, layout: Layout, seed: Int) -> Sectors {
     :surprise => bench.improvise()
   }
 
+  // On the very finest layouts, a lucky dip could spoil more sectors than the page can hold.
+  bench.errors.truncate(max_errors)
   Sectors.of(bench.errors)
 }
 
