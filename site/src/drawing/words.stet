@@ -1,6 +1,7 @@
 // How the page puts its measurements into words.
 import ../rules/layout { Layout }
-import ../rules/shape { Shape, Sweep }
+import ../rules/shape { Shape }
+import ../rules/sweep { Sweep }
 
 pub fn millimeters(length: F64) -> Text { "{length.to_fixed(if length < 1.0 { 2 } else { 1 })} mm" }
 

@@ -182,7 +182,7 @@ spec fn joins_only_chains(layout: Layout, errors: [Int], reach: Reach, sets: Uni
 }
 
 // The indexes of one error's neighbors.
-fn neighbors_of(layout: Layout, errors: Sectors, reach: Reach, index: Size) -> List<Int> {
+pub fn neighbors_of(layout: Layout, errors: Sectors, reach: Reach, index: Size) -> List<Int> {
   proved require are_on(layout, errors.numbers) and index < errors.size()
   spec numbers = errors.numbers
   claim every i in result { 0 <= i < numbers.size }

@@ -1,4 +1,5 @@
-import ./geometry { Point, place_under }
+import ./damage { sectors_along, spiral_path }
+import ./geometry { Point }
 
 // Its tracks are 26 / 240 mm apart, and track 0 has 1,200 sectors at a radius of 45.946 mm.
 const usual = Layout {}
@@ -15,18 +16,14 @@ fn block(first_track: Int, tracks: Int, first_position: Int, positions: Int) -> 
     }
   }
 
-  measure(usual, places)
+  shape_of(places.map(place => usual.sector_at(place)))
 }
 
-fn line(from: Point, to: Point) -> Shape {
-  var places = Set<Place>()
-  for step in 0..=2000 {
-    spot = from.toward(to, F64(step) / 2000.0).polar()
-    places.add(place_under(usual, 0, spot) else panic("the line leaves the tracks"))
-  }
-
-  measure(usual, places.keys())
+fn shape_of(errors: [Int]) -> Shape {
+  measure(usual, Sectors.of(errors), Reach { tracks: 3, sectors: 3 })
 }
+
+fn drawn(path: [Point]) -> List<Int> { sectors_along(usual, 0, path) }
 
 test "one error is a spot as long as its sector" {
   shape = block(0, 1, 7, 1)
@@ -82,14 +79,41 @@ test "a straight scratch has its true length, whichever way it's turned" (degree
   turn = F64(degrees) / 360.0
   from = Polar { radius: 44.0, turn }.point()
   to = Polar { radius: 24.0, turn: turn + F64(slant % 50) / 360.0 }.point()
-  shape = line(from, to)
+  shape = shape_of(drawn([from, to]))
 
   // Each end may be out by a sector, which is about a quarter of a millimeter.
   expect shape.kind == :scratch and shape.length.is_near(from.distance_to(to), 0.5)
 }
 
+test "a scratch that doubles back is measured there and back" {
+  // Each arm is 15.13 mm long, but for the last 3.4 mm they're under four sectors apart, and
+  // so the trail crosses over there.
+  arms = [Point { x: -2.0, y: -44.0 }, Point { x: 0.0, y: -29.0 }, Point { x: 2.0, y: -44.0 }]
+  shape = shape_of(drawn(arms))
+  expect shape.kind == :scratch and shape.length.is_near(23.5, 0.5) and shape.sweep.crosses_zero()
+}
+
+test "a scratch with a short branch is as long as its main line" {
+  main = drawn([Point { x: 22.0, y: 0.1 }, Point { x: 44.0, y: 0.1 }])
+  branch = drawn([Point { x: 33.0, y: 0.1 }, Point { x: 37.0, y: 5.0 }])
+  expect shape_of(main + branch).length.is_near(22.0, 0.5)
+}
+
+test "a spiral is measured through all its turns" {
+  path = spiral_path(Polar { radius: 42.0, turn: 0.3 }, Polar { radius: 38.0, turn: 2.8 })
+
+  // That's two and a half turns at a mean radius of 40 mm.
+  expect shape_of(drawn(path)).length.is_near(628.3, 1.0)
+}
+
+test "a ring with a twig is still measured all the way round" {
+  ring = drawn(spiral_path(Polar { radius: 30.0, turn: 0.0 }, Polar { radius: 30.0, turn: 1.0 }))
+  twig = drawn([Point { x: 30.0, y: 0.0 }, Point { x: 31.0, y: 4.0 }])
+  expect shape_of(ring + twig).length.is_near(188.5, 1.0)
+}
+
 test "any errors have a length" (layout: Layout, first: u32, more: List<u32>) {
   numbers = Set.of((more + [first]).map(number => Int(number) % layout.sector_count()))
-  shape = measure(layout, numbers.keys().map(number => layout.place_of(number)))
+  shape = measure(layout, Sectors.of(numbers.keys()), Reach { tracks: 1, sectors: 1 })
   expect shape.length.is_finite() and shape.length > 0.0 and 0.0 < shape.sweep.size <= 1.0
 }

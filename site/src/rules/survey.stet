@@ -125,7 +125,7 @@ fn defect_from(settings: Settings, errors: [Int]) -> Defect {
   Defect {
     surface: layout.place_of(errors[0]).surface,
     errors,
-    shape: measure(layout, errors.map(error => layout.place_of(error))),
+    shape: measure(layout, Sectors.of(errors), settings.reach()),
     spares: spares_for(layout, errors, settings.margin()).size(),
   }
 }

@@ -1,0 +1,70 @@
+// Draws a line down the middle of a defect, by cutting it into slices and joining their centers.
+import math { tau }
+import ./geometry { Polar }
+import ./sweep { Sweep }
+
+// The line has a corner about every this many millimeters.
+const slice_length = 2.0
+
+// `widest_split` is the widest gap that any slice has across it. If that's wide, the defect has
+// several strands there, and the line runs between them.
+pub data Spine { points: List<Polar>, widest_split: F64 }
+
+// For a defect that runs mostly from the rim toward the hub. Its split is in turns.
+pub fn radial_spine(middles: [Polar], inner: F64, outer: F64) -> Spine {
+  marks = middles.map(middle => Mark { main: middle.radius, side: middle.turn })
+  (line, widest_split) = middle_line(marks, inner, outer, outer - inner)
+  Spine { points: line.map(it => Polar { radius: it.main, turn: it.side }), widest_split }
+}
+
+// For one that runs mostly round the spindle, for `along` millimeters. Its split is in millimeters.
+pub fn circling_spine(middles: [Polar], sweep: Sweep, along: F64) -> Spine {
+  marks = middles.map(middle => Mark { main: middle.turn, side: middle.radius })
+  (line, widest_split) = middle_line(marks, sweep.start, sweep.start + sweep.size, along)
+  Spine { points: line.map(it => Polar { radius: it.side, turn: it.main }), widest_split }
+}
+
+// An error's two coordinates: the one in which the defect mostly runs, and the other.
+data Mark { main: F64, side: F64 }
+
+fn middle_line(marks: [Mark], from: F64, to: F64, length: F64) -> (List<Mark>, F64) {
+  count = (length / slice_length).ceil().to_int_clamped(1, 1000)
+  var slices = List.filled(count, List<Mark>())
+  for mark in marks {
+    share = (mark.main - from) / (to - from)
+    slices[(share * F64(count)).floor().to_int_clamped(0, count - 1)].push(mark)
+  }
+
+  slices.retain(slice => not slice.is_empty())
+  mains = marks.map(mark => mark.main)
+  var line: List<Mark> = [Mark { main: from, side: side_at(marks, mains.min() else from) }]
+  for slice in slices { line.push(center_of(slice)) }
+  line.push(Mark { main: to, side: side_at(marks, mains.max() else to) })
+  (line, slices.map(slice => split_of(slice)).max() else 0.0)
+}
+
+fn split_of(slice: [Mark]) -> F64 {
+  sides = slice.map(mark => mark.side).sorted_by(side => side)
+  List.filled_by(sides.size - 1, i => sides[i + 1] - sides[i]).max() else 0.0
+}
+
+fn side_at(marks: [Mark], main: F64) -> F64 {
+  center_of(marks.filter(mark => mark.main == main)).side
+}
+
+fn center_of(marks: [Mark]) -> Mark {
+  Mark { main: mean(marks.map(mark => mark.main)), side: mean(marks.map(mark => mark.side)) }
+}
+
+pub fn mean(numbers: [F64]) -> F64 { math.sum(numbers) / F64(numbers.size) }
+
+// Each step bends round the spindle, so a track's length comes out exactly.
+pub fn length_of(line: [Polar]) -> F64 {
+  var length = 0.0
+  for i in 1..line.size {
+    (a, b) = (line[i - 1], line[i])
+    length += (b.radius - a.radius).hypot((b.turn - a.turn) * tau * (a.radius + b.radius) / 2.0)
+  }
+
+  length
+}

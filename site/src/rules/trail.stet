@@ -1,0 +1,59 @@
+// Follows a defect from one end to the other, for one that forks, doubles back or winds round
+// more than once.
+import graph { Search, Step }
+import ./geometry { Polar, middle_of }
+import ./grouping { neighbors_of }
+import ./layout { Layout }
+import ./reach { Reach }
+import ./sectors { Sectors }
+
+// The trail has a corner about every this many millimeters, which irons out the sectors' zigzag.
+const spacing = 1.0
+
+// The way between the two errors that are furthest apart, going from neighbor to neighbor.
+pub fn longest_trail(layout: Layout, errors: Sectors, reach: Reach) -> List<Polar> {
+  proved require grouping.are_on(layout, errors.numbers)
+
+  middles = errors.numbers.map(error => middle_of(layout, layout.place_of(error)))
+
+  // Whichever error is furthest from the first must be at an end.
+  end = furthest_trail(layout, errors, reach, middles, 0).last() else 0
+  trail = furthest_trail(layout, errors, reach, middles, Size(end)).map(index => middles[index])
+  var corners: List<Polar> = [trail[0]]
+  for i, next in trail {
+    last = corners[corners.size - 1]
+    if i == trail.size - 1 or last.point().distance_to(next.point()) >= spacing {
+      // Angles count on over the zero angle, in whichever direction the trail goes.
+      corners.push(Polar { ..next, turn: next.turn - (next.turn - last.turn).round() })
+    }
+  }
+
+  corners
+}
+
+// The indexes of the errors on the shortest way from `start` to the one that's furthest from it.
+fn furthest_trail(
+  layout: Layout,
+  errors: Sectors,
+  reach: Reach,
+  middles: [Polar],
+  start: Size,
+) -> List<Int> {
+  proved require grouping.are_on(layout, errors.numbers)
+
+  points = middles.map(middle => middle.point())
+  var search = Search.new(errors.size()), furthest = start
+  search.start([Step { to: start, cost: 0 }])
+  while search.next() is some((index, _)) {
+    if index >= errors.size() { panic("the search has only the errors for nodes") }
+    furthest = index
+    for neighbor in neighbors_of(layout, errors, reach, index) {
+      micrometers =
+        (points[index].distance_to(points[neighbor]) * 1000.0).to_int_clamped(1, 100_000)
+      _ = search.relax(Step { to: neighbor, cost: u32(micrometers) })
+    }
+  }
+
+  way = search.paths.path(furthest) else panic("the search has been there")
+  way.nodes.map(node => Int(node))
+}
