@@ -1,9 +1,9 @@
 // All that the page works out from a list of errors: the defects, and the spares that they need.
 import json { Json }
 import ./grouping { are_neighbors, are_on, group_errors }
-import ./layout { Layout }
-import ./reach { Reach }
-import ./runs { Run, RunSet }
+import ./layout { Layout, Place, every_place_has_its_own_number }
+import ./reach { Reach, the_zero_angle_is_no_edge }
+import ./runs { Run, RunSet, covers }
 import ./sectors { Sectors }
 import ./shape { Kind, Shape, measure }
 import ./spares { needs_spare, spares_for }
@@ -52,6 +52,11 @@ pub fn survey_of(settings: Settings, reported: Sectors) -> Survey {
   }
 
   claim are_defects_of(settings, result.errors, result.defects)
+  claim every sector in 0..layout.sector_count() {
+    covers(result.spares.runs, sector)
+      == needs_spare(layout, result.errors.numbers, settings.margin(), sector)
+  }
+
   claim result.spare_count == range_list(0, layout.sector_count())
     .count(sector => needs_spare(layout, result.errors.numbers, settings.margin(), sector))
 
@@ -91,6 +96,30 @@ pub spec fn is_whole_on_one_surface(settings: Settings, errors: Sectors, defect:
         }
       }
     }
+}
+
+// Whatever the settings, the zero angle never parts a track's last sector from the first of that
+// track or of the next, even in another zone.
+pub proof fn stays_whole_over_zero(
+  settings: Settings,
+  errors: Sectors,
+  defect: Defect,
+  last: Place,
+  first: Place,
+) {
+  require are_on(settings.layout, errors.numbers)
+  require is_whole_on_one_surface(settings, errors, defect)
+  require settings.layout.has_place(last) and settings.layout.has_place(first)
+  require last.position == settings.layout.sectors_on(last.track) - 1 and first.position == 0
+  require last.surface == first.surface and (last.track - first.track).abs() <= 1
+  require errors.numbers.has(settings.layout.sector_at(last))
+  require errors.numbers.has(settings.layout.sector_at(first))
+  claim defect.errors.has(settings.layout.sector_at(last))
+    == defect.errors.has(settings.layout.sector_at(first))
+
+  every_place_has_its_own_number(settings.layout, last)
+  every_place_has_its_own_number(settings.layout, first)
+  the_zero_angle_is_no_edge(settings.layout, last, first, settings.reach())
 }
 
 fn find_defects(settings: Settings, errors: Sectors) -> List<Defect> {
