@@ -89,7 +89,6 @@ pub fn Layout.sector_at(self, place: Place) -> Int {
 
   zone = @zone_of(place.track)
   proof lies_in_its_zone(self, place)
-  proof zones_in_order(self, 0, zone)
   proof zones_in_order(self, zone + 1, @zones)
   @zone_start(zone) + @laps_before(place) * @sectors_on(place.track) + place.position
 }

@@ -34,6 +34,8 @@ proof fn numbers_differ(layout: Layout, a: Place, b: Place) {
   prove zone_a == zone_b
   lap_size = layout.sectors_on(a.track)
   digits_agree(lap_size, layout.laps_before(a), a.position, layout.laps_before(b), b.position)
+
+  // Equal laps then give the same track and surface, in the same way.
   width = layout.tracks_per_zone
   digits_agree(layout.surfaces, a.track % width, a.surface, b.track % width, b.surface)
 }

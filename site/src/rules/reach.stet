@@ -42,7 +42,6 @@ pub fn runs_near(layout: Layout, center: Place, reach: Reach) -> List<Run> {
   first_track = max(center.track - reach.tracks, 0)
   end_track = min(center.track + reach.tracks + 1, layout.track_count())
   for track in first_track..end_track {
-    invariant every run in runs { run.end <= layout.sector_count() }
     invariant every sector in 0..layout.sector_count() {
       covers(runs, sector)
         == (is_near(layout, center, layout.place_of(sector), reach)

@@ -28,6 +28,7 @@ pub fn RunSet.of(runs: [Run]) -> RunSet {
   sorted = runs.sorted_by(run => run.start)
   var merged = List<Run>()
   for at, run in sorted {
+    // Only the last run can meet the next, since the others ended before it began.
     invariant are_apart(merged)
     invariant every kept in merged {
       every next in sorted[at..] { kept.start <= next.start }

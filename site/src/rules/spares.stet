@@ -27,7 +27,6 @@ pub fn spares_for(layout: Layout, errors: [Int], margin: Reach) -> RunSet {
 
   var runs = List<Run>()
   for at, error in errors {
-    invariant every run in runs { run.end <= total }
     invariant every sector in 0..total {
       covers(runs, sector) == needs_spare(layout, errors[..at], margin, sector)
     }

@@ -117,6 +117,7 @@ pub proof fn stays_whole_over_zero(
   claim defect.errors.has(settings.layout.sector_at(last))
     == defect.errors.has(settings.layout.sector_at(first))
 
+  // Both numbers lead back to their places, which are neighbors.
   every_place_has_its_own_number(settings.layout, last)
   every_place_has_its_own_number(settings.layout, first)
   the_zero_angle_is_no_edge(settings.layout, last, first, settings.reach())
