@@ -31,6 +31,16 @@ test "a click on the line turns to the surface that its error is on" {
     and tab.count(css("#platter .cursor")) == 1
 }
 
+test "only the thumbnail of a defect's own surface lights it" {
+  tab = open_known_drive()
+  tab.click("Arc 1")
+  lit_arcs = List.filled_by(
+    4,
+    i => pieces(tab, ".surfaces [role=tab]:nth-child({i + 1}) .selected .kind-arc"),
+  )
+  expect lit_arcs == [0, 2, 0, 0]
+}
+
 test "a drag along the line, either way, selects the errors between its ends" {
   tab = open_known_drive()
 

@@ -1,5 +1,5 @@
 import test_tabs { css }
-import ../helpers { click_at, open_known_drive, start_brush, text_of }
+import ../helpers { click_at, open_known_drive, path_of, start_brush, text_of }
 
 with test_tabs
 
@@ -50,4 +50,20 @@ test "Zoom to it brings a defect up close in both pictures" {
   stage = tab.bounding_box(css(".turntable"))
   expect scratch.width > stage.width / 3.0
   expect stage.x < scratch.x and scratch.x + scratch.width < stage.x + stage.width
+}
+
+test "a range gives its ends, and the platter shades just those sectors" {
+  tab = open_known_drive()
+  tab.type(css("#find"), "96606")
+  tab.click("Zoom to it")
+
+  // The line now has 24 sectors from 96,594.5.
+  start_brush(tab, 250.0, 580.0)
+  tab.pointer_up()
+  expect text_of(tab, "#details h2") == "96,600 to 96,608"
+  expect text_of(tab, "#details p")
+    == "From surface 0, track 20, position 600 to surface 0, track 20, position 608."
+
+  // Track 20 is 43.779 mm out, and nine sectors are 2.7°.
+  expect path_of(tab, "#platter .range") == "M0 43.7792A43.7792 43.7792 0 0 1 -2.0623 43.7306"
 }

@@ -1,4 +1,4 @@
-import test_tabs { css }
+import test_tabs { BrowserTab, css }
 import ../helpers { open_known_drive, text_of }
 
 with test_tabs
@@ -35,4 +35,25 @@ test "the wheel zooms in, and the bar below slides the view" {
   tab.pointer_up()
   tab.point_at(css("#overview"), 900.0, 5.0)
   expect text_of(tab, "#line-range").starts_with("Sectors 0 to ")
+}
+
+// How far across the line an element begins, from 0 to 1.
+fn share_across(tab: BrowserTab, target: Str) -> F64 {
+  line = tab.bounding_box(css("#line"))
+  (tab.bounding_box(target).x - line.x) / line.width
+}
+
+test "labels and zones stand where their sectors are" {
+  tab = open_known_drive()
+  expect share_across(tab, css(".ticks li", text: "400,000")).is_near(400.0 / 864.0, 0.002)
+  expect share_across(tab, css(".bands li:nth-child(2)")).is_near(192.0 / 864.0, 0.002)
+}
+
+test "from close by the line names its tracks, and shades those of the surface on show" {
+  tab = open_known_drive()
+  tab.click("Arc 1")
+  tab.click("Zoom to it")
+  expect text_of(tab, ".bands .shaded") == "Track 10 · surface 1"
+  tab.click("Surface 2")
+  expect share_across(tab, css(".bands .shaded")).is_near(1290.0 / 1380.0, 0.002)
 }

@@ -10,6 +10,8 @@ test "pasted errors are counted, grouped and given their spares" {
   expect text_of(tab, ".kinds li") == "1 scratch | 1 arc | 2 spots"
   expect text_of(tab, ".ledger dd") == "502 | 3 | 499"
   expect text_of(tab, "#verdict") == "Pass 9,501 of 10,000 left"
+  share = tab.bounding_box(css(".gauge div")).width / tab.bounding_box(css(".gauge")).width
+  expect share.is_near(0.05, 0.001)
 }
 
 test "a new drive is shown whole, on the surface that has its longest defect" {
