@@ -35,6 +35,7 @@ test "a clean drive has no defects, and passes" {
   tab.click("Make up a drive")
   tab.click("Clean drive")
   expect tab.is_visible("There are no defects on this drive.")
+  expect text_of(tab, "#details .hint").starts_with("Paste some errors")
   expect text_of(tab, "#verdict") == "Pass 10,000 of 10,000 left"
   expect text_of(tab, "#details h2") == "One list, two pictures"
 }

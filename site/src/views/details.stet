@@ -38,7 +38,13 @@ view Welcome() {
     "A scratch spoils a sector or two on each track, and those are thousands of numbers apart. "
     "On the line they look like noise. On the platter they join up."
   </p>
-  <p class="hint">"Click a mark in either picture, or drag along the line."</p>
+  <p class="hint">
+    if drive.survey.defects.is_empty() {
+      "Paste some errors, or press “Scratch it” and draw."
+    } else {
+      "Click a mark in either picture, or drag along the line."
+    }
+  </p>
 }
 
 view Heading(children: view()) {

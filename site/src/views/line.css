@@ -10,6 +10,9 @@ ol, li { margin: 0; padding: 0; list-style: none; }
 .ticks li { position: absolute; padding: 1px 4px 0; box-shadow: inset 1px 0 #6b7a96; }
 .ticks .last { translate: -100%; box-shadow: inset -1px 0 #6b7a96; }
 
+/* Among many labels, one that's turned inward would run into the one before. */
+.ticks .last:nth-child(n + 7) { display: none; }
+
 #overview {
   position: relative;
   height: 10px;

@@ -31,10 +31,10 @@ view Spares() {
   <section id="spares" aria-label="Spares">
     <dl class="ledger">
       <div>
-        <dt>"Defects one by one"</dt>
+        <dt>"Defects' spares, added up"</dt>
         <dd>{(@survey.spare_count + @survey.overlap()).with_commas()}</dd>
       </div>
-      <div><dt>"Less overlaps"</dt><dd>{@survey.overlap().with_commas()}</dd></div>
+      <div><dt>"Less overlapping margins"</dt><dd>{@survey.overlap().with_commas()}</dd></div>
       <div class="sum"><dt>"Spares needed"</dt><dd>{@survey.spare_count.with_commas()}</dd></div>
     </dl>
     <div class="gauge" class.over={@survey.spare_count > @pool}>
