@@ -57,8 +57,8 @@ pub fn survey_of(settings: Settings, reported: Sectors) -> Survey {
       == needs_spare(layout, result.errors.numbers, settings.margin(), sector)
   }
 
-  claim result.spare_count == range_list(0, layout.sector_count())
-    .count(sector => needs_spare(layout, result.errors.numbers, settings.margin(), sector))
+  claim result.spare_count == spares_needed(settings, result.errors.numbers)
+  claim every defect in result.defects { defect.spares == spares_needed(settings, defect.errors) }
 
   errors = reported.within(Run { start: 0, end: settings.layout.sector_count() })
   defects = find_defects(settings, errors)
@@ -73,6 +73,12 @@ pub fn survey_of(settings: Settings, reported: Sectors) -> Survey {
     spare_count: spares.size(),
     spares,
   }
+}
+
+// Asks of each sector of the drive, once, whether it's in any of these errors' margins.
+pub spec fn spares_needed(settings: Settings, errors: [Int]) -> Int {
+  range_list(0, settings.layout.sector_count())
+    .count(sector => needs_spare(settings.layout, errors, settings.margin(), sector))
 }
 
 // Each error is in exactly one defect, which is on its surface and has all its neighbors.
@@ -126,6 +132,7 @@ pub proof fn stays_whole_over_zero(
 fn find_defects(settings: Settings, errors: Sectors) -> List<Defect> {
   proved require are_on(settings.layout, errors.numbers)
   claim are_defects_of(settings, errors, result)
+  claim every defect in result { defect.spares == spares_needed(settings, defect.errors) }
 
   groups = group_errors(settings.layout, errors, settings.reach())
   var defects = List<Defect>()
@@ -148,8 +155,7 @@ fn find_defects(settings: Settings, errors: Sectors) -> List<Defect> {
 fn defect_from(settings: Settings, errors: [Int]) -> Defect {
   proved require are_on(settings.layout, errors) and not errors.is_empty()
   claim result.errors == errors and result.surface == settings.layout.place_of(errors[0]).surface
-  claim result.spares == range_list(0, settings.layout.sector_count())
-    .count(sector => needs_spare(settings.layout, errors, settings.margin(), sector))
+  claim result.spares == spares_needed(settings, errors)
 
   layout = settings.layout
   Defect {
