@@ -1,6 +1,6 @@
 // All that the page works out from a list of errors: the defects, and the spares that they need.
 import json { Json }
-import ./grouping { are_neighbors, are_on, group_errors }
+import ./grouping { are_neighbors, are_on, group_errors, is_clean_cut }
 import ./layout { Layout, Place, every_place_has_its_own_number }
 import ./reach { Reach, the_zero_angle_is_no_edge }
 import ./runs { Run, RunSet, covers }
@@ -81,13 +81,29 @@ pub spec fn spares_needed(settings: Settings, errors: [Int]) -> Int {
     .count(sector => needs_spare(settings.layout, errors, settings.margin(), sector))
 }
 
-// Each error is in exactly one defect, which is on its surface and has all its neighbors.
+// Each error is in exactly one defect, which has all that a chain of neighbors links to it, and
+// nothing else.
 pub spec fn are_defects_of(settings: Settings, errors: Sectors, defects: [Defect]) -> Bool {
   defects.sum(defect => defect.errors.size) == errors.size()
     and (every error in errors.numbers {
       any defect in defects { defect.errors.has(error) }
     })
-    and every defect in defects { is_whole_on_one_surface(settings, errors, defect) }
+    and every defect in defects {
+      is_whole_on_one_surface(settings, errors, defect) and is_one_chain(settings, errors, defect)
+    }
+}
+
+// A defect has only errors, and there's no way to cut it in two without parting two neighbors.
+pub spec fn is_one_chain(settings: Settings, errors: Sectors, defect: Defect) -> Bool {
+  not defect.errors.is_empty()
+    and defect.errors.all(error => errors.numbers.has(error))
+    and every side: Set<Int> {
+      if is_clean_cut(settings.layout, errors.numbers, settings.reach(), side) {
+        every a in defect.errors {
+          every b in defect.errors { side.has(a) == side.has(b) }
+        }
+      }
+    }
 }
 
 pub spec fn is_whole_on_one_surface(settings: Settings, errors: Sectors, defect: Defect) -> Bool {
