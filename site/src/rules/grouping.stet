@@ -31,10 +31,7 @@ pub fn group_errors(layout: Layout, errors: Sectors, reach: Reach) -> List<List<
   proved require are_on(layout, errors.numbers)
 
   // Each error is in exactly one group, and nothing else is in any.
-  claim every error in errors.numbers {
-    any group in result { group.has(error) }
-  }
-
+  claim every error in errors.numbers { result.count(group => group.has(error)) == 1 }
   claim result.sum(group => group.size) == errors.size()
   claim every group in result {
     not group.is_empty() and group.all(a => errors.numbers.has(a))
@@ -74,10 +71,7 @@ pub fn group_errors(layout: Layout, errors: Sectors, reach: Reach) -> List<List<
 // Puts together the errors that have the same label.
 fn gather(errors: Sectors, labels: [Size]) -> List<List<Int>> {
   proved require labels.size == errors.size()
-  claim every error in errors.numbers {
-    any group in result { group.has(error) }
-  }
-
+  claim every error in errors.numbers { result.count(group => group.has(error)) == 1 }
   claim result.sum(group => group.size) == errors.size()
   claim every group in result {
     not group.is_empty() and group.all(a => errors.numbers.has(a))

@@ -32,33 +32,36 @@ pub data Defect { surface: Int, errors: List<Int>, shape: Shape, spares: Int }
 
 pub fn Defect.middle_error(self) -> Int { @errors[@errors.size / 2] }
 
-// `errors` has those that are on the drive, and `strays` counts the others. The longest defect
-// comes first, and `owners` gives each error's defect by its index.
-pub data Survey {
-  settings: Settings,
-  errors: Sectors,
-  strays: Int,
-  defects: List<Defect>,
-  owners: Map<Int, Int>,
-  spares: RunSet,
-  spare_count: Int,
+// `errors` has those of `reported` that are on the drive, and `strays` counts the others. The
+// longest defect comes first, and `owners` gives each error's defect by its index.
+//
+// No other file can make or change a Survey, so whatever is read from one fits the rest of it.
+pub type Survey {
+  pub readonly settings: Settings,
+  pub readonly reported: Sectors,
+  pub readonly errors: Sectors,
+  pub readonly strays: Int,
+  pub readonly defects: List<Defect>,
+  pub readonly owners: Map<Int, Int>,
+  pub readonly spares: RunSet,
+  pub readonly spare_count: Int,
 }
+  claim every sector: Int {
+    @errors.numbers.has(sector)
+      == (@reported.numbers.has(sector) and @settings.layout.has_sector(sector))
+  }
+  claim @strays == @reported.numbers.count(sector => not @settings.layout.has_sector(sector))
+  claim are_defects_of(@settings, @errors, @defects)
+  claim are_owners_of(@defects, @owners)
+  claim every sector: Int {
+    covers(@spares.runs, sector)
+      == needs_spare(@settings.layout, @errors.numbers, @settings.margin(), sector)
+  }
+  claim @spare_count == spares_needed(@settings, @errors.numbers) and @spare_count == @spares.size()
+  claim every defect in @defects { defect.spares == spares_needed(@settings, defect.errors) }
 
 pub fn survey_of(settings: Settings, reported: Sectors) -> Survey {
-  spec layout = settings.layout
-  claim every sector: Int {
-    result.errors.numbers.has(sector)
-      == (reported.numbers.has(sector) and layout.has_sector(sector))
-  }
-
-  claim are_defects_of(settings, result.errors, result.defects)
-  claim every sector in 0..layout.sector_count() {
-    covers(result.spares.runs, sector)
-      == needs_spare(layout, result.errors.numbers, settings.margin(), sector)
-  }
-
-  claim result.spare_count == spares_needed(settings, result.errors.numbers)
-  claim every defect in result.defects { defect.spares == spares_needed(settings, defect.errors) }
+  claim result.settings == settings and result.reported == reported
 
   errors = reported.within(Run { start: 0, end: settings.layout.sector_count() })
   defects = find_defects(settings, errors)
@@ -66,6 +69,7 @@ pub fn survey_of(settings: Settings, reported: Sectors) -> Survey {
   strays = reported.size() - errors.size()
   Survey {
     settings,
+    reported,
     errors,
     strays,
     owners: owners_of(defects),
@@ -73,6 +77,16 @@ pub fn survey_of(settings: Settings, reported: Sectors) -> Survey {
     spare_count: spares.size(),
     spares,
   }
+}
+
+// Each defect's errors lead back to it, and no other sector leads anywhere.
+pub spec fn are_owners_of(defects: [Defect], owners: Map<Int, Int>) -> Bool {
+  (every index in 0..defects.size {
+    every error in defects[index].errors { owners.get(error) == index }
+  })
+    and every error, index in owners {
+      0 <= index < defects.size and defects[index].errors.has(error)
+    }
 }
 
 // Asks of each sector of the drive, once, whether it's in any of these errors' margins.
@@ -85,9 +99,7 @@ pub spec fn spares_needed(settings: Settings, errors: [Int]) -> Int {
 // nothing else.
 pub spec fn are_defects_of(settings: Settings, errors: Sectors, defects: [Defect]) -> Bool {
   defects.sum(defect => defect.errors.size) == errors.size()
-    and (every error in errors.numbers {
-      any defect in defects { defect.errors.has(error) }
-    })
+    and (every error in errors.numbers { defects.count(defect => defect.errors.has(error)) == 1 })
     and every defect in defects {
       is_whole_on_one_surface(settings, errors, defect) and is_one_chain(settings, errors, defect)
     }
@@ -183,8 +195,20 @@ fn defect_from(settings: Settings, errors: [Int]) -> Defect {
 }
 
 fn owners_of(defects: [Defect]) -> Map<Int, Int> {
+  proved require every defect in defects {
+    every error in defect.errors { defects.count(it => it.errors.has(error)) == 1 }
+  }
+
+  claim are_owners_of(defects, result)
+
   var owners = Map<Int, Int>()
   for index, defect in defects {
+    invariant are_owners_of(defects[..index], owners)
+
+    prove every error in defect.errors { not owners.has(error) } by {
+      count_join(defects[..index], defects[index..], it => it.errors.has(error))
+    }
+
     for error in defect.errors { owners[error] = index }
   }
 

@@ -37,3 +37,9 @@ test "any numbers can be surveyed with any settings" (settings: Settings, number
   expect survey.overlap() >= 0 and survey.spare_count >= survey.errors.size()
   expect survey.errors.numbers.all(error => survey.kind_at(error) is not none)
 }
+
+test "errors before the first sector and after the last are strays, and belong to no defect" {
+  survey = survey_of(Settings {}, Sectors.of([-1, 0, 1, 500, 864_000, 900_000]))
+  expect survey.strays == 3 and survey.reported.size() == 6
+  expect survey.reported.numbers.map(it => survey.owners.get(it) else -1) == [-1, 0, 0, 1, -1, -1]
+}
