@@ -18,7 +18,7 @@ pub spec fn share_surface(layout: Layout, a: Int, b: Int) -> Bool {
 }
 
 // Whether the errors in `side` could be cut off from the rest without parting two neighbors.
-pub spec fn is_clean_cut(layout: Layout, errors: [Int], reach: Reach, side: Set<Int>) -> Bool {
+pub spec fn is_clean_cut(layout: Layout, errors: [Int], reach: Reach, side: [Int]) -> Bool {
   every a in errors {
     every b in errors {
       if are_neighbors(layout, a, b, reach) { side.has(a) == side.has(b) }
@@ -54,7 +54,7 @@ pub fn group_errors(layout: Layout, errors: Sectors, reach: Reach) -> List<List<
   }
 
   // Nothing is joined needlessly, since no clean cut goes through a group.
-  claim every side: Set<Int> {
+  claim every side: List<Int> {
     if is_clean_cut(layout, errors.numbers, reach, side) {
       every group in result {
         every a in group {
@@ -116,7 +116,7 @@ fn label_errors(layout: Layout, errors: Sectors, reach: Reach) -> List<Size> {
     result[i] < numbers.size and share_surface(layout, numbers[i], numbers[result[i]])
   }
 
-  claim every side: Set<Int> {
+  claim every side: List<Int> {
     if is_clean_cut(layout, numbers, reach, side) {
       every i in 0..numbers.size { side.has(numbers[i]) == side.has(numbers[result[i]]) }
     }
@@ -166,7 +166,7 @@ spec fn joins_only_chains(layout: Layout, errors: [Int], reach: Reach, sets: Uni
     0 <= root < errors.size and share_surface(layout, errors[i], errors[root])
   }
 
-  is_flat and every side: Set<Int> {
+  is_flat and every side: List<Int> {
     if is_clean_cut(layout, errors, reach, side) {
       every i in 0..errors.size {
         side.has(errors[i]) == side.has(errors[sets.smallest_in_set(i)])

@@ -1,8 +1,8 @@
 // All that the page works out from a list of errors: the defects, and the spares that they need.
 import json { Json }
 import ./grouping { are_neighbors, are_on, group_errors, is_clean_cut }
-import ./layout { Layout, Place, every_place_has_its_own_number }
-import ./reach { Reach, the_zero_angle_is_no_edge }
+import ./layout { Layout }
+import ./reach { Reach }
 import ./runs { Run, RunSet, covers }
 import ./sectors { Sectors }
 import ./shape { Kind, Shape, measure }
@@ -53,11 +53,14 @@ pub type Survey {
   claim @strays == @reported.numbers.count(sector => not @settings.layout.has_sector(sector))
   claim are_defects_of(@settings, @errors, @defects)
   claim are_owners_of(@defects, @owners)
+  claim every sector: Int { @owners.has(sector) == @errors.numbers.has(sector) }
   claim every sector: Int {
     covers(@spares.runs, sector)
       == needs_spare(@settings.layout, @errors.numbers, @settings.margin(), sector)
   }
-  claim @spare_count == spares_needed(@settings, @errors.numbers) and @spare_count == @spares.size()
+  claim every error in @errors.numbers { covers(@spares.runs, error) }
+  claim @spare_count == spares_needed(@settings, @errors.numbers)
+  claim @spare_count == @spares.runs.sum(run => run.end - run.start)
   claim every defect in @defects { defect.spares == spares_needed(@settings, defect.errors) }
 
 pub fn survey_of(settings: Settings, reported: Sectors) -> Survey {
@@ -65,6 +68,12 @@ pub fn survey_of(settings: Settings, reported: Sectors) -> Survey {
 
   errors = reported.within(Run { start: 0, end: settings.layout.sector_count() })
   defects = find_defects(settings, errors)
+  prove every error in errors.numbers {
+    any defect in defects { defect.errors.has(error) }
+  } by {
+    count_range(defects, defect => defect.errors.has(error))
+  }
+
   spares = spares_for(settings.layout, errors.numbers, settings.margin())
   strays = reported.size() - errors.size()
   Survey {
@@ -109,7 +118,7 @@ pub spec fn are_defects_of(settings: Settings, errors: Sectors, defects: [Defect
 pub spec fn is_one_chain(settings: Settings, errors: Sectors, defect: Defect) -> Bool {
   not defect.errors.is_empty()
     and defect.errors.all(error => errors.numbers.has(error))
-    and every side: Set<Int> {
+    and every side: List<Int> {
       if is_clean_cut(settings.layout, errors.numbers, settings.reach(), side) {
         every a in defect.errors {
           every b in defect.errors { side.has(a) == side.has(b) }
@@ -130,31 +139,6 @@ pub spec fn is_whole_on_one_surface(settings: Settings, errors: Sectors, defect:
         }
       }
     }
-}
-
-// Whatever the settings, the zero angle never parts a track's last sector from the first of that
-// track or of the next, even in another zone.
-pub proof fn stays_whole_over_zero(
-  settings: Settings,
-  errors: Sectors,
-  defect: Defect,
-  last: Place,
-  first: Place,
-) {
-  require are_on(settings.layout, errors.numbers)
-  require is_whole_on_one_surface(settings, errors, defect)
-  require settings.layout.has_place(last) and settings.layout.has_place(first)
-  require last.position == settings.layout.sectors_on(last.track) - 1 and first.position == 0
-  require last.surface == first.surface and (last.track - first.track).abs() <= 1
-  require errors.numbers.has(settings.layout.sector_at(last))
-  require errors.numbers.has(settings.layout.sector_at(first))
-  claim defect.errors.has(settings.layout.sector_at(last))
-    == defect.errors.has(settings.layout.sector_at(first))
-
-  // Both numbers lead back to their places, which are neighbors.
-  every_place_has_its_own_number(settings.layout, last)
-  every_place_has_its_own_number(settings.layout, first)
-  the_zero_angle_is_no_edge(settings.layout, last, first, settings.reach())
 }
 
 fn find_defects(settings: Settings, errors: Sectors) -> List<Defect> {
@@ -216,7 +200,14 @@ fn owners_of(defects: [Defect]) -> Map<Int, Int> {
 }
 
 // The kind of defect that a sector is part of, or none if it's good.
-pub fn Survey.kind_at(self, sector: Int) -> Kind? { @defects[try @owners.get(sector)].shape.kind }
+pub fn Survey.kind_at(self, sector: Int) -> Kind? {
+  claim (result is none) == not @errors.numbers.has(sector)
+  claim every defect in @defects {
+    if defect.errors.has(sector) { result == defect.shape.kind }
+  }
+
+  @defects[try @owners.get(sector)].shape.kind
+}
 
 pub fn Survey.count_of(self, kind: Kind) -> Int {
   @defects.count(defect => defect.shape.kind == kind)
@@ -224,9 +215,9 @@ pub fn Survey.count_of(self, kind: Kind) -> Int {
 
 // How many spares the errors in a run need, with their margins.
 pub fn Survey.spares_within(self, run: Run) -> Int {
-  layout = @settings.layout
-  errors = @errors.within(Run { start: 0, end: layout.sector_count() }).within(run)
-  spares_for(layout, errors.numbers, @settings.margin()).size()
+  claim result == spares_needed(@settings, @errors.within(run).numbers)
+
+  spares_for(@settings.layout, @errors.within(run).numbers, @settings.margin()).size()
 }
 
 // What adding up the defects' own needs would count too many times.
@@ -235,7 +226,19 @@ pub fn Survey.overlap(self) -> Int { @defects.sum(defect => defect.spares) - @sp
 pub type Verdict = passes(left: Int) | too_few_spares(missing: Int) | wrong_layout
 
 pub fn Survey.verdict(self) -> Verdict {
-  claim (result is :passes(_)) == (@strays <= 0 and @spare_count <= @settings.spare_pool)
+  spec needed = spares_needed(@settings, @errors.numbers)
+  claim (result == :wrong_layout) == not are_on(@settings.layout, @reported.numbers)
+  claim if result is :passes(left) { left >= 0 and needed + left == @settings.spare_pool }
+  claim if result is :too_few_spares(missing) {
+    missing > 0 and needed - missing == @settings.spare_pool
+  }
+
+  // A drive never passes with a reported error left in use, or with more to swap than it has
+  // spares.
+  claim if result is :passes(_) {
+    @spares.size() <= @settings.spare_pool
+      and every error in @reported.numbers { covers(@spares.runs, error) }
+  }
 
   left = @settings.spare_pool - @spare_count
   if @strays > 0 {
