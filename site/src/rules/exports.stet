@@ -1,8 +1,9 @@
 // The files that the page can write about a drive.
 import csv
 import ./error_list { write_list }
+import ./list_format { reads_line_by_line, spans_in, spans_of }
 import ./runs { RunSet }
-import ./sectors { Sectors }
+import ./spares { needs_spare }
 import ./survey { Survey }
 
 const headings: List<Text> = [
@@ -32,17 +33,41 @@ pub fn defects_csv(survey: Survey) -> Text {
   out.take_text()
 }
 
-// Each sector that takes a spare is listed once.
+// Each sector that takes a spare is listed once, and no other is.
 pub fn spares_list(survey: Survey) -> Text {
-  warning = if survey.strays > 0 {
-    "# Incomplete: the layout has no place for {survey.strays} of the errors.\n"
-  } else {
-    ""
+  claim result.starts_with("# Sectors to swap for spares: {survey.spare_count}\n")
+  claim spans_in(result).sum(((first, last)) => last - first + 1) == survey.spare_count
+  claim every sector: Int {
+    spans_in(result).count(((first, last)) => first <= sector <= last) == Int(
+      needs_spare(survey.settings.layout, survey.errors.numbers, survey.settings.margin(), sector)
+    )
   }
 
-  "# Sectors to swap for spares: {survey.spare_count}\n{warning}{write_list(survey.spares.runs)}"
+  var text = write_list(survey.spares.runs)
+  if survey.strays > 0 {
+    text =
+      with_comment("Incomplete: the layout has no place for {survey.strays} of the errors.", text)
+  }
+
+  with_comment("Sectors to swap for spares: {survey.spare_count}", text)
 }
 
-pub fn errors_list(errors: Sectors) -> Text {
-  "# Bad sectors: {errors.size()}\n{write_list(RunSet.of_sectors(errors.numbers).runs)}"
+// This has every error that was loaded, even those that the layout has no place for.
+pub fn errors_list(survey: Survey) -> Text {
+  claim result.starts_with("# Bad sectors: {survey.reported.size()}\n")
+  claim every sector: Int {
+    spans_in(result).count(((first, last)) => first <= sector <= last)
+      == Int(survey.reported.numbers.has(sector))
+  }
+
+  errors = survey.reported
+  with_comment("Bad sectors: {errors.size()}", write_list(RunSet.of_sectors(errors.numbers).runs))
+}
+
+fn with_comment(comment: Str, list: Str) -> Text {
+  proved require not comment.bytes.has('\n')
+  claim result.starts_with("# {comment}\n") and spans_in(result) == spans_in(list)
+
+  proof reads_line_by_line("# {comment}", list)
+  "# {comment}\n{list}"
 }

@@ -75,9 +75,7 @@ view ExportMenu() {
     <menus.MenuItem on.click={download("spares.txt", "text/plain", spares_list(drive.survey))}>
       "Sectors to swap for spares"
     </menus.MenuItem>
-    <menus.MenuItem
-      on.click={download("bad-sectors.txt", "text/plain", errors_list(drive.reported))}
-    >
+    <menus.MenuItem on.click={download("bad-sectors.txt", "text/plain", errors_list(drive.survey))}>
       "Bad sectors"
     </menus.MenuItem>
   </menus.Menu>

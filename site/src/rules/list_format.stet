@@ -1,0 +1,36 @@
+// What a written list means to whoever reads it, for the claims on the files that the page writes.
+// None of this is run, and it shares nothing with the code that writes or reads a list.
+import ./runs { Run }
+
+// The first and last sector of each entry, in order. One that can't be read gives -1.
+pub spec fn spans_in(text: [u8]) -> [(Int, Int)] {
+  text.parts('\n').flat_map(line => spans_on(line))
+}
+
+pub spec fn spans_on(line: [u8]) -> [(Int, Int)] {
+  if line.is_empty() or line[0] == '#' { return [] }
+  (first, last) = line.cut('-')
+  [(parsed_int(first) else -1, parsed_int(last else first) else -1)]
+}
+
+pub spec fn spans_of(runs: [Run]) -> [(Int, Int)] { runs.map(run => (run.start, run.end - 1)) }
+
+pub proof fn reads_line_by_line(line: [u8], rest: [u8]) {
+  require not line.has('\n')
+  claim spans_in(line + ['\n'] + rest) == spans_on(line) + spans_in(rest)
+
+  parts_join(line, '\n', rest)
+}
+
+pub proof fn reads_one_more_line(text: [u8], line: [u8]) {
+  require (text.is_empty() or text[text.size - 1] == '\n') and not line.has('\n')
+  claim spans_in(text + line + ['\n']) == spans_in(text) + spans_on(line)
+
+  reads_line_by_line(line, [])
+  if not text.is_empty() {
+    earlier = text[..text.size - 1]
+    prove text == earlier + ['\n'] + []
+    parts_join(earlier, '\n', [])
+    parts_join(earlier, '\n', line + ['\n'])
+  }
+}
