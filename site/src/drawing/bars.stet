@@ -26,19 +26,56 @@ pub fn column_size(view: Stretch) -> Int { (view.span / most_columns).ceil().to_
 pub fn columns_of(survey: Survey, errors: Sectors, view: Stretch) -> List<Column> {
   (size, shown) = (column_size(view), view.shown())
   reach = Run { start: shown.start / size * size, end: shown.end.ceil_div(size) * size }
-  (first, end) = errors.indexes_in(reach)
+  count_in_columns(survey, errors.within(reach), size)
+}
+
+fn count_in_columns(survey: Survey, errors: Sectors, size: Int) -> List<Column> {
+  require size > 0
+  claim are_columns_of(survey, errors.numbers, result)
+
   var columns = List<Column>()
-  for error in errors.numbers[first..end] {
+  for at, error in errors.numbers {
+    invariant are_columns_of(survey, errors.numbers[..at], columns)
+    invariant every column in columns {
+      column.run.end % size == 0 and every next in errors.numbers[at..] { column.run.start <= next }
+    }
+
     kind = survey.kind_at(error) else continue
     if columns.last()?.run.has(error) != true {
-      start = error / size * size
-      columns.push(Column { run: Run { start, end: start + size }, counts: Kind.all.map(_ => 0) })
+      columns.push(Column { run: run_holding(error, size), counts: Kind.all.map(_ => 0) })
     }
 
     columns[columns.size - 1].counts[Int(kind)] += 1
   }
 
   columns
+}
+
+fn run_holding(sector: Int, size: Int) -> Run {
+  require sector >= 0 and size > 0
+  claim result.has(sector) and result.size() == size and result.end % size == 0
+  claim every edge in 0..=sector {
+    if edge % size == 0 { edge <= result.start }
+  }
+
+  start = sector / size * size
+  Run { start, end: start + size }
+}
+
+// Each error is in a column, no two columns overlap, and each counts just its own, by their kinds.
+spec fn are_columns_of(survey: Survey, errors: [Int], columns: [Column]) -> Bool {
+  (every error in errors {
+    survey.kind_at(error) is none or any column in columns { column.run.has(error) }
+  })
+    and (every later in 0..columns.size {
+      every earlier in 0..later { columns[earlier].run.end <= columns[later].run.start }
+    })
+    and every column in columns {
+      column.counts.size == Kind.all.size and every kind: Kind {
+        column.counts[Int(kind)]
+          == errors.count(error => column.run.has(error) and survey.kind_at(error) == kind)
+      }
+    }
 }
 
 pub fn fullest(columns: [Column]) -> Int { columns.map(column => column.counts.sum()).max() else 1 }

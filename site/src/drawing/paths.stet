@@ -53,18 +53,44 @@ fn sectors_path(layout: Layout, surface: Int, sectors: [Int]) -> Text {
 // Gives each surface a layer for each kind of defect, in which to draw these errors.
 pub fn marks_by_surface(survey: Survey, errors: Sectors) -> List<List<Marks>> {
   layout = survey.settings.layout
-  var layers = List.filled(layout.surfaces, Kind.all.map(_ => List<Int>()))
-  for error in errors.numbers {
-    defect = survey.defects[survey.owners[error]]
-    layers[defect.surface][Int(defect.shape.kind)].push(error)
-  }
-
+  layers = layers_of(survey, errors)
   List.filled_by(layout.surfaces, surface => {
     Kind.all.map(kind => Marks {
       kind,
       path: sectors_path(layout, surface, layers[surface][Int(kind)]),
     })
   })
+}
+
+// Each error is in the layer of its own surface and its defect's kind, and nothing else is in any.
+fn layers_of(survey: Survey, errors: Sectors) -> List<List<List<Int>>> {
+  claim are_layers_of(survey, errors.numbers, result)
+
+  var layers = List.filled(survey.settings.layout.surfaces, Kind.all.map(_ => List<Int>()))
+  for at, error in errors.numbers {
+    invariant are_layers_of(survey, errors.numbers[..at], layers)
+
+    defect = survey.defects[survey.owners[error]]
+    prove survey.kind_at(error) == defect.shape.kind
+    prove survey.settings.layout.place_of(error).surface == defect.surface
+    layers[defect.surface][Int(defect.shape.kind)].push(error)
+  }
+
+  layers
+}
+
+spec fn are_layers_of(survey: Survey, errors: [Int], layers: [List<List<Int>>]) -> Bool {
+  layout = survey.settings.layout
+  layers.size == layout.surfaces and every surface in 0..layout.surfaces {
+    layers[surface].size == Kind.all.size and every kind: Kind {
+      every sector: Int {
+        layers[surface][Int(kind)].has(sector)
+          == (errors.has(sector)
+            and survey.kind_at(sector) == kind
+            and layout.place_of(sector).surface == surface)
+      }
+    }
+  }
 }
 
 test "a run that goes on to the next surface is drawn on each, up to the zero angle" {

@@ -14,7 +14,37 @@ pub type Selection =
   | defect(index: Int, sector: Int)
   | range(Run)
 
+// A selection is on the drive, never calls a bad sector good, and names the right defect.
+pub spec fn Selection.is_of(self, survey: Survey) -> Bool {
+  match self {
+    :nothing => true
+    :good_sector(sector) =>
+      survey.settings.layout.has_sector(sector) and not survey.reported.numbers.has(sector)
+    :defect(index, sector) =>
+      0 <= index < survey.defects.size and survey.defects[index].errors.has(sector)
+    :range(run) => run.end <= survey.settings.layout.sector_count()
+  }
+}
+
 pub fn selection_of(survey: Survey, pick: Pick) -> Selection {
+  spec layout = survey.settings.layout
+  claim result.is_of(survey)
+  claim match pick {
+    :nothing => result == :nothing
+    :sector(sector) => if layout.has_sector(sector) {
+      result.cursor() == sector
+    } else {
+      result == :nothing
+    }
+    :range(picked) => if result is :range(run) {
+      every sector: Int {
+        run.has(sector) == (picked.has(sector) and layout.has_sector(sector))
+      }
+    } else {
+      result == :nothing and not layout.has_sector(picked.start)
+    }
+  }
+
   total = survey.settings.layout.sector_count()
   match pick {
     :sector(sector) if survey.owners.get(sector) is some(index) => :defect(index, sector)
@@ -25,11 +55,33 @@ pub fn selection_of(survey: Survey, pick: Pick) -> Selection {
 }
 
 pub fn Selection.errors(self, survey: Survey) -> Sectors {
+  claim if @is_of(survey) {
+    every sector: Int {
+      result.numbers.has(sector)
+        == (survey.errors.numbers.has(sector) and match self {
+          :defect(_, picked) => survey.owners.get(sector) == survey.owners.get(picked)
+          :range(run) => run.has(sector)
+          :nothing | :good_sector(_) => false
+        })
+    }
+  }
+
   match self {
     :defect(index, _) => Sectors.of(survey.defects[index].errors)
     :range(run) => survey.errors.within(run)
     :nothing | :good_sector(_) => Sectors.of([])
   }
+}
+
+// The indexes of the defects that have any of these errors.
+pub fn defects_met(survey: Survey, errors: Sectors) -> Set<Int> {
+  claim every index: Int {
+    result.has(index)
+      == (0 <= index < survey.defects.size
+        and any error in errors.numbers { survey.defects[index].errors.has(error) })
+  }
+
+  Set.of(errors.numbers.filter_map(error => survey.owners.get(error)))
 }
 
 // The one sector that was pointed out, if there was one.

@@ -3,7 +3,7 @@ import ../drawing/paths { marks_by_surface }
 import ../rules/geometry { middle_of }
 import ../rules/layout { Place }
 import ../rules/runs { Run }
-import ../rules/selection { Pick, selection_of }
+import ../rules/selection { Pick, defects_met, selection_of }
 import ./camera
 import ./drive
 import ./line_camera
@@ -15,9 +15,7 @@ var pointed: Int? = none
 pub live current = selection_of(drive.survey, @pick)
 pub live errors = @current.errors(drive.survey)
 pub live marks = marks_by_surface(drive.survey, @errors)
-
-// The indexes of the defects that have any error in the selection.
-pub live defects = Set.of(@errors.numbers.filter_map(error => drive.survey.owners.get(error)))
+pub live defects = defects_met(drive.survey, @errors)
 
 // While some errors are selected, the others are dimmed.
 pub live is_dimming = @errors.size() > 0
