@@ -8,6 +8,8 @@ import ./sectors { Sectors }
 import ./shape { Kind, Shape, measure }
 import ./spares { needs_spare, spares_for }
 
+part survey_lemmas
+
 pub type Gap = Int where 0 <= it <= 7
 pub type MarginWidth = Int where 0 <= it <= 5
 pub type Pool = Int where it >= 0, "The number of spares can't be negative."
@@ -221,7 +223,12 @@ pub fn Survey.spares_within(self, run: Run) -> Int {
 }
 
 // What adding up the defects' own needs would count too many times.
-pub fn Survey.overlap(self) -> Int { @defects.sum(defect => defect.spares) - @spare_count }
+pub fn Survey.overlap(self) -> Int {
+  claim result >= 0 and @spare_count + result == @defects.sum(defect => defect.spares)
+
+  proof sharing_saves_spares(@settings, @errors.numbers, @defects)
+  @defects.sum(defect => defect.spares) - @spare_count
+}
 
 pub type Verdict = passes(left: Int) | too_few_spares(missing: Int) | wrong_layout
 

@@ -1,26 +1,11 @@
 // Every defect, in a table that can be sorted.
-import fields
 import extra/data_table
-import ../drawing/words { defect_name, millimeters }
-import ../rules/shape { Kind }
+import ../drawing/rows { rows_of }
+import ../drawing/words { millimeters }
 import ../state/drive
 import ../state/picking
 
-data Row { index: Int, name: Text, kind: Kind, surface: Int, length: F64, errors: Int, spares: Int }
-pub Row is fields.Fields
-
-live rows = List.filled_by(drive.survey.defects.size, index => {
-  defect = drive.survey.defects[index]
-  Row {
-    index,
-    name: defect_name(defect.shape, index),
-    kind: defect.shape.kind,
-    surface: defect.surface,
-    length: defect.shape.length,
-    errors: defect.errors.size,
-    spares: defect.spares,
-  }
-})
+live rows = rows_of(drive.survey)
 
 pub view Defects() {
   live columns = [

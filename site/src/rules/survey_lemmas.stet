@@ -1,0 +1,37 @@
+// The steps that prove that the overlap in survey.stet is never negative.
+part of survey
+
+proof fn sharing_saves_spares(settings: Settings, errors: [Int], defects: [Defect]) {
+  require every defect in defects { defect.spares == spares_needed(settings, defect.errors) }
+  require every error in errors {
+    any defect in defects { defect.errors.has(error) }
+  }
+
+  claim spares_needed(settings, errors) <= defects.sum(defect => defect.spares)
+  decreases defects.size
+
+  last = defects.last() else return
+  others = errors.filter(error => not last.errors.has(error))
+  sharing_saves_spares(settings, others, defects[..defects.size - 1])
+  count_either(
+    range_list(0, settings.layout.sector_count()),
+    sector => needs_spare(settings.layout, errors, settings.margin(), sector),
+    sector => needs_spare(settings.layout, others, settings.margin(), sector),
+    sector => needs_spare(settings.layout, last.errors, settings.margin(), sector),
+  )
+}
+
+proof fn count_either(
+  sectors: [Int],
+  whole: fn(Int) -> Bool,
+  a: fn(Int) -> Bool,
+  b: fn(Int) -> Bool,
+) {
+  require every sector in sectors {
+    if whole(sector) { a(sector) or b(sector) }
+  }
+
+  claim sectors.count(whole) <= sectors.count(a) + sectors.count(b)
+
+  if sectors.size > 0 { count_either(sectors[1..], whole, a, b) }
+}
