@@ -15,6 +15,10 @@ import ./views/summary { Summary }
 import ./views/toolbar { Toolbar }
 import ./views/tuning { Tuning }
 
+// Every file that the page writes is about the errors and the settings that it has at that moment.
+claim before toolbar.download(_, survey) { survey.is_of(drive.settings, drive.reported) }
+claim never uses Files.download except [toolbar.download]
+
 view Page() {
   <main class="bench dark" on.keydown={keys.press(event)} on.paste={paste.take_up(event)}>
     <Toolbar/>

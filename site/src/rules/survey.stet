@@ -66,7 +66,7 @@ pub type Survey {
   claim every defect in @defects { defect.spares == spares_needed(@settings, defect.errors) }
 
 pub fn survey_of(settings: Settings, reported: Sectors) -> Survey {
-  claim result.settings == settings and result.reported == reported
+  claim result.is_of(settings, reported)
 
   errors = reported.within(Run { start: 0, end: settings.layout.sector_count() })
   defects = find_defects(settings, errors)
@@ -88,6 +88,10 @@ pub fn survey_of(settings: Settings, reported: Sectors) -> Survey {
     spare_count: spares.size(),
     spares,
   }
+}
+
+pub spec fn Survey.is_of(self, settings: Settings, reported: Sectors) -> Bool {
+  @settings == settings and @reported == reported
 }
 
 // Each defect's errors lead back to it, and no other sector leads anywhere.

@@ -41,6 +41,9 @@ pub live can_redo = @history.can_redo()
 // These are kept for each surface, since a thumbnail and the platter both draw them.
 pub live marks = marks_by_surface(@survey, @survey.errors)
 
+// The survey is never left over from other errors or other settings.
+tested claim @survey.reported == @reported and @survey.settings == @saved_settings.value
+
 pub fn load(name: Str, errors: Sectors) {
   report = Report { name, errors: errors.numbers }
   if report == @saved_report.value { return }

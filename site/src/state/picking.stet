@@ -17,6 +17,10 @@ pub live errors = @current.errors(drive.survey)
 pub live marks = marks_by_surface(drive.survey, @errors)
 pub live defects = defects_met(drive.survey, @errors)
 
+// What's lit follows both the pick and the survey, whichever of them has changed.
+tested claim @current == selection_of(drive.survey, @pick)
+  and @errors == @current.errors(drive.survey)
+
 // While some errors are selected, the others are dimmed.
 pub live is_dimming = @errors.size() > 0
 

@@ -4,6 +4,7 @@ import widgets/menus
 import ../rules/exports { defects_csv, errors_list, spares_list }
 import ../rules/samples { Sample }
 import ../rules/sectors { Sectors }
+import ../rules/survey { Survey }
 import ../state/commands
 import ../state/drive
 import ../state/sheets
@@ -62,21 +63,27 @@ view SampleMenu() {
   </menus.Menu>
 }
 
-fn download(name: Str, content_type: Str, text: Str) {
-  Files.download(Files.from_bytes(name, content_type, text.bytes))
+table Export | title: Str                   | file_name: Str    | content_type: Str {
+  defects    | "Defects, as CSV"            | "defects.csv"     | "text/csv"
+  spares     | "Sectors to swap for spares" | "spares.txt"      | "text/plain"
+  errors     | "Bad sectors"                | "bad-sectors.txt" | "text/plain"
+}
+
+fn download(export: Export, survey: Survey) {
+  text = match export {
+    :defects => defects_csv(survey)
+    :spares => spares_list(survey)
+    :errors => errors_list(survey)
+  }
+
+  Files.download(Files.from_bytes(export.file_name, export.content_type, text.bytes))
 }
 
 view ExportMenu() {
   <menus.Menu class="ghost">
     view label() { <Icon name={icons.download}/>"Export" }
-    <menus.MenuItem on.click={download("defects.csv", "text/csv", defects_csv(drive.survey))}>
-      "Defects, as CSV"
-    </menus.MenuItem>
-    <menus.MenuItem on.click={download("spares.txt", "text/plain", spares_list(drive.survey))}>
-      "Sectors to swap for spares"
-    </menus.MenuItem>
-    <menus.MenuItem on.click={download("bad-sectors.txt", "text/plain", errors_list(drive.survey))}>
-      "Bad sectors"
-    </menus.MenuItem>
+    for export in Export.all {
+      <menus.MenuItem on.click={download(export, drive.survey)}>{export.title}</menus.MenuItem>
+    }
   </menus.Menu>
 }
