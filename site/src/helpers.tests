@@ -46,3 +46,10 @@ pub fn start_brush(tab: BrowserTab, from: F64, to: F64) {
   tab.pointer_down()
   tab.point_at(css("#line"), to, 50.0)
 }
+
+pub fn exported(tab: BrowserTab, item: Str) -> Text {
+  earlier = tab.downloads().size
+  tab.click("Export")
+  tab.click(item)
+  tab.downloads().get(earlier)?.text() else panic("nothing was downloaded")
+}

@@ -1,13 +1,7 @@
-import test_tabs { BrowserTab, open_tab }
-import ../helpers { load, open_known_drive, text_of }
+import test_tabs { open_tab }
+import ../helpers { exported, load, open_known_drive, text_of }
 
 with test_tabs
-
-fn exported(tab: BrowserTab, item: Str) -> Text {
-  tab.click("Export")
-  tab.click(item)
-  tab.downloads().last()?.text() else panic("nothing was downloaded")
-}
 
 test "the table of defects has each one's measurements" {
   expect exported(open_known_drive(), "Defects, as CSV").lines()[1..] == [

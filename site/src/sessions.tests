@@ -1,0 +1,277 @@
+// Plays sessions on the page and on a plain model, and after each step reads back the totals, the
+// list, the exports and both pictures. The model borrows the proved `survey_of`, and no state or
+// drawing code.
+import json
+import random { Rng }
+import test_tabs { BrowserTab, css, open_blank_tab, wait }
+import ./drawing/words { millimeters }
+import ./helpers { exported, load, path_of, start_brush, text_of }
+import ./rules/error_list { read_list }
+import ./rules/geometry { Point, Polar, place_under }
+import ./rules/layout { Layout, SurfaceCount }
+import ./rules/sectors { Sectors }
+import ./rules/shape { Kind }
+import ./rules/survey { Gap, MarginWidth, Settings, Survey, survey_of }
+
+with test_tabs
+
+// Tracks 0 to 2 hold 34 sectors, and tracks 3 to 5 hold 32. That makes 396 on the two surfaces, so
+// that each sector has its own bar on the line.
+const tiny = Layout { surfaces: 2, zones: 2, tracks_per_zone: 3, inner_sectors: 32, zone_step: 2 }
+
+// The first has an arc over the zero angle, a scratch and spots. The second shares some of them,
+// and has a stray.
+const lists: List<List<Int>> = [
+  [0, 1, 2, 3, 4, 5, 6, 7, 29, 30, 31, 32, 33, 50, 54, 118, 186, 251, 315, 350, 379],
+  [1, 2, 50, 68, 118, 121, 200, 203, 204, 395, 400],
+  [],
+]
+
+type Step =
+  | paste(list: Int)
+  | paste_in_another_tab(list: Int)
+  | undo
+  | redo
+  | reload
+  | gap(Gap)
+  | margin_across(MarginWidth)
+  | margin_along(MarginWidth)
+  | surfaces(SurfaceCount)
+  | find(sector: Int)
+  | click_row(Int)
+  | drag(from: Int, to: Int)
+
+type Picked = nothing | one(Int) | between(Int, Int)
+
+type Model {
+  errors: List<Int> = lists[0],
+  settings: Settings = Settings { layout: tiny, spare_pool: 150 },
+  earlier: List<List<Int>> = [],
+  later: List<List<Int>> = [],
+  picked: Picked = :nothing,
+}
+
+fn Model.survey(self) -> Survey { survey_of(@settings, Sectors.of(@errors)) }
+
+fn Model.selected(self) -> List<Int> {
+  found = @survey()
+  match @picked {
+    :nothing => []
+    :one(sector) => found.defects.first_where(it => it.errors.has(sector))?.errors else []
+    :between(first, last) => found.errors.numbers.filter(error => first <= error <= last)
+  }
+}
+
+fn take_step(tab: BrowserTab, edit model: Model, step: Step) {
+  match step {
+    :paste(number) => {
+      load(tab, lists[number].map(it => "{it}").join(" "))
+      if lists[number] != model.errors {
+        model.earlier.push(model.errors)
+        model.later.clear()
+      }
+
+      (model.errors, model.picked) = (lists[number], :nothing)
+    }
+    :paste_in_another_tab(number) => if lists[number] != model.errors {
+      store_errors(tab, lists[number])
+      (model.errors, model.earlier, model.later) = (lists[number], [], [])
+    }
+    :undo => if model.earlier.pop() is some(errors) {
+      tab.click("Undo")
+      model.later.push(replace(edit model.errors, errors))
+    }
+    :redo => if model.later.pop() is some(errors) {
+      tab.click("Redo")
+      model.earlier.push(replace(edit model.errors, errors))
+    }
+    :reload => {
+      tab.reload()
+      (model.picked, model.earlier, model.later) = (:nothing, [], [])
+    }
+    :gap(gap) => {
+      tab.type("Join across gaps of", "{gap}")
+      model.settings.gap = gap
+    }
+    :margin_across(width) => {
+      tab.type("Margin across", "{width}")
+      model.settings.margin_tracks = width
+    }
+    :margin_along(width) => {
+      tab.type("Margin along", "{width}")
+      model.settings.margin_sectors = width
+    }
+    :surfaces(count) => {
+      tab.click("Change the layout")
+      tab.type(css(".fields label:first-child input"), "{count}")
+      tab.click("Apply")
+      model.settings.layout.surfaces = count
+    }
+    :find(sector) => {
+      tab.type(css("#find"), "{sector}")
+      model.picked = :one(sector)
+    }
+    :click_row(number) => {
+      defects = model.survey().defects
+      if defects.is_empty() { return }
+      index = number % defects.size
+      tab.click("{defects[index].shape.kind.label} {index + 1}")
+      model.picked = :one(defects[index].middle_error())
+    }
+    :drag(from, to) => if (from - to).abs() >= 5 {
+      unit = 1000.0 / F64(model.settings.layout.sector_count())
+      start_brush(tab, (F64(from) + 0.5) * unit, (F64(to) + 0.5) * unit)
+      tab.pointer_up()
+      model.picked = :between(min(from, to), max(from, to))
+    }
+  }
+}
+
+fn store_errors(tab: BrowserTab, errors: [Int]) {
+  tab.store(
+    :local,
+    "report",
+    "\{\"name\":\"Pasted list\",\"errors\":[{errors.map(it => "{it}").join(",")}]}",
+  )
+}
+
+fn expect_figures(tab: BrowserTab, model: Model) {
+  found = model.survey()
+  added_up = found.defects.sum(defect => defect.spares)
+  expect text_of(tab, ".total strong") == "{found.errors.size()}"
+  expect tab.texts(css(".kinds strong"))
+    == Kind.all.map(kind => "{found.defects.count(it => it.shape.kind == kind)}")
+  expect tab.texts(css(".ledger dd"))
+    == [added_up, added_up - found.spare_count, found.spare_count].map(it => it.with_commas())
+  expect text_of(tab, "#verdict .badge")
+    == if found.errors.size() < model.errors.size {
+      "Check the layout"
+    } else if found.spare_count > model.settings.spare_pool {
+      "Fail"
+    } else {
+      "Pass"
+    }
+
+  var rows = List<Text>(), lit = List<Text>()
+  for index, it in found.defects {
+    title = "{it.shape.kind.label} {index + 1}"
+    rows.push("{title} {it.surface} {millimeters(it.shape.length)} {it.errors.size} {it.spares}")
+    if it.errors.any(error => model.selected().has(error)) { lit.push(title) }
+  }
+
+  expect tab.texts(css("#defects tbody tr:has(.row-link)")) == rows
+  expect tab.texts(css(".row-link[aria-current]")) == lit
+}
+
+fn expect_exports(tab: BrowserTab, model: Model) {
+  // Chromium drops any more than ten downloads in a second.
+  wait(1s)
+  found = model.survey()
+  expect read_list(exported(tab, "Bad sectors")).sectors()?.numbers == model.errors
+  expect read_list(exported(tab, "Sectors to swap for spares")).found == found.spares
+  records = exported(tab, "Defects, as CSV").lines()[1..]
+  expect records.size == found.defects.size
+  for index, it in found.defects {
+    expect records[index].starts_with(
+      "{index + 1},{it.shape.kind.name},{it.surface},{it.shape.length.to_fixed(3)},{it.errors.size},{it.spares},"
+    )
+  }
+}
+
+fn numbers_in(command: Str) -> List<F64> {
+  command.words().list().filter_map(word => word.to_float())
+}
+
+// Each bar begins at its left edge.
+fn sectors_on_line(path: Str, layout: Layout) -> List<Int> {
+  path.split('M').list()[1..].map(bar => {
+    (numbers_in(bar)[0] / 1000.0 * F64(layout.sector_count())).floor().to_int_clamped()
+  })
+}
+
+// Each mark is a point and some arcs, which go clockwise along the edges of whole sectors.
+fn sectors_on_platter(path: Str, layout: Layout, surface: Int) -> List<Int> {
+  var sectors = List<Int>()
+  for mark in path.split('M').list()[1..] {
+    places = mark.split('A').list().map(command => {
+      numbers = numbers_in(command)
+      spot = Point { x: numbers[numbers.size - 2], y: numbers[numbers.size - 1] }.polar()
+      place_under(layout, surface, Polar { ..spot, turn: spot.turn + 0.001 })
+        else panic("it's off the tracks")
+    })
+
+    (first, end) = (places[0], places[places.size - 1])
+    count = (end.position - first.position - 1).floor_mod(layout.sectors_on(first.track)) + 1
+    sectors.append(List.filled_by(count, i => layout.sector_at(first) + i))
+  }
+
+  sectors
+}
+
+fn expect_pictures(tab: BrowserTab, model: Model, layer: Str, errors: [Int]) {
+  (found, layout) = (model.survey(), model.settings.layout)
+  for kind in Kind.all {
+    wanted = errors.filter(error => found.kind_at(error) == kind)
+    expect sectors_on_line(path_of(tab, "#line {layer} .kind-{kind.name}"), layout) == wanted
+    for surface in 0..layout.surfaces {
+      thumbnail = ".surfaces [role=tab]:nth-child({surface + 1})"
+      path = path_of(tab, "{thumbnail} {layer} .kind-{kind.name}")
+      expect sectors_on_platter(path, layout, surface)
+        == wanted.filter(error => layout.place_of(error).surface == surface)
+      if tab.attribute(css(thumbnail), "aria-selected") == "true" {
+        expect path_of(tab, "#platter {layer} .kind-{kind.name} .cells") == path
+      }
+    }
+  }
+}
+
+fn play(steps: [Step]) {
+  var model = Model {}
+  tab = open_blank_tab()
+  tab.store(:local, "settings", json.encode(model.settings))
+  store_errors(tab, model.errors)
+  tab.visit("/")
+  for step in steps {
+    take_step(tab, edit model, step)
+    expect_figures(tab, model)
+    expect_exports(tab, model)
+    expect_pictures(tab, model, ".all", model.survey().errors.numbers)
+    expect_pictures(tab, model, ".selected", model.selected())
+  }
+}
+
+test "everything on the page follows a session that has each kind of step" {
+  set_time_limit(120s)
+  play([
+    :click_row(0), :find(54), :gap(3), :margin_across(0), :margin_along(5), :paste(1), :find(118),
+    :undo, :redo, :drag(130, 2), :surfaces(1), :paste_in_another_tab(0), :surfaces(2), :reload,
+    :click_row(1), :paste_in_another_tab(2),
+  ])
+}
+
+// A step takes most of a second, so these are drawn from a few seeds and not generated.
+test "everything on the page follows sessions that are made up at random" {
+  set_time_limit(120s)
+  var rng = random.new(each(1..=4))
+  var steps = List<Step>()
+  for _ in 0..12 { steps.push(any_step(edit rng)) }
+  play(steps)
+}
+
+// The first 198 sectors are on the drive even when it has one surface.
+fn any_step(edit rng: Rng) -> Step {
+  match rng.below(12) {
+    0 => :paste(rng.below(2))
+    1 => :paste_in_another_tab(rng.below(3))
+    2 => :undo
+    3 => :redo
+    4 => :reload
+    5 => :gap(rng.below(8))
+    6 => :margin_across(rng.below(6))
+    7 => :margin_along(rng.below(6))
+    8 => :surfaces(rng.below(2) + 1)
+    9 => :find(rng.below(198))
+    10 => :click_row(rng.below(20))
+    else => :drag(rng.below(198), rng.below(198))
+  }
+}
