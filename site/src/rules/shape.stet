@@ -1,6 +1,7 @@
 // Measures a group of errors, and says what kind of defect it is.
 import math { tau }
-import ./geometry { Polar, middle_of, radius_at, track_pitch }
+import ./clockwise { clockwise_order, turn_from }
+import ./geometry { Polar, middle_of, radius_at, track_pitch, turn_at }
 import ./grouping { are_on }
 import ./layout { Layout, Place }
 import ./reach { Reach }
@@ -38,12 +39,20 @@ pub data Shape {
 pub fn measure(layout: Layout, errors: Sectors, reach: Reach) -> Shape {
   proved require are_on(layout, errors.numbers)
 
-  places = errors.numbers.map(error => layout.place_of(error))
+  numbered = errors.numbers.map(error => layout.place_of(error))
+  order = clockwise_order(layout, numbered)
+  places = order.map(index => numbered[index])
+  origin = places.first() else panic("a defect has at least one error")
   tracks = places.map(place => place.track)
-  outer_track = tracks.min() else panic("a defect has at least one error")
-  inner_track = tracks.max() else outer_track
-  sweep = sweep_of(layout, places)
-  middles = places.map(place => sweep.unwrap(middle_of(layout, place)))
+  (outer_track, inner_track) = (tracks.min() else origin.track, tracks.max() else origin.track)
+  sweep = sweep_of(layout, origin, places)
+
+  // Until the spine is put in its place at the end, angles count from the defect's own origin.
+  middles = places.map(place => Polar {
+    radius: radius_at(layout, F64(place.track) + 0.5),
+    turn: turn_from(layout, origin, place, 1).floor_mod(1.0),
+  })
+
   (outer, inner) = (radius_at(layout, F64(outer_track)), radius_at(layout, F64(inner_track + 1)))
   across = outer - inner
   along = sweep.size * tau * mean(middles.map(middle => middle.radius))
@@ -53,19 +62,20 @@ pub fn measure(layout: Layout, errors: Sectors, reach: Reach) -> Shape {
       F64(reach.sectors + 1) / F64(layout.sectors_on(inner_track)),
     )
   } else {
-    (circling_spine(middles, sweep, along), F64(reach.tracks + 1) * track_pitch(layout))
+    (circling_spine(middles, sweep.size, along), F64(reach.tracks + 1) * track_pitch(layout))
   }
 
-  spine = if middle.widest_split > widest_gap {
-    choose_line(longest_trail(layout, errors, reach), middle.points)
+  line = if middle.widest_split > widest_gap {
+    choose_line(longest_trail(layout, errors, reach, order, middles), middle.points)
   } else {
     middle.points
   }
 
-  length = length_of(spine)
+  length = length_of(line)
   is_compact = length * length < spot_slimness * area_of(layout, places)
   kind =
     kind_of(places.size == 1 or length < spot_length or is_compact, along >= arc_slimness * across)
+  spine = line.map(point => Polar { ..point, turn: point.turn + turn_at(layout, origin, 0.0) })
   Shape { kind, length, outer_track, inner_track, sweep, spine }
 }
 

@@ -1,7 +1,6 @@
 // Draws a line down the middle of a defect, by cutting it into slices and joining their centers.
 import math { tau }
 import ./geometry { Polar }
-import ./sweep { Sweep }
 
 // The line has a corner about every this many millimeters.
 const slice_length = 2.0
@@ -17,10 +16,11 @@ pub fn radial_spine(middles: [Polar], inner: F64, outer: F64) -> Spine {
   Spine { points: line.map(it => Polar { radius: it.main, turn: it.side }), widest_split }
 }
 
-// For one that runs mostly round the spindle, for `along` millimeters. Its split is in millimeters.
-pub fn circling_spine(middles: [Polar], sweep: Sweep, along: F64) -> Spine {
+// For one that runs mostly round the spindle, from angle 0 for `turns`, which is `along`
+// millimeters. Its split is in millimeters.
+pub fn circling_spine(middles: [Polar], turns: F64, along: F64) -> Spine {
   marks = middles.map(middle => Mark { main: middle.turn, side: middle.radius })
-  (line, widest_split) = middle_line(marks, sweep.start, sweep.start + sweep.size, along)
+  (line, widest_split) = middle_line(marks, 0.0, turns, along)
   Spine { points: line.map(it => Polar { radius: it.side, turn: it.main }), widest_split }
 }
 

@@ -1,7 +1,7 @@
 // Follows a defect from one end to the other, for one that forks, doubles back or winds round
 // more than once.
 import graph { Search, Step }
-import ./geometry { Polar, middle_of }
+import ./geometry { Polar }
 import ./grouping { neighbors_of }
 import ./layout { Layout }
 import ./reach { Reach }
@@ -11,19 +11,26 @@ import ./sectors { Sectors }
 const spacing = 1.0
 
 // The way between the two errors that are furthest apart, going from neighbor to neighbor.
-pub fn longest_trail(layout: Layout, errors: Sectors, reach: Reach) -> List<Polar> {
+// `order` has their indexes in clockwise order, and `middles` is in that order too. The search
+// knows them by their ranks in it, since it breaks ties by number.
+pub fn longest_trail(
+  layout: Layout,
+  errors: Sectors,
+  reach: Reach,
+  order: [Int],
+  middles: [Polar],
+) -> List<Polar> {
   proved require grouping.are_on(layout, errors.numbers)
 
-  middles = errors.numbers.map(error => middle_of(layout, layout.place_of(error)))
-
   // Whichever error is furthest from the first must be at an end.
-  end = furthest_trail(layout, errors, reach, middles, 0).last() else 0
-  trail = furthest_trail(layout, errors, reach, middles, Size(end)).map(index => middles[index])
+  end = furthest_trail(layout, errors, reach, order, middles, 0).last() else 0
+  trail =
+    furthest_trail(layout, errors, reach, order, middles, Size(end)).map(rank => middles[rank])
   var corners: List<Polar> = [trail[0]]
   for i, next in trail {
     last = corners[corners.size - 1]
     if i == trail.size - 1 or last.point().distance_to(next.point()) >= spacing {
-      // Angles count on over the zero angle, in whichever direction the trail goes.
+      // Angles count on past a whole turn, in whichever direction the trail goes.
       corners.push(Polar { ..next, turn: next.turn - (next.turn - last.turn).round() })
     }
   }
@@ -31,26 +38,30 @@ pub fn longest_trail(layout: Layout, errors: Sectors, reach: Reach) -> List<Pola
   corners
 }
 
-// The indexes of the errors on the shortest way from `start` to the one that's furthest from it.
+// The ranks of the errors on the shortest way from `start` to the one that's furthest from it.
 fn furthest_trail(
   layout: Layout,
   errors: Sectors,
   reach: Reach,
+  order: [Int],
   middles: [Polar],
   start: Size,
 ) -> List<Int> {
   proved require grouping.are_on(layout, errors.numbers)
 
   points = middles.map(middle => middle.point())
+  var ranks = List.filled(order.size, Size(0))
+  for rank, index in order { ranks[index] = rank }
   var search = Search.new(errors.size()), furthest = start
   search.start([Step { to: start, cost: 0 }])
-  while search.next() is some((index, _)) {
-    if index >= errors.size() { panic("the search has only the errors for nodes") }
-    furthest = index
+  while search.next() is some((rank, _)) {
+    furthest = rank
+    index = order[rank]
+    if not 0 <= index < errors.size() { panic("the order has only the errors' indexes") }
     for neighbor in neighbors_of(layout, errors, reach, index) {
-      micrometers =
-        (points[index].distance_to(points[neighbor]) * 1000.0).to_int_clamped(1, 100_000)
-      _ = search.relax(Step { to: neighbor, cost: u32(micrometers) })
+      to = ranks[neighbor]
+      micrometers = (points[rank].distance_to(points[to]) * 1000.0).to_int_clamped(1, 100_000)
+      _ = search.relax(Step { to, cost: u32(micrometers) })
     }
   }
 
