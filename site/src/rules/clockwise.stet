@@ -7,10 +7,12 @@ import ./geometry { turn_at }
 import ./layout { Layout, Place }
 
 // The indexes of the places, clockwise from just after the widest gap between them. Where gaps tie,
-// as they do all round a ring, what comes after them decides.
+// as they do all round a ring, what comes after them decides. The places come in order of their
+// numbers, so of two at one angle the outer is first.
 pub fn clockwise_order(layout: Layout, places: [Place]) -> List<Int> {
+  starts = places.map(place => turn_at(layout, place, 0.0))
   var order = List.filled_by(places.size, index => Int(index))
-  order.sort_by(index => (turn_at(layout, places[index], 0.0), places[index].track))
+  order.sort_by(index => starts[index])
 
   // Before the first place comes the one that ends last, a turn earlier.
   var furthest = places.max_by(place => turn_at(layout, place, 1.0)) else return order

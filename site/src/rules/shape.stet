@@ -56,17 +56,16 @@ pub fn measure(layout: Layout, errors: Sectors, reach: Reach) -> Shape {
   (outer, inner) = (radius_at(layout, F64(outer_track)), radius_at(layout, F64(inner_track + 1)))
   across = outer - inner
   along = sweep.size * tau * mean(middles.map(middle => middle.radius))
+  widest_turn = F64(reach.sectors + 1) / F64(layout.sectors_on(inner_track))
   (middle, widest_gap) = if across > along {
-    (
-      radial_spine(middles, inner, outer),
-      F64(reach.sectors + 1) / F64(layout.sectors_on(inner_track)),
-    )
+    (radial_spine(middles, inner, outer), widest_turn)
   } else {
     (circling_spine(middles, sweep.size, along), F64(reach.tracks + 1) * track_pitch(layout))
   }
 
-  line = if middle.widest_split > widest_gap {
-    choose_line(longest_trail(layout, errors, reach, order, middles), middle.points)
+  line = if middle.has_branch or middle.widest_split > widest_gap {
+    is_ring = sweep.size + widest_turn > 1.0
+    choose_line(longest_trail(layout, errors, reach, order, middles), middle.points, is_ring)
   } else {
     middle.points
   }
@@ -79,10 +78,11 @@ pub fn measure(layout: Layout, errors: Sectors, reach: Reach) -> Shape {
   Shape { kind, length, outer_track, inner_track, sweep, spine }
 }
 
-// A trail goes only halfway round a closed ring, so one that's far shorter than the middle line
-// has missed much of the defect.
-fn choose_line(trail: [Polar], middle: [Polar]) -> List<Polar> {
-  if length_of(trail) >= 0.75 * length_of(middle) { trail } else { middle }
+// A trail goes only halfway round a closed loop, so one that's far shorter than the middle line
+// has missed much of the defect. A ring round the spindle is never shorter than that line.
+fn choose_line(trail: [Polar], middle: [Polar], is_ring: Bool) -> List<Polar> {
+  least_share = if is_ring { 1.0 } else { 0.75 }
+  if length_of(trail) >= least_share * length_of(middle) { trail } else { middle }
 }
 
 table kind_of(is_small_or_round: Bool, follows_tracks: Bool) -> Kind {

@@ -139,9 +139,7 @@ fn expect_same_when_turned(layout: Layout, errors: [Int], reach: Reach, steps: I
   expect length_of(after.spine).is_near(after.length, 1e-9)
 }
 
-fn ring_at(radius: F64) -> List<Int> {
-  drawn(spiral_path(Polar { radius, turn: 0.0 }, Polar { radius, turn: 1.0 }))
-}
+fn ring_at(radius: F64) -> List<Int> { arc_at(radius, 0.0, 1.0) }
 
 test "a ring with a spur is as long wherever the spur is" {
   errors = List.filled_by(1200, i => Int(i)) + List.filled_by(39, i => 4800 * (i + 1))
@@ -179,4 +177,46 @@ test "any defect measures exactly the same when it's turned" (seed: u32, reach: 
   for group in grouping.group_errors(coarse, Sectors.of(errors), reach) {
     expect_same_when_turned(coarse, group, reach, steps, 16)
   }
+}
+
+fn stroke(from_radius: F64, to_radius: F64, turn: F64, slant: F64) -> List<Int> {
+  drawn([
+    Polar { radius: from_radius, turn }.point(),
+    Polar { radius: to_radius, turn: turn + slant }.point(),
+  ])
+}
+
+fn arc_at(radius: F64, turn: F64, turns: F64) -> List<Int> {
+  drawn(spiral_path(Polar { radius, turn }, Polar { radius, turn: turn + turns }))
+}
+
+// These are drawn afresh at each angle, so they spoil slightly different sectors each time.
+test "a ring is as long as its track, however a scratch goes through it" (
+  degrees: u16,
+  track: u8,
+  slant: u8,
+) {
+  radius = radius_at(usual, F64(10 + Int(track) % 210) + 0.5)
+  scratch = stroke(45.9, 21.0, F64(degrees) / 360.0, F64(slant % 100) / 360.0)
+  length = shape_of(ring_at(radius) + scratch).length
+  expect length.is_near(tau * radius, 0.01 * length)
+}
+
+test "a ring isn't made shorter by a long scratch that grazes it" {
+  scratch = drawn([Point { x: -40.0, y: -20.5 }, Point { x: 40.0, y: -20.5 }])
+  expect shape_of(ring_at(21.0) + scratch).length.is_near(131.9, 1.0)
+}
+
+test "a square branch adds nothing to a length, and a square bend adds all of itself" (
+  degrees: u16,
+) {
+  turn = F64(degrees) / 360.0
+
+  // A quarter turn at 44 mm is 69.1 mm, and a tenth is 27.6 mm.
+  branched_arc = arc_at(44.0, turn, 0.25) + stroke(44.0, 24.0, turn + 0.1, 0.0)
+  expect shape_of(branched_arc).length.is_near(69.1, 0.7)
+  branched_scratch = stroke(44.0, 22.0, turn, 0.0) + arc_at(33.0, turn, 0.03)
+  expect shape_of(branched_scratch).length.is_near(22.0, 0.7)
+  bent = arc_at(44.0, turn, 0.1) + stroke(44.0, 30.0, turn + 0.1, 0.0)
+  expect shape_of(bent).length.is_near(27.6 + 14.0, 0.8)
 }

@@ -5,29 +5,43 @@ import ./geometry { Polar }
 // The line has a corner about every this many millimeters.
 const slice_length = 2.0
 
+// A slice has a branch in it if it's three times as deep as most, and this many millimeters more.
+// No round or tapering patch has one.
+const branch_depth = 1.0
+
 // `widest_split` is the widest gap that any slice has across it. If that's wide, the defect has
-// several strands there, and the line runs between them.
-pub data Spine { points: List<Polar>, widest_split: F64 }
+// several strands there, and the line runs between them. The line passes by any branch.
+pub data Spine { points: List<Polar>, widest_split: F64, has_branch: Bool }
 
 // For a defect that runs mostly from the rim toward the hub. Its split is in turns.
 pub fn radial_spine(middles: [Polar], inner: F64, outer: F64) -> Spine {
   marks = middles.map(middle => Mark { main: middle.radius, side: middle.turn })
-  (line, widest_split) = middle_line(marks, inner, outer, outer - inner)
-  Spine { points: line.map(it => Polar { radius: it.main, turn: it.side }), widest_split }
+  slices = slices_of(marks, inner, outer, outer - inner)
+  trunk = without_branches(slices, branch_depth / (tau * outer))
+  Spine {
+    points: middle_line(trunk, inner, outer).map(it => Polar { radius: it.main, turn: it.side }),
+    widest_split: widest_split_of(slices),
+    has_branch: trunk.size < slices.size,
+  }
 }
 
 // For one that runs mostly round the spindle, from angle 0 for `turns`, which is `along`
 // millimeters. Its split is in millimeters.
 pub fn circling_spine(middles: [Polar], turns: F64, along: F64) -> Spine {
   marks = middles.map(middle => Mark { main: middle.turn, side: middle.radius })
-  (line, widest_split) = middle_line(marks, 0.0, turns, along)
-  Spine { points: line.map(it => Polar { radius: it.side, turn: it.main }), widest_split }
+  slices = slices_of(marks, 0.0, turns, along)
+  trunk = without_branches(slices, branch_depth)
+  Spine {
+    points: middle_line(trunk, 0.0, turns).map(it => Polar { radius: it.side, turn: it.main }),
+    widest_split: widest_split_of(slices),
+    has_branch: trunk.size < slices.size,
+  }
 }
 
 // An error's two coordinates: the one in which the defect mostly runs, and the other.
 data Mark { main: F64, side: F64 }
 
-fn middle_line(marks: [Mark], from: F64, to: F64, length: F64) -> (List<Mark>, F64) {
+fn slices_of(marks: [Mark], from: F64, to: F64, length: F64) -> List<List<Mark>> {
   count = (length / slice_length).ceil().to_int_clamped(1, 1000)
   var slices = List.filled(count, List<Mark>())
   for mark in marks {
@@ -36,11 +50,31 @@ fn middle_line(marks: [Mark], from: F64, to: F64, length: F64) -> (List<Mark>, F
   }
 
   slices.retain(slice => not slice.is_empty())
-  mains = marks.map(mark => mark.main)
-  var line: List<Mark> = [Mark { main: from, side: side_at(marks, mains.min() else from) }]
+  slices
+}
+
+fn without_branches(slices: [List<Mark>], allowance: F64) -> List<List<Mark>> {
+  usual = slices.map(slice => depth_of(slice)).sorted_by(depth => depth)[slices.size / 2]
+  slices.filter(slice => depth_of(slice) <= 3.0 * usual + allowance)
+}
+
+fn depth_of(slice: [Mark]) -> F64 {
+  sides = slice.map(mark => mark.side)
+  (sides.max() else 0.0) - (sides.min() else 0.0)
+}
+
+fn middle_line(slices: [List<Mark>], from: F64, to: F64) -> List<Mark> {
+  (first, last) = (slices[0], slices[slices.size - 1])
+  start = first.map(mark => mark.main).min() else from
+  end = last.map(mark => mark.main).max() else to
+  var line: List<Mark> = [Mark { main: from, side: side_at(first, start) }]
   for slice in slices { line.push(center_of(slice)) }
-  line.push(Mark { main: to, side: side_at(marks, mains.max() else to) })
-  (line, slices.map(slice => split_of(slice)).max() else 0.0)
+  line.push(Mark { main: to, side: side_at(last, end) })
+  line
+}
+
+fn widest_split_of(slices: [List<Mark>]) -> F64 {
+  slices.map(slice => split_of(slice)).max() else 0.0
 }
 
 fn split_of(slice: [Mark]) -> F64 {
