@@ -1,6 +1,7 @@
 import random
 import ./damage { sectors_along, spiral_path }
 import ./geometry { Point }
+import ./helpers { SmallSector, small }
 
 // Its tracks are 26 / 240 mm apart, and track 0 has 1,200 sectors at a radius of 45.946 mm.
 const usual = Layout {}
@@ -219,4 +220,25 @@ test "a square branch adds nothing to a length, and a square bend adds all of it
   expect shape_of(branched_scratch).length.is_near(22.0, 0.7)
   bent = arc_at(44.0, turn, 0.1) + stroke(44.0, 30.0, turn + 0.1, 0.0)
   expect shape_of(bent).length.is_near(27.6 + 14.0, 0.8)
+}
+
+test "a sweep is the fewest slices of the platter that hold every error" (
+  first: SmallSector,
+  more: List<SmallSector>,
+) {
+  errors = Sectors.of((more + [first]).map(error => Int(error)))
+
+  // A sector of the small drive takes two or three of 96 slices.
+  var spoiled = List<Int>()
+  for place in errors.numbers.map(error => small.place_of(error)) {
+    width = if place.track < 3 { 2 } else { 3 }
+    spoiled.append(List.filled_by(width, i => place.position * width + i))
+  }
+
+  needed =
+    List.filled_by(96, start => 1 + (spoiled.map(it => (it - start).floor_mod(96)).max() else 0))
+  sweep = measure(small, errors, Reach { tracks: 1, sectors: 1 }).sweep
+  fewest = needed.min() else 0
+  expect (sweep.size * 96.0).is_near(F64(fewest), 1e-9)
+  expect needed[(sweep.start * 96.0).round().to_int_clamped()] == fewest
 }

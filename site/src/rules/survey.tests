@@ -1,4 +1,4 @@
-import ./helpers { at }
+import ./helpers { SmallSector, at, is_near_by_slices, small }
 
 const usual = Layout {}
 
@@ -42,4 +42,37 @@ test "errors before the first sector and after the last are strays, and belong t
   survey = survey_of(Settings {}, Sectors.of([-1, 0, 1, 500, 864_000, 900_000]))
   expect survey.strays == 3 and survey.reported.size() == 6
   expect survey.reported.numbers.map(it => survey.owners.get(it) else -1) == [-1, 0, 0, 1, -1, -1]
+}
+
+// The claims take `reach` and `margin` on trust, so this goes by the settings' own numbers.
+test "the sliders mean what they say" (
+  a: SmallSector,
+  b: SmallSector,
+  gap: Gap,
+  margin_tracks: MarginWidth,
+  margin_sectors: MarginWidth,
+) {
+  survey =
+    survey_of(Settings { layout: small, gap, margin_tracks, margin_sectors }, Sectors.of([a, b]))
+  joining = Reach { tracks: gap + 1, sectors: gap + 1 }
+  expect (survey.defects.size == 1)
+    == (is_near_by_slices(a, b, joining) or is_near_by_slices(b, a, joining))
+  margin = Reach { tracks: margin_tracks, sectors: margin_sectors }
+  expect survey.spare_count == List
+    .filled_by(480, sector => Int(sector))
+    .count(sector => is_near_by_slices(a, sector, margin) or is_near_by_slices(b, sector, margin))
+}
+
+test "each defect is measured as it would be alone, and the longest comes first" (
+  errors: List<SmallSector>,
+  gap: Gap,
+) {
+  settings = Settings { layout: small, gap }
+  defects = survey_of(settings, Sectors.of(errors.map(error => Int(error)))).defects
+  for index, defect in defects {
+    expect survey_of(settings, Sectors.of(defect.errors)).defects == [defect]
+    if index > 0 {
+      expect defects[index - 1].shape.length >= defect.shape.length - 0.001
+    }
+  }
 }
