@@ -18,8 +18,6 @@ pub spec fn spans_of(runs: [Run]) -> [(Int, Int)] { runs.map(run => (run.start, 
 pub proof fn reads_line_by_line(line: [u8], rest: [u8]) {
   require not line.has('\n')
   claim spans_in(line + ['\n'] + rest) == spans_on(line) + spans_in(rest)
-
-  parts_join(line, '\n', rest)
 }
 
 pub proof fn reads_one_more_line(text: [u8], line: [u8]) {
@@ -30,7 +28,6 @@ pub proof fn reads_one_more_line(text: [u8], line: [u8]) {
   if not text.is_empty() {
     earlier = text[..text.size - 1]
     prove text == earlier + ['\n'] + []
-    parts_join(earlier, '\n', [])
     parts_join(earlier, '\n', line + ['\n'])
   }
 }

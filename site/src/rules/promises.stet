@@ -3,7 +3,7 @@
 import ./grouping { are_neighbors, is_clean_cut }
 import ./layout { Place, every_place_has_its_own_number }
 import ./reach { the_zero_angle_is_no_edge }
-import ./survey { Survey, is_one_chain }
+import ./survey { Survey }
 
 pub proof fn every_error_has_a_defect(survey: Survey, sector: Int) {
   claim survey.owners.has(sector)
@@ -29,8 +29,6 @@ pub proof fn clean_cuts_part_defects(survey: Survey, side: [Int], a: Int, b: Int
   require is_clean_cut(survey.settings.layout, survey.errors.numbers, survey.settings.reach(), side)
   require survey.errors.numbers.has(a) and side.has(a) and not side.has(b)
   claim survey.owners.get(a) != survey.owners.get(b)
-
-  prove is_one_chain(survey.settings, survey.errors, survey.defects[survey.owners[a]])
 }
 
 // Whatever the settings, the zero angle never parts a track's last sector from the first of that

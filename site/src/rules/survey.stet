@@ -193,12 +193,6 @@ fn owners_of(defects: [Defect]) -> Map<Int, Int> {
 
   var owners = Map<Int, Int>()
   for index, defect in defects {
-    invariant are_owners_of(defects[..index], owners)
-
-    prove every error in defect.errors { not owners.has(error) } by {
-      count_join(defects[..index], defects[index..], it => it.errors.has(error))
-    }
-
     for error in defect.errors { owners[error] = index }
   }
 
