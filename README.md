@@ -26,30 +26,45 @@ These are open to the owner's correction.
 - **How are sectors numbered?** Round track 0 of each surface in turn, then track 1, from the rim to the hub, with no skew. Everything but a defect counts from 0. Tracks come in zones, and those of one zone hold equally many sectors. They fill the ring from 20 to 46 mm.
 - **What's a neighbor?** An error on the same surface with at most the chosen gap between, both in tracks and in sectors. Between zones this goes by angle, and it's enough that either error reaches the other.
 - **What's a spot, an arc or a scratch?** A spot is one sector, or under 2 mm long, or under four times as long as it's wide. An arc goes at least ten times as far along the tracks as across them. The rest are scratches.
-- **What's a defect's length?** That of the white line that's drawn on it when it's selected. That runs down its middle, or if it forks, hooks or spirals, along its longest trail. Branches aren't added, and a closed loop that doesn't go round the spindle counts for about half its length.
+- **What's a defect's length?** That of the white line that's drawn on it when it's selected. That runs down its middle, or if it branches, hooks or spirals, along its longest trail. A branch isn't added, though a stub of a millimeter or so, or a branch on a thick band, bends the line a little. A ring round the spindle is measured all the way round, and any other closed loop counts for about half its length.
 
 ## The rules that it keeps
 
-These are proved for every layout, every setting and every list of errors, for calls that return. The claims are in site/src/rules.
+### Proved
+
+These hold for every layout, every setting and every list of errors, for calls that return. No proof says that a call won't panic, apart from those that turn a number into a place and back. The files are in site/src/rules unless they say otherwise.
 
 1. **Every sector number has exactly one surface, track and position, and back again.** A track holds more sectors than one in any zone further in. (layout.stet)
-2. **Errors on different surfaces never join one defect.** Each error that's on the drive is in exactly one defect, and neighbors are never parted. The grouping joins nothing that a chain of neighbors doesn't link. (grouping.stet, survey.stet)
-3. **A defect that crosses the zero angle stays whole.** An error in a track's last sector is always in the same defect as one in the first sector of that track or the next, even in another zone. Wider gaps are bridged there as they are anywhere else. (reach.stet, survey.stet)
-4. **Overlapping margins never count a spare twice.** The drive's total, and each defect's own, is exactly the number of different sectors that are bad or in a margin. No bad sector is left out. (runs.stet, spares.stet, survey.stet)
+2. **Errors on different surfaces never join one defect.** Each error that's on the drive is in exactly one defect, and looking it up finds that one. Neighbors are never parted, and nothing is joined that a chain of neighbors doesn't link. So no defect spans a band of good tracks that's wider than the gap. (survey.stet, promises.stet)
+3. **A defect that crosses the zero angle stays whole.** An error in a track's last sector is always in the same defect as one in the first sector of that track or the next, even in another zone. Wider gaps are bridged there as they are anywhere else. (reach.stet, promises.stet)
+4. **Overlapping margins never count a spare twice.** The drive's total, each defect's own and a selected range's are exactly the number of different sectors that are bad or in a margin. No bad sector is left out. The overlap is what the defects' own add up to beyond the total, and is never negative. (spares.stet, survey.stet)
+5. **A drive passes just when the layout has a place for every error and its spares are enough.** The counts of spares left, of spares missing and of errors with no place are exact. (survey.stet)
+6. **The exported sectors to swap are just those that need a spare, each once,** and are as many as the total. The exported errors are just those that were loaded, each once. This is proved of the files' text. (exports.stet, list_format.stet)
+7. **The list has a row for each defect,** and its bad sectors, spares and kinds add up to the totals. (drawing/rows.stet)
+8. **A bad sector selects exactly its defect, and a range exactly the errors in it.** The rows to light are those that have a selected error. Of the errors that they're given, the platter sorts each into its own surface and kind, and the line counts each once, in the bar that holds it. (selection.stet, drawing/paths.stet, drawing/bars.stet)
+9. **Every export is made from a survey of the errors and settings that the page has at that moment.** This one relies on Stet's experimental model of a page. (app.stet)
 
-The rest is only tested:
+The rules on defects and spares are claims on the type `Survey`, which no other file can make or change. package.stet lets only state/drive.stet ask for a survey, and only state/picking.stet turn a pick into a selection, so a view that worked out its own wouldn't build.
 
-- The order of the numbering, and that "near" in the claims means what's said above. Both are compared with slow models and with answers worked out by hand.
-- Lengths, angles and kinds, which use floating point.
-- The overlap that's shown, a selected range's spares, and the count of errors that the layout has no place for.
-- Reading lists and writing files.
-- All that the page draws and does. Page tests read its figures and drawings back, and try interrupted gestures, two tabs, narrow screens and the longest list.
+### Only tested
+
+- **That the page shows those answers.** No claim can say what a view draws. sessions.tests plays sessions of loading, undoing, adjusting and selecting beside a model, and after each step reads back the totals, the rows, the three exports, and the sectors that are drawn and lit on the line, the platter and the thumbnails. Two `tested claim`s in state/ check, after every event of every page test, that neither the survey nor the selection is stale. A release doesn't run them.
+- **The words that the claims use:** the order of the numbering, that "near" means what's said above, and how far each slider reaches. These are compared with slow models and with answers worked out by hand.
+- **Lengths, angles and kinds,** which use floating point, and that the longest defect comes first.
+  - The zero angle plays no part in a length. A defect that's turned round the platter by whole sectors keeps exactly the same length and kind, whatever its shape.
+  - A mark that's drawn afresh at another angle spoils slightly different sectors. A straight scratch is then within 0.5 mm of its true length, one with a square branch or bend within 0.8 mm, and a ring with a scratch through it within 1%. Nothing bounds other shapes. The worst seen is a narrow V, at 22 to 25 mm, since its trail crosses over wherever the arms come within the gap.
+- **Reading lists, and the text of the CSV file.**
+- **The rest of what the page draws and does,** such as which sector a click means, which bars are in view, and where a mark goes. Page tests also try interrupted gestures, two tabs, narrow screens and the longest list.
+
+### Checked as it runs
+
+The limits on the settings are checked as they're typed, and again with those on the list when they're read from the browser's storage. An index, a sum or a `require` that isn't proved safe has a guard, which panics and so gives no wrong answer.
 
 ## Other rules that you'd notice
 
 - A drive passes if its spares are enough and the layout has a place for every error. Errors beyond the last sector are kept, but left out of the pictures and the totals.
 - Changing the layout keeps the errors' numbers, so a scratch falls apart under the wrong one. Undo covers the errors and not the settings, and ends at a reload or when another tab loads a list.
-- A list has at most 50,000 errors, and a file at most 2 MB. At that size a change takes about a second.
+- A list has at most 50,000 errors, and a file at most 2 MB. At that size a change takes about a second, or two if most of the errors are in one defect that branches.
 - A line that can't be read is reported, and none of it is loaded. That includes `12,345`, which could be one number or two. Hex, `#` comments and the labels `LBA` and `sector` are accepted.
 - A margin stops at the rim and the hub, and stays on its own surface.
 - A bar's height on the line goes by the cube root of its count. The Line and Tracks forms of a surface are for looking at, and draw a share of the errors if there are thousands.
