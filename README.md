@@ -44,11 +44,11 @@ These hold for every layout, every setting and every list of errors, for calls t
 8. **A bad sector selects exactly its defect, and a range exactly the errors in it.** The rows to light are those that have a selected error. Of the errors that they're given, the platter sorts each into its own surface and kind, and the line counts each once, in the bar that holds it. (selection.stet, drawing/paths.stet, drawing/bars.stet)
 9. **Every export is made from a survey of the errors and settings that the page has at that moment.** This one relies on Stet's experimental model of a page. (app.stet)
 
-The rules on defects and spares are claims on the type `Survey`, which no other file can make or change. package.stet lets only state/drive.stet ask for a survey, and only state/picking.stet turn a pick into a selection, so a view that worked out its own wouldn't build.
+The rules on defects and spares are claims on the type `Survey`, which no other file can make or change. package.stet lets only state/drive.stet ask for a survey, and only state/picking.stet turn a pick into a selection, so a view that asked for one of its own wouldn't build.
 
 ### Only tested
 
-- **That the page shows those answers.** No claim can say what a view draws. sessions.tests plays sessions of loading, undoing, adjusting and selecting beside a model, and after each step reads back the totals, the rows, the three exports, and the sectors that are drawn and lit on the line, the platter and the thumbnails. Two `tested claim`s in state/ check, after every event of every page test, that neither the survey nor the selection is stale. A release doesn't run them.
+- **That the page shows those answers.** No claim can say what a view draws. sessions.tests plays sessions of loading, undoing, adjusting and selecting beside a model, and after each step reads back the totals, the rows, the three exports, and the sectors that are drawn and lit on the line, the platter and the thumbnails. Two `tested claim`s in state/ check, as the page tests run, that neither the survey nor the selection is stale. A release doesn't run them.
 - **The words that the claims use:** the order of the numbering, that "near" means what's said above, and how far each slider reaches. These are compared with slow models and with answers worked out by hand.
 - **Lengths, angles and kinds,** which use floating point, and that the longest defect comes first.
   - The zero angle plays no part in a length. A defect that's turned round the platter by whole sectors keeps exactly the same length and kind, whatever its shape.
