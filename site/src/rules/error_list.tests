@@ -34,6 +34,27 @@ test "commas that may mark thousands are never guessed at" {
   expect numbers("12, 345") == [12, 345] and numbers("1200,345") == [345, 1200]
 }
 
+test "a comment ends with its line, even where that's a lone carriage return" {
+  expect numbers("100 # retried\r200\r300") == [100, 200, 300]
+  expect problems("1\r\n2\roops\n3").map(it => it.0) == [3]
+}
+
+test "a number that's written as in “Sector #4805” isn't dropped as a comment" {
+  for text in ["Sector #4805", "LBA# 4805", "sector 12 sector #4805"] {
+    expect numbers(text) == [] and problems(text).size == 1
+  }
+
+  expect problems("Sector # as the tester gave it\nLBA 12 #3 of 7\n#4805") == []
+}
+
+test "thousands aren't read as two sectors when they're padded, or marked by a no-break space" {
+  for text in ["250,300,,", ",250,300", "250\u{a0}300", "LBA\u{a0}1\u{a0}250\u{a0}300"] {
+    expect numbers(text) == [] and problems(text).size == 1
+  }
+
+  expect numbers("LBA\u{a0}250,\u{a0}300\u{a0}4805\u{a0}700") == [250, 300, 700, 4805]
+}
+
 test "the limit counts different sectors, and a huge range isn't spelled out" {
   expect numbers("1-50000 1-50000").size == 50_000
   expect read_list("0-50000").sectors() is none
