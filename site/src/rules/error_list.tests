@@ -66,6 +66,65 @@ test "what's written reads back" (spans: List<(u32, u8)>) {
   expect read_list(write_list(set.runs)) == Reading { found: set, problems: [] }
 }
 
+// Ways in which a tester, a spreadsheet or a person may write a line for one sector.
+table Prefix | text: Str {
+  bare       | ""
+  label      | "LBA: "
+  numbered   | "Sector #"
+  spaced     | "lba\u{a0}#: "
+  indented   | "\t"
+  late_cell  | ",,"
+}
+
+table Thousands | text: Str {
+  unmarked      | ""
+  comma         | ","
+  period        | "."
+  apostrophe    | "'"
+  no_break      | "\u{a0}"
+  narrow        | "\u{202f}"
+}
+
+table Suffix | text: Str {
+  bare       | ""
+  comma      | ","
+  padding    | ",,,"
+  semicolon  | ";"
+  comment    | " # retried 3 times"
+}
+
+table Ending | text: Str {
+  unix       | "\n"
+  windows    | "\r\n"
+  old_mac    | "\r"
+}
+
+data Written { sector: u32, prefix: Prefix, thousands: Thousands, suffix: Suffix, ending: Ending }
+
+test "however a sector is written, it's read or its line is reported, and nothing else is read" (
+  lines: List<Written>,
+) {
+  reading = read_list(
+    lines
+      .map(it => {
+        number = Int(it.sector).with_commas().replace(",", it.thousands.text)
+        "{it.prefix.text}{number}{it.suffix.text}{it.ending.text}"
+      })
+      .join("")
+  )
+
+  var unreported = List<Int>()
+  for index, it in lines {
+    if reading.problems.any(problem => problem.line == index + 1) {
+      expect it.thousands != :unmarked or it.prefix.text.has('#')
+    } else {
+      unreported.push(it.sector)
+    }
+  }
+
+  expect reading.sectors() == Sectors.of(unreported)
+}
+
 test "any text can be read" (text: Text) {
   expect read_list(text).problems.size <= text.lines().size
 }
