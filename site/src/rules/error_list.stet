@@ -9,10 +9,15 @@ pub const max_errors = 50_000
 // Test logs often put one of these before a number.
 const labels: List<Text> = ["lba", "lba:", "sector", "sector:"]
 
+const no_break_space = "\u{a0}"
+const digits = ascii_set("0123456789")
+
 pub table Mistake | advice: Str {
   not_a_number    | "isn't a sector number or a range"
   backward        | "is a range that runs backward"
   unclear_commas  | "could be one number or several, so drop its commas or put a space after each"
+  unclear_space   | "could be one number or several, so drop its no-break spaces or retype them"
+  unclear_comment | "could be a sector or a comment, so drop the # or the label"
 }
 
 type Unreadable { word: Text, mistake: Mistake }
@@ -26,7 +31,7 @@ pub data Reading { found: RunSet, problems: List<Problem> }
 
 pub fn read_list(text: Str) -> Reading {
   var runs = List<Run>(), problems = List<Problem>()
-  for index, line in (text.strip_prefix("\u{feff}") else text).lines() {
+  for index, line in text.replace("\r\n", "\n").replace("\r", "\n").lines() {
     found = read_line(line) catch e {
       problems.push(Problem { line: index + 1, size: line.size, word: e.word, mistake: e.mistake })
       continue
@@ -45,11 +50,25 @@ pub fn Reading.sectors(self) -> Sectors? {
 }
 
 fn read_line(line: Str) -> List<Run> {
-  (content, _) = line.cut('#')
-  tidied = content.replace("–", "-").replace(" - ", "-").replace(";", " ").replace("\u{a0}", " ")
+  (content, comment) = line.cut('#')
+  for word in content.words() {
+    if may_have_spaced_thousands(word) { fail Unreadable { word, mistake: :unclear_space } }
+  }
+
+  tidied =
+    content.replace("–", "-").replace(" - ", "-").replace(";", " ").replace(no_break_space, " ")
+  words = tidied.words().list()
+
+  // In "Sector #12", the # means "number".
+  if words.last() is some(last)
+      and is_label(last)
+      and (comment else "").bytes.any(c => c.is_digit()) {
+    fail Unreadable { word: "{last} #{comment else ""}", mistake: :unclear_comment }
+  }
+
   var runs = List<Run>()
-  for word in tidied.words() {
-    if labels.has(word.lower_ascii()) { continue }
+  for word in words {
+    if is_label(word) { continue }
     if may_have_thousands(word) { fail Unreadable { word, mistake: :unclear_commas } }
     for entry in word.split(',') {
       if not entry.is_empty() { runs.push(read_entry(entry)) }
@@ -59,12 +78,26 @@ fn read_line(line: Str) -> List<Run> {
   runs
 }
 
-// "12,345" is one number to a person, and two to a spreadsheet.
+fn is_label(word: Str) -> Bool { labels.has(word.lower_ascii()) }
+
+// "12,345" is one number to a person, and two to a spreadsheet, which may add empty cells.
 fn may_have_thousands(word: Str) -> Bool {
-  (word.strip_suffix(",") else word).split('-').list().any(number => {
-    groups = number.split(',').list()
+  word.split('-').list().any(number => {
+    groups = number.split(',').list().filter(group => not group.is_empty())
     groups.size > 1 and 1 <= groups[0].size <= 3 and groups[1..].all(group => group.size == 3)
   })
+}
+
+// Many countries mark thousands with a no-break space, and web pages put one between numbers.
+fn may_have_spaced_thousands(word: Str) -> Bool {
+  parts = word.split_text(no_break_space).list()
+  for i in 1..parts.size {
+    (before, after) =
+      (parts[i - 1].bytes.reversed().skip(0, digits), parts[i].bytes.skip(0, digits))
+    if 1 <= before <= 3 and after == 3 { return true }
+  }
+
+  false
 }
 
 fn read_entry(entry: Str) -> Run {

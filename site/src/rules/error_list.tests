@@ -126,5 +126,6 @@ test "however a sector is written, it's read or its line is reported, and nothin
 }
 
 test "any text can be read" (text: Text) {
-  expect read_list(text).problems.size <= text.lines().size
+  expect read_list(text).problems.size
+    <= text.replace("\r\n", "\n").replace("\r", "\n").lines().size
 }
