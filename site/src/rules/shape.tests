@@ -101,6 +101,19 @@ test "a scratch with a short branch is as long as its main line" {
   expect shape_of(main + branch).length.is_near(22.0, 0.5)
 }
 
+test "a forked scratch is measured whole where only the inner zone's wider sectors reach over" {
+  // This is straight from the rim to the hub, but for a step aside at track 200. The step is under
+  // three sectors of the inner zone, and over three of the outer.
+  main = List.filled_by(240, track => {
+    position = if track < 200 { 177 * usual.sectors_on(track) / 720 } else { 151 }
+    usual.sector_at(Place { surface: 0, track, position })
+  })
+
+  errors = main + stroke(41.6, 45.0, 177.0 / 720.0, 0.012)
+  expect grouping.group_errors(usual, Sectors.of(errors), Reach { tracks: 3, sectors: 3 }).size == 1
+  expect shape_of(errors).length.is_near(26.0, 0.8)
+}
+
 test "a spiral is measured through all its turns" {
   path = spiral_path(Polar { radius: 42.0, turn: 0.3 }, Polar { radius: 38.0, turn: 2.8 })
 
