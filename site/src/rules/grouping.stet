@@ -175,13 +175,16 @@ spec fn joins_only_chains(layout: Layout, errors: [Int], reach: Reach, sets: Uni
   }
 }
 
-// The indexes of one error's neighbors.
+// The indexes of the errors that one is joined to. It's enough that either reaches the other, so a
+// walk from neighbor to neighbor can get to all of a group, wherever it starts.
 pub fn neighbors_of(layout: Layout, errors: Sectors, reach: Reach, index: Size) -> List<Int> {
   proved require are_on(layout, errors.numbers) and index < errors.size()
   spec numbers = errors.numbers
   claim every i in result { 0 <= i < numbers.size }
   claim every i in 0..numbers.size {
-    result.has(i) == are_neighbors(layout, numbers[index], numbers[i], reach)
+    result.has(i)
+      == (are_neighbors(layout, numbers[index], numbers[i], reach)
+        or are_neighbors(layout, numbers[i], numbers[index], reach))
   }
 
   runs = runs_near(layout, layout.place_of(errors.numbers[index]), reach)
