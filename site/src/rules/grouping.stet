@@ -1,7 +1,7 @@
 // Joins neighboring errors into groups. An error is the number of a bad sector.
 import graph { UnionFind }
 import ./layout { Layout }
-import ./reach { Reach, is_near, runs_near }
+import ./reach { Reach, is_near, runs_linked }
 import ./runs { covers }
 import ./sectors { Sectors }
 
@@ -187,7 +187,7 @@ pub fn neighbors_of(layout: Layout, errors: Sectors, reach: Reach, index: Size) 
         or are_neighbors(layout, numbers[i], numbers[index], reach))
   }
 
-  runs = runs_near(layout, layout.place_of(errors.numbers[index]), reach)
+  runs = runs_linked(layout, layout.place_of(errors.numbers[index]), reach)
   var found = List<Int>()
   for at, run in runs {
     invariant every i in found { 0 <= i < numbers.size and covers(runs, numbers[i]) }

@@ -15,6 +15,11 @@ pub spec fn is_near(layout: Layout, center: Place, other: Place, reach: Reach) -
     and shares_angle(layout, center, other, reach.sectors)
 }
 
+// A zone further in has wider sectors, so a place there can be near one that isn't near it.
+pub spec fn are_linked(layout: Layout, a: Place, b: Place, reach: Reach) -> Bool {
+  is_near(layout, a, b, reach) or is_near(layout, b, a, reach)
+}
+
 // Angles go round, so `other` also counts as being one turn earlier and one turn later.
 pub spec fn shares_angle(layout: Layout, center: Place, other: Place, widening: Int) -> Bool {
   (here, there) = (layout.sectors_on(center.track), layout.sectors_on(other.track))
@@ -70,6 +75,61 @@ fn runs_beside(layout: Layout, center: Place, track: Int, widening: Steps) -> Li
   (low, high) = rescale(center.position - widening, center.position + 1 + widening, here, there)
   lap = layout.lap(center.surface, track)
   wrap_onto(lap, low, high)
+}
+
+// The numbers of the sectors that are near `center`, or that it's near.
+pub fn runs_linked(layout: Layout, center: Place, reach: Reach) -> List<Run> {
+  require layout.has_place(center)
+  claim every sector in 0..layout.sector_count() {
+    covers(result, sector) == are_linked(layout, center, layout.place_of(sector), reach)
+  }
+
+  var runs = List<Run>()
+  first_track = max(center.track - reach.tracks, 0)
+  end_track = min(center.track + reach.tracks + 1, layout.track_count())
+  for track in first_track..end_track {
+    invariant every sector in 0..layout.sector_count() {
+      covers(runs, sector)
+        == (are_linked(layout, center, layout.place_of(sector), reach)
+          and layout.place_of(sector).track < track)
+    }
+
+    runs.append(runs_linked_on(layout, center, track, reach.sectors))
+  }
+
+  runs
+}
+
+// The sectors of one track that share an angle with `center`, once either is widened.
+fn runs_linked_on(layout: Layout, center: Place, track: Int, widening: Steps) -> List<Run> {
+  require layout.has_place(center) and 0 <= track < layout.track_count()
+  claim every sector in 0..layout.sector_count() {
+    place = layout.place_of(sector)
+    covers(result, sector)
+      == (place.surface == center.surface
+        and place.track == track
+        and (shares_angle(layout, center, place, widening)
+          or shares_angle(layout, place, center, widening)))
+  }
+
+  (here, there) = (layout.sectors_on(center.track), layout.sectors_on(track))
+  (low, high) = linked_span(center.position, widening, here, there)
+  wrap_onto(layout.lap(center.surface, track), low, high)
+}
+
+// The span of a track of `there` sectors that's linked to a position on a track of `here` sectors.
+fn linked_span(center: Int, widening: Steps, here: Int, there: Int) -> (Int, Int) {
+  require here > widening and there > widening and 0 <= center < here
+  claim -there <= result.0 < there and 0 < result.1 <= 2 * there and result.0 < result.1
+  claim every position: Int {
+    (result.0 <= position < result.1)
+      == (overlaps(center - widening, center + 1 + widening, here, position, there)
+        or overlaps(position - widening, position + 1 + widening, there, center, here))
+  }
+
+  (low, high) = rescale(center - widening, center + 1 + widening, here, there)
+  (first, end) = rescale(center, center + 1, here, there)
+  (min(low, first - widening), max(high, end + widening))
 }
 
 // Turns a span of positions on a track of `here` sectors into the span that it overlaps on a track
