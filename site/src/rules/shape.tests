@@ -127,6 +127,15 @@ test "a ring with a twig is still measured all the way round" {
   expect shape_of(ring + twig).length.is_near(188.5, 1.0)
 }
 
+test "on a coarse layout, a length doesn't zigzag from sector to sector" {
+  coarse = Layout { surfaces: 1, zones: 4, tracks_per_zone: 2, inner_sectors: 32, zone_step: 10 }
+  reach = Reach { tracks: 3, sectors: 3 }
+
+  // The outer four tracks lie from 33 to 46 mm, so their middle is 248 mm round.
+  band = Sectors.of(List.filled_by(2 * 62 + 2 * 52, i => Int(i)))
+  expect measure(coarse, band, reach).length.is_near(248.0, 5.0)
+}
+
 test "any errors have a length" (layout: Layout, first: u32, more: List<u32>) {
   numbers = Set.of((more + [first]).map(number => Int(number) % layout.sector_count()))
   shape = measure(layout, Sectors.of(numbers.keys()), Reach { tracks: 1, sectors: 1 })
