@@ -136,6 +136,56 @@ test "on a coarse layout, a length doesn't zigzag from sector to sector" {
   expect measure(coarse, band, reach).length.is_near(248.0, 5.0)
 }
 
+// Most of these are far coarser than the usual layout.
+fn any_layout(edit rng: random.Rng) -> Layout {
+  Layout {
+    surfaces: 1,
+    zones: 2 + rng.below(8),
+    tracks_per_zone: 1 + rng.below(1 + rng.below(40)),
+    inner_sectors: 32 + rng.below(1 + rng.below(400)),
+    zone_step: 1 + rng.below(1 + rng.below(200)),
+  }
+}
+
+// From corner to corner of the layout's largest sector.
+fn widest_sector(layout: Layout) -> F64 {
+  lengths = List.filled_by(
+    layout.track_count(),
+    track => tau * radius_at(layout, F64(track)) / F64(layout.sectors_on(track)),
+  )
+  track_pitch(layout).hypot(lengths.max() else 0.0)
+}
+
+test "on any layout, a straight scratch has its true length to within a sector at each end" (
+  seed: u32,
+) {
+  var rng = random.new(seed)
+  (layout, gap) = (any_layout(edit rng), rng.below(8))
+
+  // The line comes closest to the spindle at `nearest`, and its ends are anywhere on the tracks.
+  (nearest, turn) = (20.1 + 25.0 * rng.float(), rng.float())
+  room = (45.9 * 45.9 - nearest * nearest).sqrt()
+  ends = List.filled_by(2, _ => {
+    along = room * (2.0 * rng.float() - 1.0)
+    Polar { radius: nearest.hypot(along), turn: turn + along.atan2(nearest) / tau }.point()
+  })
+
+  errors = Sectors.of(sectors_along(layout, 0, ends))
+  length = measure(layout, errors, Reach { tracks: gap + 1, sectors: gap + 1 }).length
+  expect length.is_near(ends[0].distance_to(ends[1]), 2.0 * widest_sector(layout) + 0.5)
+}
+
+test "on any layout, a band round the platter is as long as some circle inside it" (seed: u32) {
+  var rng = random.new(seed)
+  (layout, gap) = (any_layout(edit rng), rng.below(8))
+  outer = rng.below(layout.track_count())
+  inner = min(outer + rng.below(6), layout.track_count() - 1)
+  (start, end) = (layout.lap(0, outer).start, layout.lap(0, inner).end)
+  errors = Sectors.of(List.filled_by(end - start, i => start + i))
+  radius = measure(layout, errors, Reach { tracks: gap + 1, sectors: gap + 1 }).length / tau
+  expect radius_at(layout, F64(inner + 1)) <= radius <= radius_at(layout, F64(outer))
+}
+
 test "any errors have a length" (layout: Layout, first: u32, more: List<u32>) {
   numbers = Set.of((more + [first]).map(number => Int(number) % layout.sector_count()))
   shape = measure(layout, Sectors.of(numbers.keys()), Reach { tracks: 1, sectors: 1 })
