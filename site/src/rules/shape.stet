@@ -57,15 +57,18 @@ pub fn measure(layout: Layout, errors: Sectors, reach: Reach) -> Shape {
   across = outer - inner
   along = sweep.size * tau * mean(middles.map(middle => middle.radius))
   widest_turn = F64(reach.sectors + 1) / F64(layout.sectors_on(inner_track))
+  widest_depth = F64(reach.tracks + 1) * track_pitch(layout)
+  least_step = least_step_of(layout, places)
   (middle, widest_gap) = if across > along {
-    (radial_spine(middles, inner, outer), widest_turn)
+    (radial_spine(middles, inner, outer, least_step), widest_turn)
   } else {
-    (circling_spine(middles, sweep.size, along), F64(reach.tracks + 1) * track_pitch(layout))
+    (circling_spine(middles, sweep.size, along, least_step), widest_depth)
   }
 
   line = if middle.has_branch or middle.widest_split > widest_gap {
     is_ring = sweep.size + widest_turn > 1.0
-    choose_line(longest_trail(layout, errors, reach, order, middles), middle.points, is_ring)
+    trail = longest_trail(layout, errors, reach, order, middles, least_step)
+    choose_line(trail, middle.points, is_ring)
   } else {
     middle.points
   }
@@ -76,6 +79,11 @@ pub fn measure(layout: Layout, errors: Sectors, reach: Reach) -> Shape {
     kind_of(places.size == 1 or length < spot_length or is_compact, along >= arc_slimness * across)
   spine = line.map(point => Polar { ..point, turn: point.turn + turn_at(layout, origin, 0.0) })
   Shape { kind, length, outer_track, inner_track, sweep, spine }
+}
+
+// A line whose corners were closer than two sectors would zigzag from one sector to the next.
+fn least_step_of(layout: Layout, places: [Place]) -> F64 {
+  2.0 * max(track_pitch(layout), places.map(place => sector_length(layout, place)).max() else 0.0)
 }
 
 // A trail goes only halfway round a closed loop, so one that's far shorter than the middle line
@@ -92,7 +100,9 @@ table kind_of(is_small_or_round: Bool, follows_tracks: Bool) -> Kind {
 }
 
 fn area_of(layout: Layout, places: [Place]) -> F64 {
-  track_pitch(layout) * math.sum_of(places, place => {
-    tau * middle_of(layout, place).radius / F64(layout.sectors_on(place.track))
-  })
+  track_pitch(layout) * math.sum_of(places, place => sector_length(layout, place))
+}
+
+fn sector_length(layout: Layout, place: Place) -> F64 {
+  tau * middle_of(layout, place).radius / F64(layout.sectors_on(place.track))
 }

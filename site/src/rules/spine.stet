@@ -2,7 +2,7 @@
 import math { tau }
 import ./geometry { Polar }
 
-// The line has a corner about every this many millimeters.
+// The line has a corner about every this many millimeters, or every `least_step` if that's longer.
 const slice_length = 2.0
 
 // A slice has a branch in it if it's three times as deep as most, and this many millimeters more.
@@ -14,9 +14,9 @@ const branch_depth = 1.0
 pub data Spine { points: List<Polar>, widest_split: F64, has_branch: Bool }
 
 // For a defect that runs mostly from the rim toward the hub. Its split is in turns.
-pub fn radial_spine(middles: [Polar], inner: F64, outer: F64) -> Spine {
+pub fn radial_spine(middles: [Polar], inner: F64, outer: F64, least_step: F64) -> Spine {
   marks = middles.map(middle => Mark { main: middle.radius, side: middle.turn })
-  slices = slices_of(marks, inner, outer, outer - inner)
+  slices = slices_of(marks, inner, outer, outer - inner, least_step)
   trunk = without_branches(slices, branch_depth / (tau * outer))
   Spine {
     points: middle_line(trunk, inner, outer).map(it => Polar { radius: it.main, turn: it.side }),
@@ -27,9 +27,9 @@ pub fn radial_spine(middles: [Polar], inner: F64, outer: F64) -> Spine {
 
 // For one that runs mostly round the spindle, from angle 0 for `turns`, which is `along`
 // millimeters. Its split is in millimeters.
-pub fn circling_spine(middles: [Polar], turns: F64, along: F64) -> Spine {
+pub fn circling_spine(middles: [Polar], turns: F64, along: F64, least_step: F64) -> Spine {
   marks = middles.map(middle => Mark { main: middle.turn, side: middle.radius })
-  slices = slices_of(marks, 0.0, turns, along)
+  slices = slices_of(marks, 0.0, turns, along, least_step)
   trunk = without_branches(slices, branch_depth)
   Spine {
     points: middle_line(trunk, 0.0, turns).map(it => Polar { radius: it.side, turn: it.main }),
@@ -41,8 +41,8 @@ pub fn circling_spine(middles: [Polar], turns: F64, along: F64) -> Spine {
 // An error's two coordinates: the one in which the defect mostly runs, and the other.
 data Mark { main: F64, side: F64 }
 
-fn slices_of(marks: [Mark], from: F64, to: F64, length: F64) -> List<List<Mark>> {
-  count = (length / slice_length).ceil().to_int_clamped(1, 1000)
+fn slices_of(marks: [Mark], from: F64, to: F64, length: F64, least_step: F64) -> List<List<Mark>> {
+  count = (length / max(slice_length, least_step)).ceil().to_int_clamped(1, 1000)
   var slices = List.filled(count, List<Mark>())
   for mark in marks {
     share = (mark.main - from) / (to - from)

@@ -7,7 +7,8 @@ import ./layout { Layout }
 import ./reach { Reach }
 import ./sectors { Sectors }
 
-// The trail has a corner about every this many millimeters, which irons out the sectors' zigzag.
+// The trail has a corner about every this many millimeters, or every `least_step` if that's longer,
+// which irons out the sectors' zigzag.
 const spacing = 1.0
 
 // The way between the two errors that are furthest apart, going from neighbor to neighbor.
@@ -19,6 +20,7 @@ pub fn longest_trail(
   reach: Reach,
   order: [Int],
   middles: [Polar],
+  least_step: F64,
 ) -> List<Polar> {
   proved require grouping.are_on(layout, errors.numbers)
 
@@ -29,7 +31,7 @@ pub fn longest_trail(
   var corners: List<Polar> = [trail[0]]
   for i, next in trail {
     last = corners[corners.size - 1]
-    if i == trail.size - 1 or last.point().distance_to(next.point()) >= spacing {
+    if i == trail.size - 1 or last.point().distance_to(next.point()) >= max(spacing, least_step) {
       // Angles count on past a whole turn, in whichever direction the trail goes.
       corners.push(Polar { ..next, turn: next.turn - (next.turn - last.turn).round() })
     }
