@@ -121,6 +121,12 @@ test "a spiral is measured through all its turns" {
   expect shape_of(drawn(path)).length.is_near(628.3, 1.0)
 }
 
+test "a spiral from the rim to the hub is an arc" {
+  // It goes 1,037 mm along the tracks and 24 mm across them.
+  path = spiral_path(Polar { radius: 45.0, turn: 0.1 }, Polar { radius: 21.0, turn: 5.1 })
+  expect shape_of(drawn(path)).kind == :arc
+}
+
 test "a ring with a twig is still measured all the way round" {
   ring = drawn(spiral_path(Polar { radius: 30.0, turn: 0.0 }, Polar { radius: 30.0, turn: 1.0 }))
   twig = drawn([Point { x: 30.0, y: 0.0 }, Point { x: 31.0, y: 4.0 }])
