@@ -127,6 +127,20 @@ test "a spiral from the rim to the hub is an arc" {
   expect shape_of(drawn(path)).kind == :arc
 }
 
+test "a rub of any number of turns is an arc just if it goes ten times as far along as across" (
+  seed: u32,
+) {
+  var rng = random.new(seed)
+  (turns, drift) = (0.05 + 3.0 * rng.float(), 2.0 + 23.0 * rng.float())
+  from = Polar { radius: 45.5 - (25.0 - drift) * rng.float(), turn: rng.float() }
+  to = Polar { radius: from.radius - drift, turn: from.turn + turns }
+  slimness = turns * tau * (from.radius + to.radius) / 2.0 / drift
+
+  // Within a tenth of the boundary, it's the edges of the sectors that decide.
+  kind = shape_of(drawn(spiral_path(from, to))).kind
+  expect if kind == :arc { slimness > 9.0 } else { kind == :scratch and slimness < 11.0 }
+}
+
 test "a ring with a twig is still measured all the way round" {
   ring = drawn(spiral_path(Polar { radius: 30.0, turn: 0.0 }, Polar { radius: 30.0, turn: 1.0 }))
   twig = drawn([Point { x: 30.0, y: 0.0 }, Point { x: 31.0, y: 4.0 }])
