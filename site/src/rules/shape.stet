@@ -55,7 +55,8 @@ pub fn measure(layout: Layout, errors: Sectors, reach: Reach) -> Shape {
 
   (outer, inner) = (radius_at(layout, F64(outer_track)), radius_at(layout, F64(inner_track + 1)))
   across = outer - inner
-  along = sweep.size * tau * mean(middles.map(middle => middle.radius))
+  full_turn = tau * mean(middles.map(middle => middle.radius))
+  along = sweep.size * full_turn
   widest_turn = F64(reach.sectors + 1) / F64(layout.sectors_on(inner_track))
   widest_depth = F64(reach.tracks + 1) * track_pitch(layout)
   least_step = least_step_of(layout, places)
@@ -75,8 +76,8 @@ pub fn measure(layout: Layout, errors: Sectors, reach: Reach) -> Shape {
 
   length = length_of(line)
   is_compact = length * length < spot_slimness * area_of(layout, places)
-  kind =
-    kind_of(places.size == 1 or length < spot_length or is_compact, along >= arc_slimness * across)
+  follows_tracks = max(sweep.size, turns_of(line)) * full_turn >= arc_slimness * across
+  kind = kind_of(places.size == 1 or length < spot_length or is_compact, follows_tracks)
   spine = line.map(point => Polar { ..point, turn: point.turn + turn_at(layout, origin, 0.0) })
   Shape { kind, length, outer_track, inner_track, sweep, spine }
 }
@@ -91,6 +92,12 @@ fn least_step_of(layout: Layout, places: [Place]) -> F64 {
 fn choose_line(trail: [Polar], middle: [Polar], is_ring: Bool) -> List<Polar> {
   least_share = if is_ring { 1.0 } else { 0.75 }
   if length_of(trail) >= least_share * length_of(middle) { trail } else { middle }
+}
+
+// A sweep stops at one turn, and a spiral's line goes on.
+fn turns_of(line: [Polar]) -> F64 {
+  turns = line.map(point => point.turn)
+  (turns.max() else 0.0) - (turns.min() else 0.0)
 }
 
 table kind_of(is_small_or_round: Bool, follows_tracks: Bool) -> Kind {
