@@ -73,6 +73,12 @@ test "a long patch is still a spot while it's a quarter as wide" {
   expect block(0, 10, 0, 18).kind == :spot and block(0, 10, 0, 19).kind == :scratch
 }
 
+test "a round patch is a spot though only some of its sectors are bad" {
+  // Every third sector of every other track, over 4.2 mm by 4.4 mm.
+  errors = List.filled_by(20 * 7, i => 4800 * 2 * (i / 7) + 3 * (i % 7))
+  expect shape_of(errors).kind == :spot
+}
+
 test "a band is an arc once it's ten times as long as it's deep" {
   expect block(0, 10, 0, 45).kind == :scratch and block(0, 10, 0, 46).kind == :arc
 }
