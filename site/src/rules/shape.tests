@@ -79,6 +79,42 @@ test "a round patch is a spot though only some of its sectors are bad" {
   expect shape_of(errors).kind == :spot
 }
 
+// The errors in a rectangle that lies at any slant, about 33 mm from the spindle. They're on a grid
+// whose steps are within reach, so the patch holds together with as few as one bad sector in 64.
+fn patch(edit rng: random.Rng, length: F64, width: F64, reach: Reach) -> Sectors {
+  (center, slant) = (Polar { radius: 33.0, turn: rng.float() }, tau * rng.float())
+  (track_step, sector_step) = (1 + rng.below(reach.tracks), 1 + rng.below(reach.sectors))
+  var errors = List<Int>()
+  for track in 30..210 by track_step {
+    sectors = usual.sectors_on(track)
+    for step in -48..48 by sector_step {
+      position = ((center.turn * F64(sectors)).to_int_clamped() + step).floor_mod(sectors)
+      place = Place { surface: 0, track, position }
+      point = middle_of(usual, place).point()
+      (x, y) = (point.x - center.point().x, point.y - center.point().y)
+      (along, across) = (x * slant.cos() + y * slant.sin(), y * slant.cos() - x * slant.sin())
+      if along.abs() < length / 2.0 and across.abs() < width / 2.0 {
+        errors.push(usual.sector_at(place))
+      }
+    }
+  }
+
+  Sectors.of(errors)
+}
+
+test "a patch's outline decides whether it's a spot, however thinly it's spoiled" (seed: u32) {
+  var rng = random.new(seed)
+  steps = 1 + rng.below(8)
+  (reach, length) = (Reach { tracks: steps, sectors: steps }, 8.0 + 4.0 * rng.float())
+  squat = patch(edit rng, length, length * (0.7 + 0.3 * rng.float()), reach)
+  expect measure(usual, squat, reach).kind == :spot
+
+  // A slim one would fall to pieces on a wide grid, but mustn't be widened by a long reach.
+  slim =
+    patch(edit rng, length, length * (0.05 + 0.15 * rng.float()), Reach { tracks: 2, sectors: 1 })
+  expect measure(usual, slim, Reach { tracks: max(steps, 2), sectors: max(steps, 2) }).kind != :spot
+}
+
 test "a band is an arc once it's ten times as long as it's deep" {
   expect block(0, 10, 0, 45).kind == :scratch and block(0, 10, 0, 46).kind == :arc
 }
