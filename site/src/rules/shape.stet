@@ -1,6 +1,7 @@
 // Measures a group of errors, and says what kind of defect it is.
 import math { tau }
 import ./clockwise { clockwise_order, turn_from }
+import ./footprint { footprint_of }
 import ./geometry { Polar, middle_of, radius_at, track_pitch, turn_at }
 import ./grouping { are_on }
 import ./layout { Layout, Place }
@@ -75,9 +76,11 @@ pub fn measure(layout: Layout, errors: Sectors, reach: Reach) -> Shape {
   }
 
   length = length_of(line)
-  is_compact = length * length < spot_slimness * area_of(layout, places)
+  is_spot = places.size == 1
+    or length < spot_length
+    or length * length < spot_slimness * footprint_of(layout, places, reach)
   follows_tracks = max(sweep.size, turns_of(line)) * full_turn >= arc_slimness * across
-  kind = kind_of(places.size == 1 or length < spot_length or is_compact, follows_tracks)
+  kind = kind_of(is_spot, follows_tracks)
   spine = line.map(point => Polar { ..point, turn: point.turn + turn_at(layout, origin, 0.0) })
   Shape { kind, length, outer_track, inner_track, sweep, spine }
 }
@@ -104,10 +107,6 @@ table kind_of(is_small_or_round: Bool, follows_tracks: Bool) -> Kind {
   true  | _     => :spot
   false | true  => :arc
   false | false => :scratch
-}
-
-fn area_of(layout: Layout, places: [Place]) -> F64 {
-  track_pitch(layout) * math.sum_of(places, place => sector_length(layout, place))
 }
 
 fn sector_length(layout: Layout, place: Place) -> F64 {
