@@ -115,6 +115,17 @@ test "a patch's outline decides whether it's a spot, however thinly it's spoiled
   expect measure(usual, slim, Reach { tracks: max(steps, 2), sectors: max(steps, 2) }).kind != :spot
 }
 
+test "a square patch that's a little askew is no longer than from corner to corner" {
+  // Its sides are 10 mm, and it leans by 2.5 mm.
+  errors = List.filled_by(92, row => {
+    y = -35.0 - F64(row) * 0.108
+    left = F64(row) * 0.027 - 5.0
+    drawn([Point { x: left, y }, Point { x: left + 10.0, y }])
+  })
+
+  expect 10.0 <= shape_of(errors.flat_map(row => row)).length <= 16.3
+}
+
 test "a band is an arc once it's ten times as long as it's deep" {
   expect block(0, 10, 0, 45).kind == :scratch and block(0, 10, 0, 46).kind == :arc
 }
