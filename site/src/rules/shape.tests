@@ -126,6 +126,16 @@ test "a square patch that's a little askew is no longer than from corner to corn
   expect 10.0 <= shape_of(errors.flat_map(row => row)).length <= 16.3
 }
 
+test "a spot is about as long as its long side, and no longer than its diagonal" (seed: u32) {
+  var rng = random.new(seed)
+  (reach, length) = (Reach { tracks: 3, sectors: 3 }, 4.0 + 8.0 * rng.float())
+  width = length * (0.5 + 0.5 * rng.float())
+
+  // The grid may stop a step short of each end, and a way across it isn't quite straight.
+  measured = measure(usual, patch(edit rng, length, width, reach), reach).length
+  expect length - 1.5 <= measured <= 1.05 * length.hypot(width) + 0.5
+}
+
 test "a band is an arc once it's ten times as long as it's deep" {
   expect block(0, 10, 0, 45).kind == :scratch and block(0, 10, 0, 46).kind == :arc
 }
