@@ -67,18 +67,26 @@ pub fn measure(layout: Layout, errors: Sectors, reach: Reach) -> Shape {
     (circling_spine(middles, sweep.size, along, least_step), widest_depth)
   }
 
-  line = if middle.has_branch or middle.widest_split > widest_gap {
-    is_ring = sweep.size + widest_turn > 1.0
+  // Anything shorter than this is too wide for a scratch or an arc.
+  area = if places.size == 1 { 0.0 } else { footprint_of(layout, places, reach) }
+  compact_length = (spot_slimness * area).sqrt()
+  is_ring = sweep.size + widest_turn > 1.0
+  is_forked = middle.has_branch or middle.widest_split > widest_gap
+  is_broad = not is_ring and spot_length <= max(across, along) < compact_length
+  var line = middle.points
+  if is_forked or is_broad {
     trail = longest_trail(layout, errors, reach, order, middles, least_step)
-    choose_line(trail, middle.points, is_ring)
-  } else {
-    middle.points
+    if is_broad and spot_length <= length_of(trail) < compact_length {
+      // A patch's middle line may hook out to a corner at each end, and its trail may wander.
+      direct: List<Polar> = [trail[0], trail[trail.size - 1]]
+      if is_forked or length_of(direct) + least_step < length_of(line) { line = direct }
+    } else if is_forked and is_thorough(trail, line, is_ring) {
+      line = trail
+    }
   }
 
   length = length_of(line)
-  is_spot = places.size == 1
-    or length < spot_length
-    or length * length < spot_slimness * footprint_of(layout, places, reach)
+  is_spot = places.size == 1 or length < max(spot_length, compact_length)
   follows_tracks = max(sweep.size, turns_of(line)) * full_turn >= arc_slimness * across
   kind = kind_of(is_spot, follows_tracks)
   spine = line.map(point => Polar { ..point, turn: point.turn + turn_at(layout, origin, 0.0) })
@@ -92,9 +100,9 @@ fn least_step_of(layout: Layout, places: [Place]) -> F64 {
 
 // A trail goes only halfway round a closed loop, so one that's far shorter than the middle line
 // has missed much of the defect. A ring round the spindle is never shorter than that line.
-fn choose_line(trail: [Polar], middle: [Polar], is_ring: Bool) -> List<Polar> {
+fn is_thorough(trail: [Polar], middle: [Polar], is_ring: Bool) -> Bool {
   least_share = if is_ring { 1.0 } else { 0.75 }
-  if length_of(trail) >= least_share * length_of(middle) { trail } else { middle }
+  length_of(trail) >= least_share * length_of(middle)
 }
 
 // A sweep stops at one turn, and a spiral's line goes on.
