@@ -27,6 +27,17 @@ test "a stroke becomes a scratch that's selected, and one Undo takes it back" {
     and text_of(tab, "#drive-name") == "Pasted list"
 }
 
+test "Undo gets back to the pasted list after dozens of strokes" {
+  set_time_limit(120s)
+  tab = open_known_drive()
+  tab.click("Scratch it")
+  for i in 0..35 { click_at(tab, "#platter", -44.0 + 0.5 * F64(i), 3.0) }
+  expect text_of(tab, ".total") == "167 bad sectors"
+  for _ in 0..35 { tab.press("ctrl+z") }
+  expect text_of(tab, ".total") == "132 bad sectors"
+    and text_of(tab, "#drive-name") == "Pasted list"
+}
+
 test "a stroke that's interrupted, or that misses the tracks, spoils nothing" {
   tab = open_known_drive()
   tab.click("Scratch it")
