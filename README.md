@@ -63,7 +63,7 @@ The limits on the settings are checked as they're typed, and again with those on
 ## Other rules that you'd notice
 
 - A drive passes if its spares are enough and the layout has a place for every error. Errors beyond the last sector are kept, but left out of the pictures and the totals.
-- Changing the layout keeps the errors' numbers, so a scratch falls apart under the wrong one. Undo covers the errors and not the settings, and ends at a reload or when another tab loads a list.
+- Changing the layout keeps the errors' numbers, so a scratch falls apart under the wrong one. Undo covers the last 1,000 changes to the errors, and not the settings. It ends at a reload or when another tab loads a list.
 - A list has at most 50,000 errors, and a file at most 2 MB. At that size a change takes about a second, or two if most of the errors are in one defect that branches.
 - A line that can't be read is reported, and none of it is loaded. That includes `12,345`, or the same with a no-break space, which could be one number or two, and `Sector #12`, which could be a comment. A plain space always parts two numbers. Hex, `#` comments and the labels `LBA` and `sector` are accepted.
 - A margin stops at the rim and the hub, and stays on its own surface.

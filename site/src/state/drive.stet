@@ -10,8 +10,6 @@ import ../rules/samples { Sample, make_up }
 import ../rules/sectors { Sectors }
 import ../rules/survey { Gap, MarginWidth, Pool, Settings, survey_of }
 
-const undo_steps = 30
-
 // Each sample but the lucky dip is the same every time.
 const sample_seed = 7
 
@@ -28,7 +26,7 @@ fn first_report() -> Report {
 // Undo would erase what another tab has loaded, so the history ends there.
 live saved_report = storage.slot("report", first_report(), on.outside_change: @history.clear())
 live saved_settings = storage.slot("settings", Settings {})
-var history = undo.History<Report>.new(max_steps: undo_steps)
+var history = undo.History<Report>.new()
 
 pub live name = @saved_report.value.name
 pub live reported = Sectors.of(@saved_report.value.errors)
