@@ -16,6 +16,17 @@ test "N and P go round the defects, and Escape clears the selection" {
   expect text_of(tab, "#details h2") == "One list, two pictures"
 }
 
+test "S selects the part of the line that's in view" {
+  tab = open_known_drive()
+  tab.press("s")
+  expect text_of(tab, "#details h2") == "0 to 863,999"
+  expect text_of(tab, "#details dd") == "4 | 132 | 499"
+  tab.click("Zoom in on the line")
+  tab.press_in(css("#line"), "right")
+  tab.press("s")
+  expect text_of(tab, "#details h2") == "316,800 to 604,799"
+}
+
 test "the keys do no harm on a clean drive, and Ctrl+Z brings the errors back" {
   tab = open_known_drive()
   tab.click("Make up a drive")
