@@ -1,5 +1,7 @@
 import test_tabs { css, role }
 import ../helpers { open_known_drive, text_of }
+import ../rules/runs { Run }
+import ../rules/selection { Selection }
 
 with test_tabs
 
@@ -25,6 +27,25 @@ test "S selects the part of the line that's in view" {
   tab.press_in(css("#line"), "right")
   tab.press("s")
   expect text_of(tab, "#details h2") == "316,800 to 604,799"
+}
+
+// Each kind of selection needs a row here, which says how to make it and what it's then called.
+fn keys_for(selection: Selection) -> (List<Text>, Text) {
+  match selection {
+    :nothing => (["n", "escape"], "One list, two pictures")
+    :good_sector(sector) => (["/", "{sector}"], "Sector {sector}")
+    :defect(index, _) => (List.filled(index + 1, "n"), "Scratch {index + 1}")
+    :range(run) => (["s"], "{run.start} to {(run.end - 1).with_commas()}")
+  }
+}
+
+test "every kind of selection can be made with the keyboard alone" {
+  (presses, title) = keys_for(
+    each(:nothing, :good_sector(7), :defect(1, 24_300), :range(Run { start: 0, end: 864_000 }))
+  )
+  tab = open_known_drive()
+  for key in presses { tab.press(key) }
+  expect text_of(tab, "#details h2") == title
 }
 
 test "the keys do no harm on a clean drive, and Ctrl+Z brings the errors back" {
