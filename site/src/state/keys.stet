@@ -1,15 +1,17 @@
 // The keyboard's shortcuts.
 import widgets/shortcuts { Command, Listener }
 import ./drive
+import ./line_camera
 import ./picking
 import ./scribe
 import ./sheets
 
-pub type Shortcut = next | previous | zoom | find | back_out | undo | redo | help
+pub type Shortcut = next | previous | select_shown | zoom | find | back_out | undo | redo | help
 
 pub const commands: List<Command<Shortcut>> = [
   Command { id: :next, label: "Next defect", keys: "n" },
   Command { id: :previous, label: "Previous defect", keys: "p" },
+  Command { id: :select_shown, label: "Select what the line shows", keys: "s" },
   Command { id: :zoom, label: "Zoom to the selection", keys: "z" },
   Command { id: :find, label: "Find a sector", keys: "/" },
   Command { id: :back_out, label: "Stop scratching, or clear the selection", keys: "escape" },
@@ -25,6 +27,7 @@ pub fn press(event: KeyEvent) {
   match shortcut {
     :next => picking.step(1)
     :previous => picking.step(-1)
+    :select_shown => picking.set_pick(:range(line_camera.stretch.shown()))
     :zoom => picking.zoom_to_selection()
     :find => Window.focus("find")
     :back_out => if scribe.is_in_hand { scribe.put_down() } else { picking.clear() }
