@@ -17,7 +17,7 @@ pub table Mistake | advice: Str {
   backward        | "is a range that runs backward"
   unclear_commas  | "could be one number or several, so drop its commas or put a space after each"
   unclear_space   | "could be one number or several, so drop its no-break spaces or retype them"
-  unclear_comment | "could be a sector or a comment, so drop the # or the label"
+  unclear_comment | "could be a sector or a comment, so drop the # if it's a sector"
 }
 
 type Unreadable { word: Text, mistake: Mistake }
