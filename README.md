@@ -12,8 +12,8 @@ It runs in the browser, with no server. It's written in Stet, whose pages are ex
 ## Using it
 
 - **Load errors.** *Make up a drive*, or *Paste errors* as numbers, ranges or a text file. *Scratch it* lets you draw your own on the platter. Undo takes any of these back.
-- **Select.** Click a mark in either picture or a row of the list, drag along the line, or type a sector's number or its place. Both pictures, the thumbnails and the list share the selection.
-- **Look closer.** Scroll or pinch either picture, down to single sectors. *Watch it wrap* shows the line being cut into tracks and bent into a platter.
+- **Select.** Click a mark in either picture or a row of the list, drag along the line, or type a sector's number or its place. `S` selects all that the line shows. Both pictures, the thumbnails and the list share the selection.
+- **Look closer.** Scroll or pinch either picture, down to single sectors. The platter stops short of that on the finest layouts. *Watch it wrap* shows the line being cut into tracks and bent into a platter.
 - **Adjust and export.** Set the gap that joins errors, the safety margin, the layout and the number of spares. *Export* writes the defects, the sectors to swap, or the errors.
 
 Press `?` for the keys. The errors and the settings are kept in the browser.
@@ -25,8 +25,9 @@ These are open to the owner's correction.
 - **Whose is a spare that two defects' margins share?** Each defect shows what it would need on its own. The drive's total takes the overlap off, and shows that it has. So the list's column can add up to more than the total.
 - **How are sectors numbered?** Round track 0 of each surface in turn, then track 1, from the rim to the hub, with no skew. Everything but a defect counts from 0. Tracks come in zones, and those of one zone hold equally many sectors. They fill the ring from 20 to 46 mm.
 - **What's a neighbor?** An error on the same surface with at most the chosen gap between, both in tracks and in sectors. Between zones this goes by angle, and it's enough that either error reaches the other.
-- **What's a spot, an arc or a scratch?** A spot is one sector, or under 2 mm long, or under four times as long as it's wide. An arc goes at least ten times as far along the tracks as across them. The rest are scratches.
-- **What's a defect's length?** That of the white line that's drawn on it when it's selected. That runs down its middle, or if it branches, hooks or spirals, along its longest trail. A branch isn't added, though a stub of a millimeter or so, or a branch on a thick band, bends the line a little. A ring round the spindle is measured all the way round, and any other closed loop counts for about half its length.
+- **What's a spot, an arc or a scratch?** A spot is one sector, or under 2 mm long, or under four times as long as it's wide. Its width takes in the good sectors that lie among its errors. An arc goes at least ten times as far along the tracks as across them, counting every turn of a spiral. The rest are scratches.
+- **What's a defect's length?** That of the white line that's drawn on it when it's selected. That runs down its middle, or if it branches, hooks or spirals, along its longest trail. On a broad spot it may go straight from end to end. A branch isn't added, though a stub of a millimeter or so, or a branch on a thick band, bends the line a little. A ring round the spindle is measured all the way round, and any other closed loop counts for about half its length. A spiral whose turns lie within the gap of each other is one band, and counts as one turn.
+- **May a drive pass if some lines of its list couldn't be read?** It may. The dialog names those lines and its button says *Load the rest*, but the verdict and the exports don't mention them afterward.
 
 ## The rules that it keeps
 
@@ -52,8 +53,11 @@ The rules on defects and spares are claims on the type `Survey`, which no other 
 - **The words that the claims use:** the order of the numbering, that "near" means what's said above, and how far each slider reaches. These are compared with slow models and with answers worked out by hand.
 - **Lengths, angles and kinds,** which use floating point, and that the longest defect comes first.
   - The zero angle plays no part in a length. A defect that's turned round the platter by whole sectors keeps exactly the same length and kind, whatever its shape.
-  - A mark that's drawn afresh at another angle spoils slightly different sectors. A straight scratch is then within 0.5 mm of its true length, one with a square branch or bend within 0.8 mm, and a ring with a scratch through it within 1%. Nothing bounds other shapes. The worst seen is a narrow V, at 22 to 25 mm, since its trail crosses over wherever the arms come within the gap.
-- **Reading lists, and the text of the CSV file.**
+  - On the usual layout, a thin straight scratch is within 0.5 mm of its true length, one with a long square branch or bend within 0.8 mm, and a ring with a scratch through it within 1%. A rectangular spot is between about its long side and its diagonal.
+  - On a coarser layout, a straight scratch may also be out by a sector at each end, and a band round the platter is as long as some circle inside it.
+  - Nothing bounds other shapes, and tight bends are cut short. A narrow V of 30 mm measures 22 to 25, a wave of 46 mm that turns every 2 mm measures 26, and an L of 6 mm measures 3.6.
+  - A patch is tested for being a spot when its errors are evenly spread. One that's so thin and ragged that it barely holds together may be called a scratch.
+- **Reading lists, and the text of the CSV file.** Lists are generated with many kinds of label, padding and line ending, and each line has to be read correctly or reported.
 - **The rest of what the page draws and does,** such as which sector a click means, which bars are in view, and where a mark goes. Page tests also try interrupted gestures, two tabs, narrow screens and the longest list.
 
 ### Checked as it runs
@@ -62,10 +66,11 @@ The limits on the settings are checked as they're typed, and again with those on
 
 ## Other rules that you'd notice
 
-- A drive passes if its spares are enough and the layout has a place for every error. Errors beyond the last sector are kept, but left out of the pictures and the totals.
+- A drive passes if its spares are enough and the layout has a place for every error. Errors beyond the last sector are kept, but left out of the pictures, the totals and the list of defects. The exported spares say so, and the CSV file doesn't.
 - Changing the layout keeps the errors' numbers, so a scratch falls apart under the wrong one. Undo covers the last 1,000 changes to the errors, and not the settings. It ends at a reload or when another tab loads a list.
-- A list has at most 50,000 errors, and a file at most 2 MB. At that size a change takes about a second, or two if most of the errors are in one defect that branches.
+- A list has at most 50,000 errors, and a file at most 2 MB. At that size a change takes about a second, or two to three if the gap is wide and most of the errors are in one defect that branches.
 - A line that can't be read is reported, and none of it is loaded. That includes `12,345`, or the same with a no-break space, which could be one number or two, and `Sector #12`, which could be a comment. A plain space always parts two numbers. Hex, `#` comments and the labels `LBA` and `sector` are accepted.
+- The dialog keeps what's typed in it when it's closed. A paste on the page, a file or a reload replaces that.
 - A margin stops at the rim and the hub, and stays on its own surface.
 - A bar's height on the line goes by the cube root of its count. The Line and Tracks forms of a surface are for looking at, and draw a share of the errors if there are thousands.
 
