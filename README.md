@@ -20,13 +20,16 @@ Press `?` for the keys. The errors and the settings are kept in the browser.
 
 ## Where the brief was silent
 
-These are open to the owner's correction.
+The owner has decided each of these.
 
 - **Whose is a spare that two defects' margins share?** Each defect shows what it would need on its own. The drive's total takes the overlap off, and shows that it has. So the list's column can add up to more than the total.
 - **How are sectors numbered?** Round track 0 of each surface in turn, then track 1, from the rim to the hub, with no skew. Everything but a defect counts from 0. Tracks come in zones, and those of one zone hold equally many sectors. They fill the ring from 20 to 46 mm.
 - **What's a neighbor?** An error on the same surface with at most the chosen gap between, both in tracks and in sectors. Between zones this goes by angle, and it's enough that either error reaches the other.
 - **What's a spot, an arc or a scratch?** A spot is one sector, or under 2 mm long, or under four times as long as it's wide. Its width takes in the good sectors that lie among its errors. An arc goes at least ten times as far along the tracks as across them, counting every turn of a spiral. The rest are scratches.
-- **What's a defect's length?** That of the white line that's drawn on it when it's selected. That runs down its middle, or if it branches, hooks or spirals, along its longest trail. On a broad spot it may go straight from end to end. A branch isn't added, though a stub of a millimeter or so, or a branch on a thick band, bends the line a little. A ring round the spindle is measured all the way round, and any other closed loop counts for about half its length. A spiral whose turns lie within the gap of each other is one band, and counts as one turn.
+- **What's a defect's length?** That of the white line that's drawn on it when it's selected. That runs down its middle, or if it branches, hooks or spirals, along its longest trail. On a broad spot it may go straight from end to end. A branch isn't added, though a stub of a millimeter or so, or a branch on a thick band, bends the line a little. A ring round the spindle is measured all the way round, and any other closed loop counts for about half its length. A spiral whose turns lie within the gap of each other is one band, and counts as one turn. Tight bends are cut short.
+- **How long may a list be?** It has at most 50,000 errors. At that size a change takes about a second, or two to three if the gap is wide and most of the errors are in one defect that branches.
+- **Does a paste on the page ask before it replaces a draft?** It doesn't.
+- **Can a scratch be drawn by keyboard?** No, drawing needs a pointer. Its sectors can be pasted instead.
 - **May a drive pass if some lines of its list couldn't be read?** It may. The dialog names those lines and its button says *Load the rest*, but the verdict and the exports don't mention them afterward.
 
 ## The rules that it keeps
@@ -68,7 +71,7 @@ The limits on the settings are checked as they're typed, and again with those on
 
 - A drive passes if its spares are enough and the layout has a place for every error. Errors beyond the last sector are kept, but left out of the pictures, the totals and the list of defects. The exported spares say so, and the CSV file doesn't.
 - Changing the layout keeps the errors' numbers, so a scratch falls apart under the wrong one. Undo covers the last 1,000 changes to the errors, and not the settings. It ends at a reload or when another tab loads a list.
-- A list has at most 50,000 errors, and a file at most 2 MB. At that size a change takes about a second, or two to three if the gap is wide and most of the errors are in one defect that branches.
+- A file has at most 2 MB.
 - A line that can't be read is reported, and none of it is loaded. That includes `12,345`, or the same with a no-break space, which could be one number or two, and `Sector #12`, which could be a comment. A plain space always parts two numbers. Hex, `#` comments and the labels `LBA` and `sector` are accepted.
 - The dialog keeps what's typed in it when it's closed. A paste on the page, a file or a reload replaces that.
 - A margin stops at the rim and the hub, and stays on its own surface.
