@@ -12,10 +12,28 @@ pub fn known_errors() -> Text {
   "{scratch}\n49200-49249, 50350-50399\n96600 96604"
 }
 
-pub fn load(tab: BrowserTab, text: Str) {
+// Opens the dialog, and replaces any text that it has kept.
+pub fn enter_list(tab: BrowserTab, text: Str) {
   tab.click("Paste errors")
+  tab.type("Sector numbers", "")
   tab.paste("Sector numbers", text)
+}
+
+pub fn load(tab: BrowserTab, text: Str) {
+  enter_list(tab, text)
   tab.click("Load")
+}
+
+pub fn load_the_rest(tab: BrowserTab, text: Str) {
+  enter_list(tab, text)
+  tab.click("Load the rest")
+}
+
+// The second line can't be read, and has far more errors than the drive has spares.
+pub fn open_half_read_drive() -> BrowserTab {
+  tab = open_tab("/")
+  load_the_rest(tab, "4805\n250,300-270,300")
+  tab
 }
 
 pub fn open_known_drive() -> BrowserTab {
@@ -26,6 +44,9 @@ pub fn open_known_drive() -> BrowserTab {
 }
 
 pub fn text_of(tab: BrowserTab, selector: Str) -> Text { tab.texts(css(selector)).join(" | ") }
+
+// The verdict, and what's said beside it.
+pub fn verdict_of(tab: BrowserTab) -> Text { text_of(tab, "#spares p") }
 
 pub fn path_of(tab: BrowserTab, selector: Str) -> Text { tab.attribute(css(selector), "d") else "" }
 
