@@ -5,7 +5,7 @@ import json
 import random { Rng }
 import test_tabs { BrowserTab, css, open_blank_tab, wait }
 import ./drawing/words { millimeters }
-import ./helpers { exported, load, path_of, start_brush, text_of }
+import ./helpers { exported, load, load_the_rest, path_of, start_brush, text_of }
 import ./rules/error_list { read_list }
 import ./rules/geometry { Point, Polar, place_under }
 import ./rules/layout { Layout, SurfaceCount }
@@ -28,7 +28,7 @@ const lists: List<List<Int>> = [
 ]
 
 type Step =
-  | paste(list: Int)
+  | paste(list: Int, unread_lines: Int)
   | paste_in_another_tab(list: Int)
   | undo
   | redo
@@ -43,15 +43,17 @@ type Step =
 
 type Picked = nothing | one(Int) | between(Int, Int)
 
+type Loaded { errors: List<Int>, unread_lines: Int = 0 }
+
 type Model {
-  errors: List<Int> = lists[0],
+  loaded: Loaded = Loaded { errors: lists[0] },
   settings: Settings = Settings { layout: tiny, spare_pool: 150 },
-  earlier: List<List<Int>> = [],
-  later: List<List<Int>> = [],
+  earlier: List<Loaded> = [],
+  later: List<Loaded> = [],
   picked: Picked = :nothing,
 }
 
-fn Model.survey(self) -> Survey { survey_of(@settings, Sectors.of(@errors)) }
+fn Model.survey(self) -> Survey { survey_of(@settings, Sectors.of(@loaded.errors)) }
 
 fn Model.selected(self) -> List<Int> {
   found = @survey()
@@ -64,26 +66,30 @@ fn Model.selected(self) -> List<Int> {
 
 fn take_step(tab: BrowserTab, edit model: Model, step: Step) {
   match step {
-    :paste(number) => {
-      load(tab, lists[number].map(it => "{it}").join(" "))
-      if lists[number] != model.errors {
-        model.earlier.push(model.errors)
+    :paste(number, unread_lines) => {
+      text = "oops 9\n".repeat(unread_lines) + lists[number].map(it => "{it}").join(" ")
+      if unread_lines == 0 { load(tab, text) } else { load_the_rest(tab, text) }
+      loaded = Loaded { errors: lists[number], unread_lines }
+      if loaded != model.loaded {
+        model.earlier.push(model.loaded)
         model.later.clear()
       }
 
-      (model.errors, model.picked) = (lists[number], :nothing)
+      (model.loaded, model.picked) = (loaded, :nothing)
     }
-    :paste_in_another_tab(number) => if lists[number] != model.errors {
+    :paste_in_another_tab(number) => {
+      loaded = Loaded { errors: lists[number] }
+      if loaded == model.loaded { return }
       store_errors(tab, lists[number])
-      (model.errors, model.earlier, model.later) = (lists[number], [], [])
+      (model.loaded, model.earlier, model.later) = (loaded, [], [])
     }
-    :undo => if model.earlier.pop() is some(errors) {
+    :undo => if model.earlier.pop() is some(loaded) {
       tab.click("Undo")
-      model.later.push(replace(edit model.errors, errors))
+      model.later.push(replace(edit model.loaded, loaded))
     }
-    :redo => if model.later.pop() is some(errors) {
+    :redo => if model.later.pop() is some(loaded) {
       tab.click("Redo")
-      model.earlier.push(replace(edit model.errors, errors))
+      model.earlier.push(replace(edit model.loaded, loaded))
     }
     :reload => {
       tab.reload()
@@ -127,6 +133,7 @@ fn take_step(tab: BrowserTab, edit model: Model, step: Step) {
   }
 }
 
+// This has no count of unread lines, as in a list that an older version of the page saved.
 fn store_errors(tab: BrowserTab, errors: [Int]) {
   tab.store(
     :local,
@@ -144,13 +151,21 @@ fn expect_figures(tab: BrowserTab, model: Model) {
   expect tab.texts(css(".ledger dd"))
     == [added_up, added_up - found.spare_count, found.spare_count].map(it => it.with_commas())
   expect text_of(tab, "#verdict .badge")
-    == if found.errors.size() < model.errors.size {
+    == if found.errors.size() < model.loaded.errors.size {
       "Check the layout"
     } else if found.spare_count > model.settings.spare_pool {
       "Fail"
+    } else if model.loaded.unread_lines > 0 {
+      "Check the list"
     } else {
       "Pass"
     }
+
+  expect text_of(tab, "#unread") == match model.loaded.unread_lines {
+    0 => ""
+    1 => "1 line of the list couldn't be read."
+    else => "{model.loaded.unread_lines} lines of the list couldn't be read."
+  }
 
   var rows = List<Text>(), lit = List<Text>()
   for index, it in found.defects {
@@ -167,7 +182,7 @@ fn expect_exports(tab: BrowserTab, model: Model) {
   // Chromium drops any more than ten downloads in a second.
   wait(1s)
   found = model.survey()
-  expect read_list(exported(tab, "Bad sectors")).sectors()?.numbers == model.errors
+  expect read_list(exported(tab, "Bad sectors")).sectors()?.numbers == model.loaded.errors
   expect read_list(exported(tab, "Sectors to swap for spares")).found == found.spares
   records = exported(tab, "Defects, as CSV").lines()[1..]
   expect records.size == found.defects.size
@@ -229,7 +244,7 @@ fn play(steps: [Step]) {
   var model = Model {}
   tab = open_blank_tab()
   tab.store(:local, "settings", json.encode(model.settings))
-  store_errors(tab, model.errors)
+  store_errors(tab, model.loaded.errors)
   tab.visit("/")
   for step in steps {
     take_step(tab, edit model, step)
@@ -243,9 +258,17 @@ fn play(steps: [Step]) {
 test "everything on the page follows a session that has each kind of step" {
   set_time_limit(120s)
   play([
-    :click_row(0), :find(54), :gap(3), :margin_across(0), :margin_along(5), :paste(1), :find(118),
-    :undo, :redo, :drag(130, 2), :surfaces(1), :paste_in_another_tab(0), :surfaces(2), :reload,
-    :click_row(1), :paste_in_another_tab(2),
+    :click_row(0), :find(54), :gap(3), :margin_across(0), :margin_along(5), :paste(1, 0),
+    :find(118), :undo, :redo, :drag(130, 2), :surfaces(1), :paste_in_another_tab(0), :surfaces(2),
+    :reload, :click_row(1), :paste_in_another_tab(2),
+  ])
+}
+
+test "a count of unread lines stays with its list, under every verdict" {
+  set_time_limit(120s)
+  play([
+    :paste(0, 1), :margin_across(0), :paste(0, 2), :paste(0, 0), :undo, :undo, :redo, :reload,
+    :gap(0), :surfaces(1), :surfaces(2), :margin_across(5), :paste_in_another_tab(0),
   ])
 }
 
@@ -261,7 +284,7 @@ test "everything on the page follows sessions that are made up at random" {
 // The first 198 sectors are on the drive even when it has one surface.
 fn any_step(edit rng: Rng) -> Step {
   match rng.below(12) {
-    0 => :paste(rng.below(2))
+    0 => :paste(rng.below(2), rng.below(3))
     1 => :paste_in_another_tab(rng.below(3))
     2 => :undo
     3 => :redo
