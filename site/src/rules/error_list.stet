@@ -20,6 +20,8 @@ pub table Mistake | advice: Str {
   unclear_comment | "could be a sector or a comment, so drop the # if it's a sector"
 }
 
+pub type LineCount = Int where it >= 0
+
 type Unreadable { word: Text, mistake: Mistake }
 
 // Lines count from 1, and `size` is the whole line's.
@@ -47,6 +49,12 @@ pub fn read_list(text: Str) -> Reading {
 pub fn Reading.sectors(self) -> Sectors? {
   if @found.size() > max_errors { return none }
   Sectors.of(@found.runs.flat_map(run => List.filled_by(run.size(), i => run.start + i)))
+}
+
+pub fn Reading.unread_lines(self) -> LineCount { @problems.size }
+
+pub fn unread_sentence(count: LineCount) -> Text {
+  "{count.with_noun("line")} of the list couldn't be read."
 }
 
 fn read_line(line: Str) -> List<Run> {

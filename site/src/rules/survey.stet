@@ -1,5 +1,6 @@
 // All that the page works out from a list of errors: the defects, and the spares that they need.
 import json { Json }
+import ./error_list { LineCount }
 import ./grouping { are_neighbors, are_on, group_errors, is_clean_cut }
 import ./layout { Layout }
 import ./reach { Reach }
@@ -35,12 +36,14 @@ pub data Defect { surface: Int, errors: List<Int>, shape: Shape, spares: Int }
 pub fn Defect.middle_error(self) -> Int { @errors[@errors.size / 2] }
 
 // `errors` has those of `reported` that are on the drive, and `strays` counts the others. The
-// longest defect comes first, and `owners` gives each error's defect by its index.
+// longest defect comes first, and `owners` gives each error's defect by its index. `unread_lines`
+// counts the lines of the list that couldn't be read, whose errors `reported` lacks.
 //
 // No other file can make or change a Survey, so whatever is read from one fits the rest of it.
 pub type Survey {
   pub readonly settings: Settings,
   pub readonly reported: Sectors,
+  pub readonly unread_lines: LineCount,
   pub readonly errors: Sectors,
   pub readonly strays: Int,
   pub readonly defects: List<Defect>,
@@ -65,8 +68,8 @@ pub type Survey {
   claim @spare_count == @spares.runs.sum(run => run.end - run.start)
   claim every defect in @defects { defect.spares == spares_needed(@settings, defect.errors) }
 
-pub fn survey_of(settings: Settings, reported: Sectors) -> Survey {
-  claim result.is_of(settings, reported)
+pub fn survey_of(settings: Settings, reported: Sectors, unread_lines: LineCount = 0) -> Survey {
+  claim result.is_of(settings, reported, unread_lines)
 
   errors = reported.within(Run { start: 0, end: settings.layout.sector_count() })
   defects = find_defects(settings, errors)
@@ -81,6 +84,7 @@ pub fn survey_of(settings: Settings, reported: Sectors) -> Survey {
   Survey {
     settings,
     reported,
+    unread_lines,
     errors,
     strays,
     owners: owners_of(defects),
@@ -90,8 +94,20 @@ pub fn survey_of(settings: Settings, reported: Sectors) -> Survey {
   }
 }
 
-pub spec fn Survey.is_of(self, settings: Settings, reported: Sectors) -> Bool {
-  @settings == settings and @reported == reported
+pub spec fn Survey.is_of(self, settings: Settings, reported: Sectors, unread_lines: Int) -> Bool {
+  @settings == settings and @reported == reported and @unread_lines == unread_lines
+}
+
+// The defects and the spares are those that the readable lines alone would give.
+pub proof fn unread_lines_change_no_figure(
+  settings: Settings,
+  reported: Sectors,
+  count: LineCount,
+) {
+  spec partial = survey_of(settings, reported, count)
+  spec whole = survey_of(settings, reported, 0)
+  claim identical(partial.defects, whole.defects)
+  claim partial.spares == whole.spares and partial.spare_count == whole.spare_count
 }
 
 // Each defect's errors lead back to it, and no other sector leads anywhere.
@@ -228,7 +244,7 @@ pub fn Survey.overlap(self) -> Int {
   @defects.sum(defect => defect.spares) - @spare_count
 }
 
-pub type Verdict = passes(left: Int) | too_few_spares(missing: Int) | wrong_layout
+pub type Verdict = passes(left: Int) | too_few_spares(missing: Int) | wrong_layout | incomplete_list
 
 pub fn Survey.verdict(self) -> Verdict {
   spec needed = spares_needed(@settings, @errors.numbers)
@@ -237,6 +253,12 @@ pub fn Survey.verdict(self) -> Verdict {
   claim if result is :too_few_spares(missing) {
     missing > 0 and needed - missing == @settings.spare_pool
   }
+
+  claim if result == :incomplete_list { @unread_lines > 0 and needed <= @settings.spare_pool }
+  claim (result is :passes(_))
+    == (@unread_lines == 0
+      and are_on(@settings.layout, @reported.numbers)
+      and needed <= @settings.spare_pool)
 
   // A drive never passes with a reported error left in use, or with more to swap than it has
   // spares.
@@ -250,6 +272,8 @@ pub fn Survey.verdict(self) -> Verdict {
     :wrong_layout
   } else if left < 0 {
     :too_few_spares(-left)
+  } else if @unread_lines > 0 {
+    :incomplete_list
   } else {
     :passes(left)
   }

@@ -32,6 +32,14 @@ test "a drive doesn't pass if some errors are beyond its last sector" {
   expect survey.verdict() == :wrong_layout
 }
 
+test "unread lines hold back a pass, and change no other verdict" {
+  for (spare_pool, verdict) in [(69, Verdict.incomplete_list), (68, :too_few_spares(1))] {
+    expect survey_of(Settings { spare_pool }, three_defects(), unread_lines: 1).verdict() == verdict
+  }
+
+  expect survey_of(Settings {}, Sectors.of([864_000]), unread_lines: 1).verdict() == :wrong_layout
+}
+
 test "any numbers can be surveyed with any settings" (settings: Settings, numbers: List<Int>) {
   survey = survey_of(settings, Sectors.of(numbers))
   expect survey.overlap() >= 0 and survey.spare_count >= survey.errors.size()

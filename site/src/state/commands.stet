@@ -1,4 +1,5 @@
 // What a person can ask for that changes several parts of the page's state at once.
+import ../rules/error_list { LineCount }
 import ../rules/samples { Sample }
 import ../rules/sectors { Sectors }
 import ./camera
@@ -7,8 +8,8 @@ import ./line_camera
 import ./picking
 import ./winding
 
-pub fn open_list(name: Str, errors: Sectors) {
-  drive.load(name, errors)
+pub fn open_list(name: Str, errors: Sectors, unread_lines: LineCount) {
+  drive.load(name, errors, unread_lines)
   look_afresh()
 }
 

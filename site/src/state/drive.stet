@@ -4,7 +4,7 @@ import json { Json }
 import storage
 import extra/undo
 import ../drawing/paths { marks_by_surface }
-import ../rules/error_list { max_errors }
+import ../rules/error_list { LineCount, max_errors }
 import ../rules/layout { Layout }
 import ../rules/samples { Sample, make_up }
 import ../rules/sectors { Sectors }
@@ -14,7 +14,7 @@ import ../rules/survey { Gap, MarginWidth, Pool, Settings, survey_of }
 const sample_seed = 7
 
 // Saved text that breaks these limits is ignored.
-data Report { name: Text, errors: List<Int> }
+data Report { name: Text, errors: List<Int>, unread_lines: LineCount = 0 }
   where errors.size <= max_errors, errors.all(error => 0 <= error < Int.max_value())
 
 Report is Json
@@ -30,20 +30,23 @@ var history = undo.History<Report>.new()
 
 pub live name = @saved_report.value.name
 pub live reported = Sectors.of(@saved_report.value.errors)
+pub live unread_lines = @saved_report.value.unread_lines
 pub live settings = @saved_settings.value
 pub live layout = @settings.layout
-pub live survey = survey_of(@settings, @reported)
+pub live survey = survey_of(@settings, @reported, @unread_lines)
 pub live can_undo = @history.can_undo()
 pub live can_redo = @history.can_redo()
 
 // These are kept for each surface, since a thumbnail and the platter both draw them.
 pub live marks = marks_by_surface(@survey, @survey.errors)
 
-// The survey is never left over from other errors or other settings.
-tested claim @survey.reported == @reported and @survey.settings == @saved_settings.value
+// The survey is never left over from another list or other settings.
+tested claim @survey.reported == @reported
+  and @survey.unread_lines == @saved_report.value.unread_lines
+  and @survey.settings == @saved_settings.value
 
-pub fn load(name: Str, errors: Sectors) {
-  report = Report { name, errors: errors.numbers }
+pub fn load(name: Str, errors: Sectors, unread_lines: LineCount) {
+  report = Report { name, errors: errors.numbers, unread_lines }
   if report == @saved_report.value { return }
   @history.record(@saved_report.value)
   @saved_report.set(report)
@@ -51,7 +54,7 @@ pub fn load(name: Str, errors: Sectors) {
 
 pub fn load_sample(sample: Sample) {
   seed = if sample == :surprise { Random.below(1 << 30) } else { sample_seed }
-  load(sample.title, make_up(sample, @layout, seed))
+  load(sample.title, make_up(sample, @layout, seed), unread_lines: 0)
 }
 
 pub fn undo_load() {

@@ -52,7 +52,11 @@ pub fn finish() {
 
   // The name changes, so that a real test's list isn't mistaken for this one.
   if errors != drive.reported {
-    drive.load("{drive.name.strip_suffix(suffix) else drive.name}{suffix}", errors)
+    drive.load(
+      "{drive.name.strip_suffix(suffix) else drive.name}{suffix}",
+      errors,
+      drive.unread_lines,
+    )
   }
 
   picking.pick_sector(last)

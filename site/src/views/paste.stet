@@ -56,7 +56,7 @@ pub view PasteDialog(on.close) {
 
   fn load() {
     errors = @sectors else return
-    commands.open_list(@draft_name, errors)
+    commands.open_list(@draft_name, errors, @reading.unread_lines())
     (@draft, @draft_name) = ("", pasted_name)
     on.close()
   }

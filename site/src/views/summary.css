@@ -26,4 +26,4 @@ p, ul, dl, dd { margin: 0; padding: 0; }
 .gauge div { height: 100%; background: var(--margin); transition: width 200ms; }
 .gauge.over div { background: var(--destructive); }
 
-#verdict { color: var(--muted-foreground); font-size: 0.85rem; }
+.outcome { display: grid; gap: 4px; color: var(--muted-foreground); font-size: 0.85rem; }

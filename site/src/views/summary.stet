@@ -1,4 +1,5 @@
 // The drive's totals, and whether it has spares enough.
+import ../rules/error_list { unread_sentence }
 import ../rules/shape { Kind }
 import ../state/drive
 
@@ -40,21 +41,25 @@ view Spares() {
     <div class="gauge" class.over={@survey.spare_count > @pool}>
       <div style.width="{(@used * 100.0).round_to(1)}%"></div>
     </div>
-    <p id="verdict" role="status">
-      match @survey.verdict() {
-        :passes(left) => {
-          <span class="badge success">"Pass"</span>
-          " {left.with_commas()} of {@pool.with_commas()} left"
+    <div class="outcome" role="status">
+      <p id="verdict">
+        match @survey.verdict() {
+          :passes(left) => {
+            <span class="badge success">"Pass"</span>
+            " {left.with_commas()} of {@pool.with_commas()} left"
+          }
+          :too_few_spares(missing) => {
+            <span class="badge danger">"Fail"</span>
+            " {missing.with_commas()} over its {@pool.with_commas()}"
+          }
+          :wrong_layout => {
+            <span class="badge warning">"Check the layout"</span>
+            " It has no place for {@survey.strays.with_noun("error", "errors")} in the list."
+          }
+          :incomplete_list => <span class="badge warning">"Check the list"</span>
         }
-        :too_few_spares(missing) => {
-          <span class="badge danger">"Fail"</span>
-          " {missing.with_commas()} over its {@pool.with_commas()}"
-        }
-        :wrong_layout => {
-          <span class="badge warning">"Check the layout"</span>
-          " It has no place for {@survey.strays.with_noun("error", "errors")} in the list."
-        }
-      }
-    </p>
+      </p>
+      if @survey.unread_lines > 0 { <p id="unread">{unread_sentence(@survey.unread_lines)}</p> }
+    </div>
   </section>
 }

@@ -57,7 +57,7 @@ view SampleMenu() {
       <menus.MenuItem on.click={commands.open_sample(sample)}>{sample.title}</menus.MenuItem>
     }
     <hr/>
-    <menus.MenuItem on.click={commands.open_list("Clean drive", Sectors.of([]))}>
+    <menus.MenuItem on.click={commands.open_list("Clean drive", Sectors.of([]), unread_lines: 0)}>
       "Clean drive"
     </menus.MenuItem>
   </menus.Menu>
