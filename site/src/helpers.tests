@@ -74,3 +74,7 @@ pub fn exported(tab: BrowserTab, item: Str) -> Text {
   tab.click(item)
   tab.downloads().get(earlier)?.text() else panic("nothing was downloaded")
 }
+
+pub fn last_file_name(tab: BrowserTab) -> Text {
+  tab.downloads().last()?.name else panic("nothing was downloaded")
+}

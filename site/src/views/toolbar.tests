@@ -1,5 +1,8 @@
 import test_tabs { open_tab }
-import ../helpers { exported, load, open_known_drive, text_of }
+import ../helpers {
+  exported, last_file_name, load, load_the_rest, open_half_read_drive, open_known_drive, text_of,
+  verdict_of,
+}
 
 with test_tabs
 
@@ -27,4 +30,41 @@ test "the bad sectors can be pasted back, even those that the layout has no plac
   expect text == "# Bad sectors: 4\n5-7\n900000\n"
   load(tab, text)
   expect text_of(tab, ".total") == "3 bad sectors"
+}
+
+const one_unread = "# Incomplete: 1 line of the list couldn't be read."
+
+test "each export of a list with an unread line says that it's incomplete" {
+  tab = open_half_read_drive()
+  expect exported(tab, "Sectors to swap for spares")
+    == "# Sectors to swap for spares: 15\n{one_unread}\n3-7\n4803-4807\n9603-9607\n"
+  expect exported(tab, "Bad sectors") == "# Bad sectors: 1\n{one_unread}\n4805\n"
+  csv = exported(tab, "Defects, as CSV")
+  expect csv.lines().size == 2 and last_file_name(tab) == "defects-incomplete.csv"
+  load(tab, "4805")
+  expect exported(tab, "Defects, as CSV") == csv and last_file_name(tab) == "defects.csv"
+}
+
+test "errors with no place are noted before unread lines, and mark the CSV too" {
+  heading =
+    "# Sectors to swap for spares: 15\n# Incomplete: the layout has no place for 1 of the errors."
+  spares = "3-7\n4803-4807\n9603-9607\n"
+  tab = open_tab("/")
+  load_the_rest(tab, "4805\noops\n900000")
+  expect exported(tab, "Sectors to swap for spares") == "{heading}\n{one_unread}\n{spares}"
+  load(tab, "4805\n900000")
+  expect exported(tab, "Sectors to swap for spares") == "{heading}\n{spares}"
+  _ = exported(tab, "Defects, as CSV")
+  expect last_file_name(tab) == "defects-incomplete.csv"
+}
+
+test "exporting an incomplete list and loading it again doesn't make it pass" {
+  tab = open_half_read_drive()
+  text = exported(tab, "Bad sectors")
+  tab.click("Make up a drive")
+  tab.click("Clean drive")
+  load(tab, text)
+  expect verdict_of(tab) == "Check the list | 1 line of the list couldn't be read."
+  load_the_rest(tab, "{text}oops")
+  expect verdict_of(tab) == "Check the list | 2 lines of the list couldn't be read."
 }
