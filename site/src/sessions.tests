@@ -5,7 +5,7 @@ import json
 import random { Rng }
 import test_tabs { BrowserTab, css, open_blank_tab, wait }
 import ./drawing/words { millimeters }
-import ./helpers { exported, load, load_the_rest, path_of, start_brush, text_of }
+import ./helpers { exported, last_file_name, load, load_the_rest, path_of, start_brush, text_of }
 import ./rules/error_list { read_list }
 import ./rules/geometry { Point, Polar, place_under }
 import ./rules/layout { Layout, SurfaceCount }
@@ -182,9 +182,14 @@ fn expect_exports(tab: BrowserTab, model: Model) {
   // Chromium drops any more than ten downloads in a second.
   wait(1s)
   found = model.survey()
-  expect read_list(exported(tab, "Bad sectors")).sectors()?.numbers == model.loaded.errors
-  expect read_list(exported(tab, "Sectors to swap for spares")).found == found.spares
+  errors = read_list(exported(tab, "Bad sectors"))
+  spares = read_list(exported(tab, "Sectors to swap for spares"))
+  expect errors.sectors()?.numbers == model.loaded.errors and spares.found == found.spares
+  expect errors.unread_lines() == model.loaded.unread_lines
+  expect spares.unread_lines() == model.loaded.unread_lines
   records = exported(tab, "Defects, as CSV").lines()[1..]
+  is_whole = model.loaded == Loaded { errors: found.errors.numbers }
+  expect last_file_name(tab) == if is_whole { "defects.csv" } else { "defects-incomplete.csv" }
   expect records.size == found.defects.size
   for index, it in found.defects {
     expect records[index].starts_with(

@@ -1,7 +1,7 @@
 // The files that the page can write about a drive.
 import csv
 import ./error_list { write_list }
-import ./list_format { reads_line_by_line, spans_in, spans_of }
+import ./list_format { reads_line_by_line, spans_in, spans_of, unread_note }
 import ./runs { RunSet }
 import ./spares { needs_spare }
 import ./survey { Survey }
@@ -36,6 +36,7 @@ pub fn defects_csv(survey: Survey) -> Text {
 // Each sector that takes a spare is listed once, and no other is.
 pub fn spares_list(survey: Survey) -> Text {
   claim result.starts_with("# Sectors to swap for spares: {survey.spare_count}\n")
+  claim result.bytes.contains(unread_note(survey.unread_lines))
   claim spans_in(result).sum(((first, last)) => last - first + 1) == survey.spare_count
   claim every sector: Int {
     spans_in(result).count(((first, last)) => first <= sector <= last) == Int(
@@ -55,6 +56,7 @@ pub fn spares_list(survey: Survey) -> Text {
 // This has every error that was loaded, even those that the layout has no place for.
 pub fn errors_list(survey: Survey) -> Text {
   claim result.starts_with("# Bad sectors: {survey.reported.size()}\n")
+  claim result.bytes.contains(unread_note(survey.unread_lines))
   claim every sector: Int {
     spans_in(result).count(((first, last)) => first <= sector <= last)
       == Int(survey.reported.numbers.has(sector))

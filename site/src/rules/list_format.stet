@@ -15,6 +15,12 @@ pub spec fn spans_on(line: [u8]) -> [(Int, Int)] {
 
 pub spec fn spans_of(runs: [Run]) -> [(Int, Int)] { runs.map(run => (run.start, run.end - 1)) }
 
+// The line by which a list owns up to lines that were lost before it was written.
+pub spec fn unread_note(count: Int) -> [u8] {
+  if count == 0 { return [] }
+  "# Incomplete: {count.with_noun("line")} of the list couldn't be read.\n"
+}
+
 pub proof fn reads_line_by_line(line: [u8], rest: [u8]) {
   require not line.has('\n')
   claim spans_in(line + ['\n'] + rest) == spans_on(line) + spans_in(rest)
