@@ -9,6 +9,7 @@ pub const max_errors = 50_000
 // Test logs often put one of these before a number.
 const labels: List<Text> = ["lba", "lba:", "sector", "sector:"]
 
+const unread_words = " of the list couldn't be read"
 const no_break_space = "\u{a0}"
 const digits = ascii_set("0123456789")
 
@@ -18,6 +19,7 @@ pub table Mistake | advice: Str {
   unclear_commas  | "could be one number or several, so drop its commas or put a space after each"
   unclear_space   | "could be one number or several, so drop its no-break spaces or retype them"
   unclear_comment | "could be a sector or a comment, so drop the # if it's a sector"
+  not_a_count     | "isn't a count of lines that the page can hold"
 }
 
 pub type LineCount = Int where it >= 0
@@ -28,21 +30,23 @@ type Unreadable { word: Text, mistake: Mistake }
 pub data Problem { key line: Size, size: Size, word: Text, mistake: Mistake }
 
 // A line that has a problem adds nothing to `found`, since its other numbers may be a date or a
-// count.
-pub data Reading { found: RunSet, problems: List<Problem> }
+// count. `lost_earlier` counts the lines that an exported list says were unread when it was
+// written.
+pub data Reading { found: RunSet, problems: List<Problem>, lost_earlier: Size }
 
 pub fn read_list(text: Str) -> Reading {
-  var runs = List<Run>(), problems = List<Problem>()
+  var runs = List<Run>(), problems = List<Problem>(), lost_earlier: Size = 0
   for index, line in text.replace("\r\n", "\n").replace("\r", "\n").lines() {
-    found = read_line(line) catch e {
+    (found, lost) = (read_line(line), plus_noted_lines(lost_earlier, line)) catch e {
       problems.push(Problem { line: index + 1, size: line.size, word: e.word, mistake: e.mistake })
       continue
     }
 
     runs.append(found)
+    lost_earlier = lost
   }
 
-  Reading { found: RunSet.of(runs), problems }
+  Reading { found: RunSet.of(runs), problems, lost_earlier }
 }
 
 // Gives none if there are too many.
@@ -51,10 +55,22 @@ pub fn Reading.sectors(self) -> Sectors? {
   Sectors.of(@found.runs.flat_map(run => List.filled_by(run.size(), i => run.start + i)))
 }
 
-pub fn Reading.unread_lines(self) -> LineCount { @problems.size }
+pub fn Reading.unread_lines(self) -> LineCount { @problems.size + @lost_earlier }
 
-pub fn unread_sentence(count: LineCount) -> Text {
-  "{count.with_noun("line")} of the list couldn't be read."
+pub fn unread_sentence(count: LineCount) -> Text { "{count.with_noun("line")}{unread_words}." }
+
+// Adds the count from a comment such as "# Incomplete: 1,200 lines of the list couldn't be read."
+fn plus_noted_lines(total: Size, line: Str) -> Size {
+  comment = line.cut('#').1 else return total
+  note = comment.trim().strip_prefix("Incomplete: ") else return total
+  if not note.contains(unread_words) { return total }
+  word = note.cut(' ').0
+  if word.replace(",", "").parse_digits(10) is some(count)
+      and Size.of(i128(total) + count) is some(sum) {
+    return sum
+  }
+
+  fail Unreadable { word, mistake: :not_a_count }
 }
 
 fn read_line(line: Str) -> List<Run> {

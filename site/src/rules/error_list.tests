@@ -63,7 +63,27 @@ test "the limit counts different sectors, and a huge range isn't spelled out" {
 
 test "what's written reads back" (spans: List<(u32, u8)>) {
   set = RunSet.of(spans.map(((start, size)) => Run { start, end: Int(start) + size + 1 }))
-  expect read_list(write_list(set.runs)) == Reading { found: set, problems: [] }
+  expect read_list(write_list(set.runs)) == Reading { found: set, problems: [], lost_earlier: 0 }
+}
+
+fn note(lines: Str) -> Text { "# Incomplete: {lines} of the list couldn't be read." }
+
+test "the unread lines that exports note are added to a list's own" {
+  text = "\u{feff}{note("1 line")}\r\n5\noops\n  {note("1,200 lines")},,\r6 {note("30 lines")}"
+  expect read_list(text).unread_lines() == 1232
+  expect numbers(text) == [5, 6] and problems(text) == [(3, "oops", :not_a_number)]
+}
+
+test "no other comment counts as unread lines" {
+  text = "# Incomplete: the layout has no place for 3 of the errors.\n# Incomplete: 2 passes\n5"
+  expect read_list(text).unread_lines() == 0
+}
+
+test "a note whose count makes no sense is reported, and takes nothing off" {
+  for count in ["-1", "some", "9223372036854775807", "99999999999999999999"] {
+    text = "{note("2 lines")}\n{note("{count} lines")}\n5"
+    expect problems(text) == [(2, count, :not_a_count)] and read_list(text).unread_lines() == 3
+  }
 }
 
 // Ways in which a tester, a spreadsheet or a person may write a line for one sector.
@@ -123,6 +143,7 @@ test "however a sector is written, it's read or its line is reported, and nothin
   }
 
   expect reading.sectors() == Sectors.of(unreported)
+  expect reading.unread_lines() == lines.size - unreported.size
 }
 
 test "any text can be read" (text: Text) {

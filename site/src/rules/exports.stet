@@ -1,7 +1,7 @@
 // The files that the page can write about a drive.
 import csv
-import ./error_list { write_list }
-import ./list_format { reads_line_by_line, spans_in, spans_of, unread_note }
+import ./error_list { unread_sentence, write_list }
+import ./list_format { reads_line_by_line, spans_hold_each_once, spans_in, spans_of, unread_note }
 import ./runs { RunSet }
 import ./spares { needs_spare }
 import ./survey { Survey }
@@ -33,6 +33,19 @@ pub fn defects_csv(survey: Survey) -> Text {
   out.take_text()
 }
 
+// A CSV file has no comments, so its name has to say when errors are missing from it.
+pub fn defects_file_name(survey: Survey) -> Text {
+  spec is_whole = survey.unread_lines == 0
+    and every error in survey.reported.numbers { survey.owners.has(error) }
+  claim result == if is_whole { "defects.csv" } else { "defects-incomplete.csv" }
+
+  if survey.unread_lines > 0 or survey.strays > 0 {
+    "defects-incomplete.csv"
+  } else {
+    "defects.csv"
+  }
+}
+
 // Each sector that takes a spare is listed once, and no other is.
 pub fn spares_list(survey: Survey) -> Text {
   claim result.starts_with("# Sectors to swap for spares: {survey.spare_count}\n")
@@ -44,7 +57,8 @@ pub fn spares_list(survey: Survey) -> Text {
     )
   }
 
-  var text = write_list(survey.spares.runs)
+  proof spans_hold_each_once(survey.spares)
+  var text = with_unread_note(survey, write_list(survey.spares.runs))
   if survey.strays > 0 {
     text =
       with_comment("Incomplete: the layout has no place for {survey.strays} of the errors.", text)
@@ -63,7 +77,18 @@ pub fn errors_list(survey: Survey) -> Text {
   }
 
   errors = survey.reported
-  with_comment("Bad sectors: {errors.size()}", write_list(RunSet.of_sectors(errors.numbers).runs))
+  set = RunSet.of_sectors(errors.numbers)
+  proof spans_hold_each_once(set)
+  text = with_unread_note(survey, write_list(set.runs))
+  with_comment("Bad sectors: {errors.size()}", text)
+}
+
+fn with_unread_note(survey: Survey, list: Str) -> Text {
+  claim result.bytes.starts_with(unread_note(survey.unread_lines))
+    and spans_in(result) == spans_in(list)
+
+  if survey.unread_lines == 0 { return list }
+  with_comment("Incomplete: {unread_sentence(survey.unread_lines)}", list)
 }
 
 fn with_comment(comment: Str, list: Str) -> Text {

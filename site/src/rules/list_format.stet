@@ -1,6 +1,6 @@
 // What a written list means to whoever reads it, for the claims on the files that the page writes.
 // None of this is run, and it shares nothing with the code that writes or reads a list.
-import ./runs { Run }
+import ./runs { Run, RunSet, covers }
 
 // The first and last sector of each entry, in order. One that can't be read gives -1.
 pub spec fn spans_in(text: [u8]) -> [(Int, Int)] {
@@ -19,6 +19,13 @@ pub spec fn spans_of(runs: [Run]) -> [(Int, Int)] { runs.map(run => (run.start, 
 pub spec fn unread_note(count: Int) -> [u8] {
   if count == 0 { return [] }
   "# Incomplete: {count.with_noun("line")} of the list couldn't be read.\n"
+}
+
+pub proof fn spans_hold_each_once(set: RunSet) {
+  claim every sector: Int {
+    spans_of(set.runs).count(((first, last)) => first <= sector <= last)
+      == Int(covers(set.runs, sector))
+  }
 }
 
 pub proof fn reads_line_by_line(line: [u8], rest: [u8]) {

@@ -104,10 +104,13 @@ pub proof fn unread_lines_change_no_figure(
   reported: Sectors,
   count: LineCount,
 ) {
-  spec partial = survey_of(settings, reported, count)
-  spec whole = survey_of(settings, reported, 0)
-  claim identical(partial.defects, whole.defects)
-  claim partial.spares == whole.spares and partial.spare_count == whole.spare_count
+  claim if survey_of(settings, reported, count) returns partial {
+    if survey_of(settings, reported, 0) returns whole {
+      identical(partial.defects, whole.defects)
+        and partial.spares == whole.spares
+        and partial.spare_count == whole.spare_count
+    }
+  }
 }
 
 // Each defect's errors lead back to it, and no other sector leads anywhere.

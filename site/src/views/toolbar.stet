@@ -1,7 +1,7 @@
 // The bar along the top.
 import icons { Icon }
 import widgets/menus
-import ../rules/exports { defects_csv, errors_list, spares_list }
+import ../rules/exports { defects_csv, defects_file_name, errors_list, spares_list }
 import ../rules/samples { Sample }
 import ../rules/sectors { Sectors }
 import ../rules/survey { Survey }
@@ -63,20 +63,20 @@ view SampleMenu() {
   </menus.Menu>
 }
 
-table Export | title: Str                   | file_name: Str    | content_type: Str {
-  defects    | "Defects, as CSV"            | "defects.csv"     | "text/csv"
-  spares     | "Sectors to swap for spares" | "spares.txt"      | "text/plain"
-  errors     | "Bad sectors"                | "bad-sectors.txt" | "text/plain"
+table Export | title: Str                   | content_type: Str {
+  defects    | "Defects, as CSV"            | "text/csv"
+  spares     | "Sectors to swap for spares" | "text/plain"
+  errors     | "Bad sectors"                | "text/plain"
 }
 
 fn download(export: Export, survey: Survey) {
-  text = match export {
-    :defects => defects_csv(survey)
-    :spares => spares_list(survey)
-    :errors => errors_list(survey)
+  (name, text) = match export {
+    :defects => (defects_file_name(survey), defects_csv(survey))
+    :spares => ("spares.txt", spares_list(survey))
+    :errors => ("bad-sectors.txt", errors_list(survey))
   }
 
-  Files.download(Files.from_bytes(export.file_name, export.content_type, text.bytes))
+  Files.download(Files.from_bytes(name, export.content_type, text.bytes))
 }
 
 view ExportMenu() {

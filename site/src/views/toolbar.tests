@@ -38,7 +38,9 @@ test "each export of a list with an unread line says that it's incomplete" {
   tab = open_half_read_drive()
   expect exported(tab, "Sectors to swap for spares")
     == "# Sectors to swap for spares: 15\n{one_unread}\n3-7\n4803-4807\n9603-9607\n"
+  expect last_file_name(tab) == "spares.txt"
   expect exported(tab, "Bad sectors") == "# Bad sectors: 1\n{one_unread}\n4805\n"
+  expect last_file_name(tab) == "bad-sectors.txt"
   csv = exported(tab, "Defects, as CSV")
   expect csv.lines().size == 2 and last_file_name(tab) == "defects-incomplete.csv"
   load(tab, "4805")
