@@ -57,7 +57,9 @@ pub view PasteDialog(on.close) {
   fn load() {
     errors = @sectors else return
     commands.open_list(@draft_name, errors, @reading.unread_lines())
-    (@draft, @draft_name) = ("", pasted_name)
+
+    // A draft that has unread lines stays, so that they can be corrected.
+    if @reading.problems.is_empty() { (@draft, @draft_name) = ("", pasted_name) }
     on.close()
   }
 

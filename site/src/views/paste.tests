@@ -1,5 +1,8 @@
 import test_tabs { css, open_tab, role }
-import ../helpers { known_errors, load, open_known_drive, text_of }
+import ../helpers {
+  exported, known_errors, last_file_name, load, open_half_read_drive, open_known_drive, text_of,
+  verdict_of,
+}
 
 with test_tabs
 
@@ -32,6 +35,22 @@ test "a line that can't be read is named, and the rest can be loaded" {
     == "4 bad sectors read. | Line 2: “oops” isn't a sector number or a range."
   tab.click("Load the rest")
   expect text_of(tab, ".total") == "4 bad sectors"
+}
+
+test "after Load the rest, the dialog keeps its text to be corrected" {
+  tab = open_half_read_drive()
+  tab.click("Paste errors")
+  expect tab.value("Sector numbers") == "4805\n250,300-270,300"
+  tab.type("Sector numbers", "4805\n250300-270300")
+  tab.click("Load")
+  expect text_of(tab, ".total") == "20,002 bad sectors"
+  expect verdict_of(tab) == "Fail 18,664 over its 10,000"
+  _ = exported(tab, "Defects, as CSV")
+  expect last_file_name(tab) == "defects.csv"
+  tab.click("Undo")
+  expect verdict_of(tab) == "Check the list | 1 line of the list couldn't be read."
+  tab.reload()
+  expect verdict_of(tab) == "Check the list | 1 line of the list couldn't be read."
 }
 
 test "a list that's too long can't be loaded" {
