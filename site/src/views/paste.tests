@@ -1,7 +1,7 @@
 import test_tabs { css, open_tab, role }
 import ../helpers {
-  exported, known_errors, last_file_name, load, open_half_read_drive, open_known_drive, text_of,
-  verdict_of,
+  enter_list, exported, known_errors, last_file_name, load, open_half_read_drive, open_known_drive,
+  text_of, verdict_of,
 }
 
 with test_tabs
@@ -51,6 +51,28 @@ test "after Load the rest, the dialog keeps its text to be corrected" {
   expect verdict_of(tab) == "Check the list | 1 line of the list couldn't be read."
   tab.reload()
   expect verdict_of(tab) == "Check the list | 1 line of the list couldn't be read."
+}
+
+test "a log with row numbers is warned of, and loads as it's read" {
+  tab = open_tab("/")
+  enter_list(tab, "1\t4805\n2\t9605\n3\t14405")
+  expect text_of(tab, "#reading p")
+    == "6 bad sectors read. | 3 lines have more than one number. Each is taken for a bad sector."
+  tab.click("Load")
+  expect verdict_of(tab) == "Pass 9,967 of 10,000 left"
+}
+
+test "a number that falls into several is warned of, and a label, a comment or a range isn't" {
+  tab = open_tab("/")
+  for text in ["12 345", "1,23,456"] {
+    enter_list(tab, text)
+    expect text_of(tab, "#reading .warning")
+      == "1 line has more than one number. Each is taken for a bad sector."
+    tab.click("Cancel")
+  }
+
+  enter_list(tab, "LBA 4805 # tried 3 times\n250300 - 250420\n9605,")
+  expect text_of(tab, "#reading p") == "123 bad sectors read."
 }
 
 test "a list that's too long can't be loaded" {
