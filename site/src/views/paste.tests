@@ -1,3 +1,4 @@
+import random
 import test_tabs { css, open_tab, role }
 import ../helpers {
   enter_list, exported, known_errors, last_file_name, load, open_half_read_drive, open_known_drive,
@@ -73,6 +74,29 @@ test "a number that falls into several is warned of, and a label, a comment or a
 
   enter_list(tab, "LBA 4805 # tried 3 times\n250300 - 250420\n9605,")
   expect text_of(tab, "#reading p") == "123 bad sectors read."
+}
+
+const entries: List<Text> = ["7", "4805", "0x1F", "20-29", "40 - 49", "60 – 69", "LBA: 9605"]
+const separators: List<Text> = [" ", "\t", ", ", ";", " ,, ", "\u{a0}"]
+
+test "the warning counts just the readable lines with several entries, however they're written" {
+  var rng = random.new(each(1..=3)), text = "", crowded = 0
+  for _ in 0..200 {
+    (count, is_readable) = (rng.below(4), rng.below(5) > 0)
+    for _ in 0..count {
+      text.add(entries[rng.below(entries.size)])
+      text.add(separators[rng.below(separators.size)])
+    }
+
+    if not is_readable { text.add("oops") }
+    text.add(if rng.below(2) == 0 { "\n" } else { " # try 2 of 3\n" })
+    if is_readable and count > 1 { crowded += 1 }
+  }
+
+  tab = open_tab("/")
+  enter_list(tab, text)
+  expect text_of(tab, "#reading .warning")
+    == "{crowded} lines have more than one number. Each is taken for a bad sector."
 }
 
 test "a list that's too long can't be loaded" {
