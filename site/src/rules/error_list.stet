@@ -31,22 +31,23 @@ pub data Problem { key line: Size, size: Size, word: Text, mistake: Mistake }
 
 // A line that has a problem adds nothing to `found`, since its other numbers may be a date or a
 // count. `lost_earlier` counts the lines that an exported list says were unread when it was
-// written.
-pub data Reading { found: RunSet, problems: List<Problem>, lost_earlier: Size }
+// written, and `crowded_lines` the readable ones that have more than one entry.
+pub data Reading { found: RunSet, problems: List<Problem>, lost_earlier: Size, crowded_lines: Int }
 
 pub fn read_list(text: Str) -> Reading {
-  var runs = List<Run>(), problems = List<Problem>(), lost_earlier: Size = 0
+  var runs = List<Run>(), problems = List<Problem>(), lost_earlier: Size = 0, crowded_lines = 0
   for index, line in text.replace("\r\n", "\n").replace("\r", "\n").lines() {
     (found, lost) = (read_line(line), plus_noted_lines(lost_earlier, line)) catch e {
       problems.push(Problem { line: index + 1, size: line.size, word: e.word, mistake: e.mistake })
       continue
     }
 
+    if found.size > 1 { crowded_lines += 1 }
     runs.append(found)
     lost_earlier = lost
   }
 
-  Reading { found: RunSet.of(runs), problems, lost_earlier }
+  Reading { found: RunSet.of(runs), problems, lost_earlier, crowded_lines }
 }
 
 // Gives none if there are too many.

@@ -63,7 +63,8 @@ test "the limit counts different sectors, and a huge range isn't spelled out" {
 
 test "what's written reads back" (spans: List<(u32, u8)>) {
   set = RunSet.of(spans.map(((start, size)) => Run { start, end: Int(start) + size + 1 }))
-  expect read_list(write_list(set.runs)) == Reading { found: set, problems: [], lost_earlier: 0 }
+  expect read_list(write_list(set.runs))
+    == Reading { found: set, problems: [], lost_earlier: 0, crowded_lines: 0 }
 }
 
 fn note(lines: Str) -> Text { "# Incomplete: {lines} of the list couldn't be read." }

@@ -83,6 +83,12 @@ pub view PasteDialog(on.close) {
       <div id="reading" role="status">
         if not @file_problem.is_empty() { <p class="danger">{@file_problem}</p> }
         <Tally sectors={@sectors}/>
+        if @reading.crowded_lines > 0 {
+          <p class="warning">
+            "{@reading.crowded_lines.with_noun("line has", "lines have")} more than one number. "
+            "Each is taken for a bad sector."
+          </p>
+        }
         <Problems problems={@reading.problems}/>
       </div>
       <footer>
