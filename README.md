@@ -30,7 +30,8 @@ The owner has decided each of these.
 - **How long may a list be?** It has at most 50,000 errors. At that size a change takes about a second, or two to three if the gap is wide and most of the errors are in one defect that branches.
 - **Does a paste on the page ask before it replaces a draft?** It doesn't.
 - **Can a scratch be drawn by keyboard?** No, drawing needs a pointer. Its sectors can be pasted instead.
-- **May a drive pass if some lines of its list couldn't be read?** It may. The dialog names those lines and its button says *Load the rest*, but the verdict and the exports don't mention them afterward.
+- **May a drive pass if some lines of its list couldn't be read?** No. After *Load the rest*, a drive that would have passed shows "Check the list". The page gives the number of unread lines beside any verdict, and every export says that it's incomplete.
+- **What if a line has numbers that aren't sectors?** The page can't tell, so it takes each for a bad sector. That goes for a log's row numbers, and for the pieces of `12 345` or `1,23,456`. The dialog warns of how many readable lines have more than one number or range, which changes neither its button nor the verdict.
 
 ## The rules that it keeps
 
@@ -42,17 +43,17 @@ These hold for every layout, every setting and every list of errors, for calls t
 2. **Errors on different surfaces never join one defect.** Each error that's on the drive is in exactly one defect, and looking it up finds that one. Neighbors are never parted, and nothing is joined that a chain of neighbors doesn't link. So no defect spans a band of good tracks that's wider than the gap. (survey.stet, promises.stet)
 3. **A defect that crosses the zero angle stays whole.** An error in a track's last sector is always in the same defect as one in the first sector of that track or the next, even in another zone. Wider gaps are bridged there as they are anywhere else. (reach.stet, promises.stet)
 4. **Overlapping margins never count a spare twice.** The drive's total, each defect's own and a selected range's are exactly the number of different sectors that are bad or in a margin. No bad sector is left out. The overlap is what the defects' own add up to beyond the total, and is never negative. (spares.stet, survey.stet)
-5. **A drive passes just when the layout has a place for every error and its spares are enough.** The counts of spares left, of spares missing and of errors with no place are exact. (survey.stet)
-6. **The exported sectors to swap are just those that need a spare, each once,** and are as many as the total. The exported errors are just those that were loaded, each once. This is proved of the files' text. (exports.stet, list_format.stet)
+5. **A drive passes just when its list has no unread lines, the layout has a place for every error, and its spares are enough.** The counts of spares left, of spares missing and of errors with no place are exact. The count of unread lines changes no defect and no spare. Counting those lines, and keeping the count with its list, are only tested. (survey.stet)
+6. **The exported sectors to swap are just those that need a spare, each once,** and are as many as the total. The exported errors are just those that were loaded, each once. If the list has unread lines, both files say how many. This is proved of the files' text. The name that's chosen for the CSV file says that it's incomplete just when lines were unread or an error has no place. (exports.stet, list_format.stet)
 7. **The list has a row for each defect,** and its bad sectors, spares and kinds add up to the totals. (drawing/rows.stet)
 8. **A bad sector selects exactly its defect, and a range exactly the errors in it.** The rows to light are those that have a selected error. Of the errors that they're given, the platter sorts each into its own surface and kind, and the line counts each once, in the bar that holds it. (selection.stet, drawing/paths.stet, drawing/bars.stet)
-9. **Every export is made from a survey of the errors and settings that the page has at that moment.** This one relies on Stet's experimental model of a page. (app.stet)
+9. **Every export is made from a survey of the errors, the count of unread lines and the settings that the page has at that moment.** This one relies on Stet's experimental model of a page. (app.stet)
 
 The rules on defects and spares are claims on the type `Survey`, which no other file can make or change. package.stet lets only state/drive.stet ask for a survey, and only state/picking.stet turn a pick into a selection, so a view that asked for one of its own wouldn't build.
 
 ### Only tested
 
-- **That the page shows those answers.** No claim can say what a view draws. sessions.tests plays sessions of loading, undoing, adjusting and selecting beside a model, and after each step reads back the totals, the rows, the three exports, and the sectors that are drawn and lit on the line, the platter and the thumbnails. Two `tested claim`s in state/ check, as the page tests run, that neither the survey nor the selection is stale. A release doesn't run them.
+- **That the page shows those answers.** No claim can say what a view draws. sessions.tests plays sessions of loading, undoing, adjusting and selecting beside a model, and after each step reads back the totals, the verdict, the rows, the three exports, and the sectors that are drawn and lit on the line, the platter and the thumbnails. Two `tested claim`s in state/ check, as the page tests run, that neither the survey nor the selection is stale. A release doesn't run them.
 - **The words that the claims use:** the order of the numbering, that "near" means what's said above, and how far each slider reaches. These are compared with slow models and with answers worked out by hand.
 - **Lengths, angles and kinds,** which use floating point, and that the longest defect comes first.
   - The zero angle plays no part in a length. A defect that's turned round the platter by whole sectors keeps exactly the same length and kind, whatever its shape.
@@ -60,7 +61,7 @@ The rules on defects and spares are claims on the type `Survey`, which no other 
   - On a coarser layout, a straight scratch may also be out by a sector at each end, and a band round the platter is as long as some circle inside it.
   - Nothing bounds other shapes, and tight bends are cut short. A narrow V of 30 mm measures 22 to 25, a wave of 46 mm that turns every 2 mm measures 26, and an L of 6 mm measures 3.6.
   - A patch is tested for being a spot when its errors are evenly spread. One that's so thin and ragged that it barely holds together may be called a scratch.
-- **Reading lists, and the text of the CSV file.** Lists are generated with many kinds of label, padding and line ending, and each line has to be read correctly or reported.
+- **Reading lists, and the text of the CSV file.** Lists are generated with many kinds of label, padding and line ending, and each line has to be read correctly or reported. Generated lists also check the count of unread lines, that an export reads back with its count, and the warning about several numbers on a line.
 - **The rest of what the page draws and does,** such as which sector a click means, which bars are in view, and where a mark goes. Page tests also try interrupted gestures, two tabs, narrow screens and the longest list.
 
 ### Checked as it runs
@@ -69,11 +70,13 @@ The limits on the settings are checked as they're typed, and again with those on
 
 ## Other rules that you'd notice
 
-- A drive passes if its spares are enough and the layout has a place for every error. Errors beyond the last sector are kept, but left out of the pictures, the totals and the list of defects. The exported spares say so, and the CSV file doesn't.
+- Errors beyond the last sector are kept, but left out of the pictures, the totals and the list of defects. The verdict is then "Check the layout", the exported spares say so, and the CSV file is named `defects-incomplete.csv`.
+- The count of unread lines belongs to its list. It lasts through a reload, a change of settings or layout, and *Scratch it*, and Undo and Redo bring it back. A made-up drive has none, and nor has a list that was saved without a count.
+- With unread lines, the CSV file is named `defects-incomplete.csv`, and both text exports have a line such as `# Incomplete: 2 lines of the list couldn't be read.` When a list is loaded, the count in each such comment is added to its own. One whose count isn't a number, or is too large to add up, is reported as a line that can't be read.
 - Changing the layout keeps the errors' numbers, so a scratch falls apart under the wrong one. Undo covers the last 1,000 changes to the errors, and not the settings. It ends at a reload or when another tab loads a list.
 - A file has at most 2 MB.
 - A line that can't be read is reported, and none of it is loaded. That includes `12,345`, or the same with a no-break space, which could be one number or two, and `Sector #12`, which could be a comment. A plain space always parts two numbers. Hex, `#` comments and the labels `LBA` and `sector` are accepted.
-- The dialog keeps what's typed in it when it's closed. A paste on the page, a file or a reload replaces that.
+- The dialog keeps what's typed in it when it's closed, and after *Load the rest*, so that the unread lines can be corrected or given a `#`. A paste on the page, a file or a reload replaces that.
 - A margin stops at the rim and the hub, and stays on its own surface.
 - A bar's height on the line goes by the cube root of its count. The Line and Tracks forms of a surface are for looking at, and draw a share of the errors if there are thousands.
 
