@@ -18,6 +18,23 @@ It runs in the browser, with no server. It's written in Stet, whose pages are ex
 
 Press `?` for the keys. The errors and the settings are kept in the browser.
 
+## Fills
+
+A faint scratch fails only some of its sectors. A *fill* joins two bad sectors, from middle to middle, and the good sectors that it passes over are *filled*. It's *straight* across the platter, or *round*, changing evenly in radius and angle, the short way round. At exactly half a turn it goes clockwise from the lower number. A sector that it barely grazes may go either way.
+
+- **Making one.** Press *Fill in*, click two marks or type their numbers, and choose the form. The page shows the path and how many more spares it needs before you confirm it. A list has at most 100 fills, and repeating one changes nothing. Each is listed, and can be removed.
+- **Filled sectors** count as errors do for joining, length, kind, margins and spares, and selecting one selects its defect. They're never counted or exported as bad sectors. They have a color of their own, a count of their own, and the CSV's last column, `filled_sectors`. One that *Scratch it* spoils becomes bad.
+- **A fill doesn't fit** if its ends aren't on one surface of the drive, if its path leaves the tracks, or if it would take bad and filled sectors together past 50,000, taking fills in the order made. Errors that the layout has no place for count toward that. *Fill in* refuses such a fill, and says why.
+- **One that's loaded that way, or stops fitting,** is kept and marked, and fills nothing until it fits again. Meanwhile a Pass becomes "Check the fills", and the page says how many don't fit beside any verdict. So does the last comment of the sectors to swap, and the CSV file is named `defects-incomplete.csv`.
+- **Fills belong to their list.** They last through a reload, *Scratch it* and any change of settings or layout. Adding or removing one is a step of Undo. A made-up drive has none, and nor has a list that was saved before there were fills.
+- **The exported bad sectors** have a line such as `# Fill: 24300 163500 straight` for each fill, and loading a list restores them. Any comment that begins with `Fill:` is taken for one, even if it's indented, padded by a spreadsheet or follows a sector on its line. Its line can't be read if it's malformed, would be the 101st fill, or names a sector that isn't bad in that list.
+
+These always hold:
+
+- A fill that fits puts both its ends in one defect, at any gap, and every sector that it fills gets exactly one spare.
+- A fill never changes which sectors are bad, and adding one never takes a spare away.
+- Exporting the bad sectors and loading them again, with the same settings, gives the same fills, defects, spares and verdict.
+
 ## Where the brief was silent
 
 The owner has decided each of these.
