@@ -22,10 +22,10 @@ pub fn rows_of(survey: Survey) -> List<Row> {
     row.index == index
       and row.kind == defect.shape.kind
       and identical(row.length, defect.shape.length)
-      and row.spares == spares_needed(survey.settings, defect.errors)
+      and row.spares == spares_needed(survey.settings, defect.sectors)
       and row.errors == defect.errors.size
-      and every error in defect.errors {
-        row.surface == survey.settings.layout.place_of(error).surface
+      and every sector in defect.sectors {
+        row.surface == survey.settings.layout.place_of(sector).surface
       }
   }
 

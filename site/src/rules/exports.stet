@@ -53,7 +53,7 @@ pub fn spares_list(survey: Survey) -> Text {
   claim spans_in(result).sum(((first, last)) => last - first + 1) == survey.spare_count
   claim every sector: Int {
     spans_in(result).count(((first, last)) => first <= sector <= last) == Int(
-      needs_spare(survey.settings.layout, survey.errors.numbers, survey.settings.margin(), sector)
+      needs_spare(survey.settings.layout, survey.damaged.numbers, survey.settings.margin(), sector)
     )
   }
 

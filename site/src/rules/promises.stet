@@ -1,5 +1,5 @@
 // The brief's rules about defects, in terms of what the page looks up. Each is proved of every
-// Survey, and none is ever run.
+// Survey, and none is ever run. A filled sector counts in them as an error does.
 import ./grouping { are_neighbors, is_clean_cut }
 import ./layout { Place, every_place_has_its_own_number }
 import ./reach { the_zero_angle_is_no_edge }
@@ -7,27 +7,33 @@ import ./survey { Survey }
 
 pub proof fn every_error_has_a_defect(survey: Survey, sector: Int) {
   claim survey.owners.has(sector)
-    == (survey.reported.numbers.has(sector) and survey.settings.layout.has_sector(sector))
+    == ((survey.reported.numbers.has(sector) and survey.settings.layout.has_sector(sector))
+      or survey.filling.filled.has(sector))
 }
 
 pub proof fn surfaces_never_join(survey: Survey, a: Int, b: Int) {
-  require survey.errors.numbers.has(a) and survey.errors.numbers.has(b)
+  require survey.damaged.numbers.has(a) and survey.damaged.numbers.has(b)
   require survey.settings.layout.place_of(a).surface != survey.settings.layout.place_of(b).surface
   claim survey.owners.get(a) != survey.owners.get(b)
 }
 
 pub proof fn neighbors_share_a_defect(survey: Survey, a: Int, b: Int) {
-  require survey.errors.numbers.has(a) and survey.errors.numbers.has(b)
+  require survey.damaged.numbers.has(a) and survey.damaged.numbers.has(b)
   require are_neighbors(survey.settings.layout, a, b, survey.settings.reach())
   claim survey.owners.get(a) == survey.owners.get(b)
 
-  prove survey.defects[survey.owners[a]].errors.has(b)
+  prove survey.defects[survey.owners[a]].sectors.has(b)
 }
 
 // Two errors are never joined unless a chain of neighbors links them.
 pub proof fn clean_cuts_part_defects(survey: Survey, side: [Int], a: Int, b: Int) {
-  require is_clean_cut(survey.settings.layout, survey.errors.numbers, survey.settings.reach(), side)
-  require survey.errors.numbers.has(a) and side.has(a) and not side.has(b)
+  require is_clean_cut(
+    survey.settings.layout,
+    survey.damaged.numbers,
+    survey.settings.reach(),
+    side,
+  )
+  require survey.damaged.numbers.has(a) and side.has(a) and not side.has(b)
   claim survey.owners.get(a) != survey.owners.get(b)
 }
 
@@ -39,8 +45,7 @@ pub proof fn stays_whole_over_zero(survey: Survey, last: Place, first: Place) {
   require layout.has_place(last) and layout.has_place(first)
   require last.position == layout.sectors_on(last.track) - 1 and first.position == 0
   require last.surface == first.surface and (last.track - first.track).abs() <= 1
-  require survey.reported.numbers.has(layout.sector_at(last))
-  require survey.reported.numbers.has(layout.sector_at(first))
+  require survey.owners.has(layout.sector_at(last)) and survey.owners.has(layout.sector_at(first))
 
   claim survey.owners.get(layout.sector_at(last)) == survey.owners.get(layout.sector_at(first))
 
@@ -55,7 +60,7 @@ pub proof fn stays_whole_over_zero(survey: Survey, last: Place, first: Place) {
 // track.
 pub proof fn a_clean_band_parts_defects(survey: Survey, from: Int, outer: Int, inner: Int) {
   spec layout = survey.settings.layout
-  spec errors = survey.errors.numbers
+  spec errors = survey.damaged.numbers
 
   require errors.has(outer) and errors.has(inner)
   require layout.place_of(outer).track < from <= layout.place_of(inner).track

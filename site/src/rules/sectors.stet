@@ -16,6 +16,12 @@ pub fn Sectors.of(take numbers: List<Int>) -> Sectors {
 
 pub fn Sectors.size(self) -> Size { @numbers.size }
 
+pub fn Sectors.has(self, sector: Int) -> Bool {
+  claim result == @numbers.has(sector)
+
+  @numbers.get(@numbers.partition_point(n => n < sector)) == sector
+}
+
 // Where the numbers that lie in a run begin and end.
 pub fn Sectors.indexes_in(self, run: Run) -> (Int, Int) {
   claim 0 <= result.0 <= result.1 <= @numbers.size

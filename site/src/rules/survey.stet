@@ -1,6 +1,8 @@
 // All that the page works out from a list of errors: the defects, and the spares that they need.
 import json { Json }
 import ./error_list { LineCount }
+import ./fill { Fill }
+import ./filling { Filling, filling_of }
 import ./grouping { are_neighbors, are_on, group_errors, is_clean_cut }
 import ./layout { Layout }
 import ./reach { Reach }
@@ -30,22 +32,29 @@ pub fn Settings.reach(self) -> Reach { Reach { tracks: @gap + 1, sectors: @gap +
 
 pub fn Settings.margin(self) -> Reach { Reach { tracks: @margin_tracks, sectors: @margin_sectors } }
 
-// `spares` is what the defect would need if it were the only one.
-pub data Defect { surface: Int, errors: List<Int>, shape: Shape, spares: Int }
+// `sectors` has both its errors and its filled sectors. `spares` is what the defect would need if
+// it were the only one.
+pub data Defect { surface: Int, sectors: List<Int>, errors: List<Int>, shape: Shape, spares: Int }
+
+pub fn Defect.filled_count(self) -> Int { @sectors.size - @errors.size }
 
 pub fn Defect.middle_error(self) -> Int { @errors[@errors.size / 2] }
 
-// `errors` has those of `reported` that are on the drive, and `strays` counts the others. The
-// longest defect comes first, and `owners` gives each error's defect by its index. `unread_lines`
-// counts the lines of the list that couldn't be read, whose errors `reported` lacks.
+// `errors` has those of `reported` that are on the drive, and `strays` counts the others.
+// `damaged` has the errors and the filled sectors, which count alike for defects and spares. The
+// longest defect comes first, and `owners` gives each damaged sector's defect by its index.
+// `unread_lines` counts the lines of the list that couldn't be read, whose errors `reported` lacks.
 //
 // No other file can make or change a Survey, so whatever is read from one fits the rest of it.
 pub type Survey {
   pub readonly settings: Settings,
   pub readonly reported: Sectors,
   pub readonly unread_lines: LineCount,
+  pub readonly fills: List<Fill>,
   pub readonly errors: Sectors,
   pub readonly strays: Int,
+  pub readonly filling: Filling,
+  pub readonly damaged: Sectors,
   pub readonly defects: List<Defect>,
   pub readonly owners: Map<Int, Int>,
   pub readonly spares: RunSet,
@@ -56,37 +65,53 @@ pub type Survey {
       == (@reported.numbers.has(sector) and @settings.layout.has_sector(sector))
   }
   claim @strays == @reported.numbers.count(sector => not @settings.layout.has_sector(sector))
-  claim are_defects_of(@settings, @errors, @defects)
+  claim every sector: Int {
+    @damaged.numbers.has(sector) == (@errors.numbers.has(sector) or @filling.filled.has(sector))
+  }
+  claim are_defects_of(@settings, @damaged, @defects)
+  claim every defect in @defects {
+    defect.errors == defect.sectors.filter(sector => @reported.numbers.has(sector))
+  }
   claim are_owners_of(@defects, @owners)
-  claim every sector: Int { @owners.has(sector) == @errors.numbers.has(sector) }
+  claim every sector: Int { @owners.has(sector) == @damaged.numbers.has(sector) }
   claim every sector: Int {
     covers(@spares.runs, sector)
-      == needs_spare(@settings.layout, @errors.numbers, @settings.margin(), sector)
+      == needs_spare(@settings.layout, @damaged.numbers, @settings.margin(), sector)
   }
-  claim every error in @errors.numbers { covers(@spares.runs, error) }
-  claim @spare_count == spares_needed(@settings, @errors.numbers)
+  claim every sector in @damaged.numbers { covers(@spares.runs, sector) }
+  claim @spare_count == spares_needed(@settings, @damaged.numbers)
   claim @spare_count == @spares.runs.sum(run => run.end - run.start)
-  claim every defect in @defects { defect.spares == spares_needed(@settings, defect.errors) }
+  claim every defect in @defects { defect.spares == spares_needed(@settings, defect.sectors) }
 
-pub fn survey_of(settings: Settings, reported: Sectors, unread_lines: LineCount = 0) -> Survey {
-  claim result.is_of(settings, reported, unread_lines)
+pub fn survey_of(
+  settings: Settings,
+  reported: Sectors,
+  unread_lines: LineCount = 0,
+  fills: [Fill] = [],
+) -> Survey {
+  claim result.is_of(settings, reported, unread_lines, fills)
 
   errors = reported.within(Run { start: 0, end: settings.layout.sector_count() })
-  defects = find_defects(settings, errors)
-  prove every error in errors.numbers {
-    any defect in defects { defect.errors.has(error) }
+  filling = filling_of(settings.layout, reported, fills)
+  damaged = Sectors.of(errors.numbers + filling.filled.keys())
+  defects = find_defects(settings, damaged, reported)
+  prove every sector in damaged.numbers {
+    any defect in defects { defect.sectors.has(sector) }
   } by {
-    count_range(defects, defect => defect.errors.has(error))
+    count_range(defects, defect => defect.sectors.has(sector))
   }
 
-  spares = spares_for(settings.layout, errors.numbers, settings.margin())
+  spares = spares_for(settings.layout, damaged.numbers, settings.margin())
   strays = reported.size() - errors.size()
   Survey {
     settings,
     reported,
     unread_lines,
+    fills,
     errors,
     strays,
+    filling,
+    damaged,
     owners: owners_of(defects),
     defects,
     spare_count: spares.size(),
@@ -94,8 +119,17 @@ pub fn survey_of(settings: Settings, reported: Sectors, unread_lines: LineCount 
   }
 }
 
-pub spec fn Survey.is_of(self, settings: Settings, reported: Sectors, unread_lines: Int) -> Bool {
-  @settings == settings and @reported == reported and @unread_lines == unread_lines
+pub spec fn Survey.is_of(
+  self,
+  settings: Settings,
+  reported: Sectors,
+  unread_lines: Int,
+  fills: [Fill],
+) -> Bool {
+  @settings == settings
+    and @reported == reported
+    and @unread_lines == unread_lines
+    and @fills == fills
 }
 
 // The defects and the spares are those that the readable lines alone would give.
@@ -103,9 +137,10 @@ pub proof fn unread_lines_change_no_figure(
   settings: Settings,
   reported: Sectors,
   count: LineCount,
+  fills: [Fill],
 ) {
-  claim if survey_of(settings, reported, count) returns partial {
-    if survey_of(settings, reported, 0) returns whole {
+  claim if survey_of(settings, reported, count, fills) returns partial {
+    if survey_of(settings, reported, 0, fills) returns whole {
       identical(partial.defects, whole.defects)
         and partial.spares == whole.spares
         and partial.spare_count == whole.spare_count
@@ -113,13 +148,13 @@ pub proof fn unread_lines_change_no_figure(
   }
 }
 
-// Each defect's errors lead back to it, and no other sector leads anywhere.
+// Each defect's sectors lead back to it, and no other sector leads anywhere.
 pub spec fn are_owners_of(defects: [Defect], owners: Map<Int, Int>) -> Bool {
   (every index in 0..defects.size {
-    every error in defects[index].errors { owners.get(error) == index }
+    every sector in defects[index].sectors { owners.get(sector) == index }
   })
-    and every error, index in owners {
-      0 <= index < defects.size and defects[index].errors.has(error)
+    and every sector, index in owners {
+      0 <= index < defects.size and defects[index].sectors.has(sector)
     }
 }
 
@@ -129,59 +164,61 @@ pub spec fn spares_needed(settings: Settings, errors: [Int]) -> Int {
     .count(sector => needs_spare(settings.layout, errors, settings.margin(), sector))
 }
 
-// Each error is in exactly one defect, which has all that a chain of neighbors links to it, and
-// nothing else.
-pub spec fn are_defects_of(settings: Settings, errors: Sectors, defects: [Defect]) -> Bool {
-  defects.sum(defect => defect.errors.size) == errors.size()
-    and (every error in errors.numbers { defects.count(defect => defect.errors.has(error)) == 1 })
+// Each damaged sector is in exactly one defect, which has all that a chain of neighbors links to
+// it, and nothing else.
+pub spec fn are_defects_of(settings: Settings, damaged: Sectors, defects: [Defect]) -> Bool {
+  defects.sum(defect => defect.sectors.size) == damaged.size()
+    and (every sector in damaged.numbers {
+      defects.count(defect => defect.sectors.has(sector)) == 1
+    })
     and every defect in defects {
-      is_whole_on_one_surface(settings, errors, defect) and is_one_chain(settings, errors, defect)
+      is_whole_on_one_surface(settings, damaged, defect) and is_one_chain(settings, damaged, defect)
     }
 }
 
-// A defect has only errors, and there's no way to cut it in two without parting two neighbors.
-pub spec fn is_one_chain(settings: Settings, errors: Sectors, defect: Defect) -> Bool {
-  not defect.errors.is_empty()
-    and defect.errors.all(error => errors.numbers.has(error))
+// A defect has only damaged sectors, and can't be cut in two without parting two neighbors.
+pub spec fn is_one_chain(settings: Settings, damaged: Sectors, defect: Defect) -> Bool {
+  not defect.sectors.is_empty()
+    and defect.sectors.all(sector => damaged.numbers.has(sector))
     and every side: List<Int> {
-      if is_clean_cut(settings.layout, errors.numbers, settings.reach(), side) {
-        every a in defect.errors {
-          every b in defect.errors { side.has(a) == side.has(b) }
+      if is_clean_cut(settings.layout, damaged.numbers, settings.reach(), side) {
+        every a in defect.sectors {
+          every b in defect.sectors { side.has(a) == side.has(b) }
         }
       }
     }
 }
 
-pub spec fn is_whole_on_one_surface(settings: Settings, errors: Sectors, defect: Defect) -> Bool {
+pub spec fn is_whole_on_one_surface(settings: Settings, damaged: Sectors, defect: Defect) -> Bool {
   layout = settings.layout
-  (every error in defect.errors {
-    layout.has_sector(error) and layout.place_of(error).surface == defect.surface
+  (every sector in defect.sectors {
+    layout.has_sector(sector) and layout.place_of(sector).surface == defect.surface
   })
-    and every a in errors.numbers {
-      every b in errors.numbers {
+    and every a in damaged.numbers {
+      every b in damaged.numbers {
         if are_neighbors(layout, a, b, settings.reach()) {
-          defect.errors.has(a) == defect.errors.has(b)
+          defect.sectors.has(a) == defect.sectors.has(b)
         }
       }
     }
 }
 
-fn find_defects(settings: Settings, errors: Sectors) -> List<Defect> {
-  proved require are_on(settings.layout, errors.numbers)
-  claim are_defects_of(settings, errors, result)
-  claim every defect in result { defect.spares == spares_needed(settings, defect.errors) }
+fn find_defects(settings: Settings, damaged: Sectors, bad: Sectors) -> List<Defect> {
+  proved require are_on(settings.layout, damaged.numbers)
+  claim are_defects_of(settings, damaged, result)
+  claim every defect in result { defect.spares == spares_needed(settings, defect.sectors) }
 
-  groups = group_errors(settings.layout, errors, settings.reach())
+  groups = group_errors(settings.layout, damaged, settings.reach())
   var defects = List<Defect>()
   for at, group in groups {
     invariant defects.size == at and every i in 0..at {
-      defects[i].errors == groups[i]
+      defects[i].sectors == groups[i]
         and defects[i].surface == settings.layout.place_of(groups[i][0]).surface
     }
 
-    invariant defects.sum(defect => defect.errors.size) == groups[..at].sum(it => it.size)
+    invariant defects.sum(defect => defect.sectors.size) == groups[..at].sum(it => it.size)
 
-    defects.push(defect_from(settings, group))
+    defects.push(defect_from(settings, group, bad))
   }
 
   // Lengths are compared to the micrometer, so that rounding doesn't decide a tie.
@@ -189,40 +226,41 @@ fn find_defects(settings: Settings, errors: Sectors) -> List<Defect> {
   defects
 }
 
-fn defect_from(settings: Settings, errors: [Int]) -> Defect {
-  proved require are_on(settings.layout, errors) and not errors.is_empty()
-  claim result.errors == errors and result.surface == settings.layout.place_of(errors[0]).surface
-  claim result.spares == spares_needed(settings, errors)
+fn defect_from(settings: Settings, sectors: [Int], bad: Sectors) -> Defect {
+  proved require are_on(settings.layout, sectors) and not sectors.is_empty()
+  claim result.sectors == sectors and result.surface == settings.layout.place_of(sectors[0]).surface
+  claim result.spares == spares_needed(settings, sectors)
 
   layout = settings.layout
   Defect {
-    surface: layout.place_of(errors[0]).surface,
-    errors,
-    shape: measure(layout, Sectors.of(errors), settings.reach()),
-    spares: spares_for(layout, errors, settings.margin()).size(),
+    surface: layout.place_of(sectors[0]).surface,
+    sectors,
+    errors: sectors.filter(sector => bad.has(sector)),
+    shape: measure(layout, Sectors.of(sectors), settings.reach()),
+    spares: spares_for(layout, sectors, settings.margin()).size(),
   }
 }
 
 fn owners_of(defects: [Defect]) -> Map<Int, Int> {
   proved require every defect in defects {
-    every error in defect.errors { defects.count(it => it.errors.has(error)) == 1 }
+    every sector in defect.sectors { defects.count(it => it.sectors.has(sector)) == 1 }
   }
 
   claim are_owners_of(defects, result)
 
   var owners = Map<Int, Int>()
   for index, defect in defects {
-    for error in defect.errors { owners[error] = index }
+    for sector in defect.sectors { owners[sector] = index }
   }
 
   owners
 }
 
-// The kind of defect that a sector is part of, or none if it's good.
+// The kind of defect that a sector is part of, or none if it's neither bad nor filled.
 pub fn Survey.kind_at(self, sector: Int) -> Kind? {
-  claim (result is none) == not @errors.numbers.has(sector)
+  claim (result is none) == not @damaged.numbers.has(sector)
   claim every defect in @defects {
-    if defect.errors.has(sector) { result == defect.shape.kind }
+    if defect.sectors.has(sector) { result == defect.shape.kind }
   }
 
   @defects[try @owners.get(sector)].shape.kind
@@ -232,25 +270,32 @@ pub fn Survey.count_of(self, kind: Kind) -> Int {
   @defects.count(defect => defect.shape.kind == kind)
 }
 
-// How many spares the errors in a run need, with their margins.
+// How many spares the bad and filled sectors in a run need, with their margins.
 pub fn Survey.spares_within(self, run: Run) -> Int {
-  claim result == spares_needed(@settings, @errors.within(run).numbers)
+  claim result == spares_needed(@settings, @damaged.within(run).numbers)
 
-  spares_for(@settings.layout, @errors.within(run).numbers, @settings.margin()).size()
+  spares_for(@settings.layout, @damaged.within(run).numbers, @settings.margin()).size()
 }
 
 // What adding up the defects' own needs would count too many times.
 pub fn Survey.overlap(self) -> Int {
   claim result >= 0 and @spare_count + result == @defects.sum(defect => defect.spares)
 
-  proof sharing_saves_spares(@settings, @errors.numbers, @defects)
+  proof sharing_saves_spares(@settings, @damaged.numbers, @defects)
   @defects.sum(defect => defect.spares) - @spare_count
 }
 
-pub type Verdict = passes(left: Int) | too_few_spares(missing: Int) | wrong_layout | incomplete_list
+pub fn Survey.misfit_count(self) -> Int { @filling.misfits.count(misfit => misfit is not none) }
+
+pub type Verdict =
+  | passes(left: Int)
+  | too_few_spares(missing: Int)
+  | wrong_layout
+  | incomplete_list
+  | unfit_fills
 
 pub fn Survey.verdict(self) -> Verdict {
-  spec needed = spares_needed(@settings, @errors.numbers)
+  spec needed = spares_needed(@settings, @damaged.numbers)
   claim (result == :wrong_layout) == not are_on(@settings.layout, @reported.numbers)
   claim if result is :passes(left) { left >= 0 and needed + left == @settings.spare_pool }
   claim if result is :too_few_spares(missing) {
@@ -258,8 +303,13 @@ pub fn Survey.verdict(self) -> Verdict {
   }
 
   claim if result == :incomplete_list { @unread_lines > 0 and needed <= @settings.spare_pool }
+  claim if result == :unfit_fills {
+    @misfit_count() > 0 and @unread_lines == 0 and needed <= @settings.spare_pool
+  }
+
   claim (result is :passes(_))
     == (@unread_lines == 0
+      and @filling.misfits.all(misfit => misfit is none)
       and are_on(@settings.layout, @reported.numbers)
       and needed <= @settings.spare_pool)
 
@@ -277,6 +327,8 @@ pub fn Survey.verdict(self) -> Verdict {
     :too_few_spares(-left)
   } else if @unread_lines > 0 {
     :incomplete_list
+  } else if @misfit_count() > 0 {
+    :unfit_fills
   } else {
     :passes(left)
   }

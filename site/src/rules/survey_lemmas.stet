@@ -2,22 +2,22 @@
 part of survey
 
 proof fn sharing_saves_spares(settings: Settings, errors: [Int], defects: [Defect]) {
-  require every defect in defects { defect.spares == spares_needed(settings, defect.errors) }
+  require every defect in defects { defect.spares == spares_needed(settings, defect.sectors) }
   require every error in errors {
-    any defect in defects { defect.errors.has(error) }
+    any defect in defects { defect.sectors.has(error) }
   }
 
   claim spares_needed(settings, errors) <= defects.sum(defect => defect.spares)
   decreases defects.size
 
   last = defects.last() else return
-  others = errors.filter(error => not last.errors.has(error))
+  others = errors.filter(error => not last.sectors.has(error))
   sharing_saves_spares(settings, others, defects[..defects.size - 1])
   count_either(
     range_list(0, settings.layout.sector_count()),
     sector => needs_spare(settings.layout, errors, settings.margin(), sector),
     sector => needs_spare(settings.layout, others, settings.margin(), sector),
-    sector => needs_spare(settings.layout, last.errors, settings.margin(), sector),
+    sector => needs_spare(settings.layout, last.sectors, settings.margin(), sector),
   )
 }
 

@@ -57,6 +57,7 @@ view Spares() {
             " It has no place for {@survey.strays.with_noun("error", "errors")} in the list."
           }
           :incomplete_list => <span class="badge warning">"Check the list"</span>
+          :unfit_fills => <span class="badge warning">"Check the fills"</span>
         }
       </p>
       if @survey.unread_lines > 0 { <p id="unread">{unread_sentence(@survey.unread_lines)}</p> }
