@@ -9,10 +9,11 @@
   font-variant-numeric: tabular-nums;
 }
 
-/* Each kind of defect has one color, wherever it's drawn. */
+/* Each kind of defect has one color, wherever it's drawn, and so do filled sectors. */
 .kind-scratch { --kind: #ff6f5e; }
 .kind-arc { --kind: #ffc94d; }
 .kind-spot { --kind: #4fdcea; }
+.kind-filled { --kind: #8fe388; }
 
 .bench {
   display: grid;

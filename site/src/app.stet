@@ -17,7 +17,7 @@ import ./views/tuning { Tuning }
 
 // Every file that the page writes is about the list and the settings that it has at that moment.
 claim before toolbar.download(_, survey) {
-  survey.is_of(drive.settings, drive.reported, drive.unread_lines, [])
+  survey.is_of(drive.settings, drive.reported, drive.unread_lines, drive.fills)
 }
 
 claim never uses Files.download except [toolbar.download]

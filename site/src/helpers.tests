@@ -78,3 +78,25 @@ pub fn exported(tab: BrowserTab, item: Str) -> Text {
 pub fn last_file_name(tab: BrowserTab) -> Text {
   tab.downloads().last()?.name else panic("nothing was downloaded")
 }
+
+// Five sectors of the known scratch, which are too far apart to join, and a fill from end to end.
+pub const faint_scratch = "24300\n57900\n96300\n129900\n163500"
+pub const fill_line = "# Fill: 24300 163500 straight"
+
+pub fn open_filled_drive() -> BrowserTab {
+  tab = open_tab("/")
+  load(tab, "{faint_scratch}\n{fill_line}")
+  tab
+}
+
+// The bad sectors, any filled ones, the kinds that there are, and the spares.
+pub fn totals_of(tab: BrowserTab) -> Text {
+  parts = tab.texts(css(".total, #filled, .kinds li, .ledger .sum dd"))
+  parts.filter(part => not part.starts_with("0 ")).join(" | ")
+}
+
+pub fn set_surfaces(tab: BrowserTab, count: Int) {
+  tab.click("Change the layout")
+  tab.type(css(".fields label:first-child input"), "{count}")
+  tab.click("Apply")
+}

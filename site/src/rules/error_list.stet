@@ -1,4 +1,5 @@
 // Reads and writes a list of sector numbers as text.
+import ./fill { Fill, FillForm, fill_between, max_fills }
 import ./list_format { reads_one_more_line, spans_in, spans_of, spans_on }
 import ./runs { Run, RunSet }
 import ./sectors { Sectors }
@@ -12,6 +13,7 @@ const labels: List<Text> = ["lba", "lba:", "sector", "sector:"]
 const unread_words = " of the list couldn't be read"
 const no_break_space = "\u{a0}"
 const digits = ascii_set("0123456789")
+const cell_padding = ascii_set(",; \t")
 
 pub table Mistake | advice: Str {
   not_a_number    | "isn't a sector number or a range"
@@ -20,6 +22,9 @@ pub table Mistake | advice: Str {
   unclear_space   | "could be one number or several, so drop its no-break spaces or retype them"
   unclear_comment | "could be a sector or a comment, so drop the # if it's a sector"
   not_a_count     | "isn't a count of lines that the page can hold"
+  not_a_fill      | "should give two different sectors, then straight or round"
+  not_bad         | "is the end of a fill, but isn't a bad sector in this list"
+  too_many_fills  | "is a fill too many, since a list has at most 100"
 }
 
 pub type LineCount = Int where it >= 0
@@ -32,22 +37,78 @@ pub data Problem { key line: Size, size: Size, word: Text, mistake: Mistake }
 // A line that has a problem adds nothing to `found`, since its other numbers may be a date or a
 // count. `lost_earlier` counts the lines that an exported list says were unread when it was
 // written, and `crowded_lines` the readable ones that have more than one entry.
-pub data Reading { found: RunSet, problems: List<Problem>, lost_earlier: Size, crowded_lines: Int }
+pub data Reading {
+  found: RunSet,
+  fills: List<Fill>,
+  problems: List<Problem>,
+  lost_earlier: Size,
+  crowded_lines: Int,
+}
+
+// A line that makes sense by itself. It counts from 1.
+data Line { number: Size, size: Size, runs: List<Run>, fill: Fill? }
 
 pub fn read_list(text: Str) -> Reading {
-  var runs = List<Run>(), problems = List<Problem>(), lost_earlier: Size = 0, crowded_lines = 0
+  var lines = List<Line>(), problems = List<Problem>(), lost_earlier: Size = 0
   for index, line in text.replace("\r\n", "\n").replace("\r", "\n").lines() {
-    (found, lost) = (read_line(line), plus_noted_lines(lost_earlier, line)) catch e {
+    (runs, lost, fill) = (
+      read_line(line),
+      plus_noted_lines(lost_earlier, line),
+      noted_fill(line),
+    ) catch e {
       problems.push(Problem { line: index + 1, size: line.size, word: e.word, mistake: e.mistake })
       continue
     }
 
-    if found.size > 1 { crowded_lines += 1 }
-    runs.append(found)
+    if not runs.is_empty() or fill is not none {
+      lines.push(Line { number: index + 1, size: line.size, runs, fill })
+    }
+
     lost_earlier = lost
   }
 
-  Reading { found: RunSet.of(runs), problems, lost_earlier, crowded_lines }
+  // A line whose fill is refused takes any sectors on it away, and another fill may end at one.
+  loop {
+    found = RunSet.of(lines.flat_map(line => line.runs))
+    var kept = List<Line>(), fills = List<Fill>(), has_lost_sectors = false
+    for line in take lines {
+      if line.fill is some(fill) {
+        admit(fill, found, edit fills) catch e {
+          problems.push(Problem {
+            line: line.number,
+            size: line.size,
+            word: e.word,
+            mistake: e.mistake,
+          })
+
+          if not line.runs.is_empty() { has_lost_sectors = true }
+          continue
+        }
+      }
+
+      kept.push(line)
+    }
+
+    lines = kept
+    if not has_lost_sectors {
+      problems.sort_by(problem => problem.line)
+      crowded_lines = lines.count(line => line.runs.size > 1)
+      return Reading { found, fills, problems, lost_earlier, crowded_lines }
+    }
+  }
+}
+
+fn admit(fill: Fill, bad: RunSet, edit fills: List<Fill>) {
+  for end in [fill.low, fill.high] {
+    if not bad.has(end) { fail Unreadable { word: "{end}", mistake: :not_bad } }
+  }
+
+  if fills.has(fill) { return }
+  if fills.size == max_fills {
+    fail Unreadable { word: fill_entry(fill), mistake: :too_many_fills }
+  }
+
+  fills.push(fill)
 }
 
 // Gives none if there are too many.
@@ -73,6 +134,23 @@ fn plus_noted_lines(total: Size, line: Str) -> Size {
 
   fail Unreadable { word, mistake: :not_a_count }
 }
+
+// Reads a comment such as "# Fill: 24300 163500 straight", which a spreadsheet may have padded.
+fn noted_fill(line: Str) -> Fill? {
+  comment = try line.cut('#').1
+  note = try comment.trim().strip_prefix("Fill:")
+  padding = note.bytes.reversed().skip(0, cell_padding)
+  if note.first_bytes(note.size - padding).words().list() is [from, to, name]
+      and (read_number(from), read_number(to), FillForm.from_name(name))
+        is (some(a), some(b), some(form))
+      and fill_between(a, b, form) is some(fill) {
+    return fill
+  }
+
+  fail Unreadable { word: comment.trim(), mistake: :not_a_fill }
+}
+
+pub fn fill_entry(fill: Fill) -> Text { "Fill: {fill.low} {fill.high} {fill.form.name}" }
 
 fn read_line(line: Str) -> List<Run> {
   (content, comment) = line.cut('#')

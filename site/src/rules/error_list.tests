@@ -64,7 +64,7 @@ test "the limit counts different sectors, and a huge range isn't spelled out" {
 test "what's written reads back" (spans: List<(u32, u8)>) {
   set = RunSet.of(spans.map(((start, size)) => Run { start, end: Int(start) + size + 1 }))
   expect read_list(write_list(set.runs))
-    == Reading { found: set, problems: [], lost_earlier: 0, crowded_lines: 0 }
+    == Reading { found: set, fills: [], problems: [], lost_earlier: 0, crowded_lines: 0 }
 }
 
 fn note(lines: Str) -> Text { "# Incomplete: {lines} of the list couldn't be read." }
@@ -150,4 +150,57 @@ test "however a sector is written, it's read or its line is reported, and nothin
 test "any text can be read" (text: Text) {
   expect read_list(text).problems.size
     <= text.replace("\r\n", "\n").replace("\r", "\n").lines().size
+}
+
+const down = Fill { low: 24_300, high: 163_500, form: :straight }
+
+test "a fill is read wherever it stands, in either order, and once" {
+  text = each(
+    "# Fill: 24300 163500 straight\n24300\n163500",
+    "24300\r\n  #Fill:\t163500  0x5EEC straight,,;\r\n163400-163500",
+    "24300\n163500 # Fill: 24300 163500 straight\n# Fill: 163500 24300 straight",
+  )
+  reading = read_list(text)
+  expect reading.fills == [down] and reading.problems.is_empty() and reading.crowded_lines == 0
+}
+
+test "fills keep their order, and the two forms are different fills" {
+  fills = read_list("1-9\n# Fill: 5 9 round\n# Fill: 1 2 round\n# Fill: 5 9 straight").fills
+  expect fills.map(it => (it.low, it.high, it.form))
+    == [(5, 9, :round), (1, 2, :round), (5, 9, :straight)]
+}
+
+test "a malformed fill is reported, and another comment isn't" {
+  note = each(
+    "",
+    " 1 2",
+    " 1 2 wavy",
+    " 1 1 round",
+    " -1 2 round",
+    " 1 2 3 round",
+    " 1 2 round 3",
+    " 1,2 round",
+    " 1 99999999999999999999 round",
+  )
+  text = "1-3\n# Filled in on Monday\n# Fill:{note}"
+  expect problems(text) == [(3, "Fill:{note}", :not_a_fill)] and read_list(text).fills == []
+}
+
+test "a fill can't name a sector that isn't bad, even one on a line that can't be read" {
+  text = "24300\n# Fill: 24300 163500 straight\n163500 oops"
+  expect problems(text) == [(2, "163500", :not_bad), (3, "oops", :not_a_number)]
+  expect read_list(text).fills == [] and read_list(text).unread_lines() == 2
+}
+
+test "a refused fill takes its line's sectors away from the other fills too" {
+  text = "1\n# Fill: 1 2 round\n2 # Fill: 1 3 round\n3 4 # Fill: 1 9 round"
+  expect problems(text) == [(2, "2", :not_bad), (3, "3", :not_bad), (4, "9", :not_bad)]
+  expect numbers(text) == [1] and read_list(text).fills == [] and read_list(text).crowded_lines == 0
+}
+
+test "the 101st fill is reported, and neither a repeat nor a refused one counts toward that" {
+  hundred = List.filled_by(100, i => "# Fill: 0 {i + 1} round\n").join("")
+  text = "0-200\n# Fill: 0 999 round\n{hundred}# Fill: 7 0 round\n# Fill: 0 101 round"
+  expect problems(text) == [(2, "999", :not_bad), (104, "Fill: 0 101 round", :too_many_fills)]
+  expect read_list(text).fills.map(fill => fill.high) == List.filled_by(100, i => Int(i) + 1)
 }

@@ -52,6 +52,10 @@ pub fn RunSet.of_sectors(sectors: [Int]) -> RunSet {
 
 pub fn RunSet.size(self) -> Int { @runs.sum(run => run.size()) }
 
+pub fn RunSet.has(self, sector: Int) -> Bool {
+  @runs.get(@runs.partition_point(run => run.end <= sector))?.has(sector) == true
+}
+
 // The runs that have any sector of `wanted`.
 pub fn RunSet.runs_meeting(self, wanted: Run) -> [Run] {
   first = @runs.partition_point(run => run.end <= wanted.start)

@@ -1,5 +1,6 @@
 // What a person can ask for that changes several parts of the page's state at once.
 import ../rules/error_list { LineCount }
+import ../rules/fill { Fill }
 import ../rules/samples { Sample }
 import ../rules/sectors { Sectors }
 import ./camera
@@ -8,8 +9,8 @@ import ./line_camera
 import ./picking
 import ./winding
 
-pub fn open_list(name: Str, errors: Sectors, unread_lines: LineCount) {
-  drive.load(name, errors, unread_lines)
+pub fn open_list(name: Str, errors: Sectors, unread_lines: LineCount, fills: [Fill]) {
+  drive.load(name, errors, unread_lines, fills)
   look_afresh()
 }
 

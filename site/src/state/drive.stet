@@ -5,6 +5,7 @@ import storage
 import extra/undo
 import ../drawing/paths { marks_by_surface }
 import ../rules/error_list { LineCount, max_errors }
+import ../rules/fill { Fill, max_fills }
 import ../rules/layout { Layout }
 import ../rules/samples { Sample, make_up }
 import ../rules/sectors { Sectors }
@@ -14,8 +15,12 @@ import ../rules/survey { Gap, MarginWidth, Pool, Settings, survey_of }
 const sample_seed = 7
 
 // Saved text that breaks these limits is ignored.
-data Report { name: Text, errors: List<Int>, unread_lines: LineCount = 0 }
-  where errors.size <= max_errors, errors.all(error => 0 <= error < Int.max_value())
+data Report { name: Text, errors: List<Int>, unread_lines: LineCount = 0, fills: List<Fill> = [] }
+  where errors.size <= max_errors,
+    errors.all(error => 0 <= error < Int.max_value()),
+    fills.size <= max_fills,
+    Set.of(fills).size == fills.size,
+    fills.all(fill => errors.has(fill.low) and errors.has(fill.high))
 
 Report is Json
 
@@ -31,9 +36,10 @@ var history = undo.History<Report>.new()
 pub live name = @saved_report.value.name
 pub live reported = Sectors.of(@saved_report.value.errors)
 pub live unread_lines = @saved_report.value.unread_lines
+pub live fills = @saved_report.value.fills
 pub live settings = @saved_settings.value
 pub live layout = @settings.layout
-pub live survey = survey_of(@settings, @reported, @unread_lines)
+pub live survey = survey_of(@settings, @reported, @unread_lines, @fills)
 pub live can_undo = @history.can_undo()
 pub live can_redo = @history.can_redo()
 
@@ -43,10 +49,11 @@ pub live marks = marks_by_surface(@survey, @survey.errors)
 // The survey is never left over from another list or other settings.
 tested claim @survey.reported == @reported
   and @survey.unread_lines == @saved_report.value.unread_lines
+  and @survey.fills == @saved_report.value.fills
   and @survey.settings == @saved_settings.value
 
-pub fn load(name: Str, errors: Sectors, unread_lines: LineCount) {
-  report = Report { name, errors: errors.numbers, unread_lines }
+pub fn load(name: Str, errors: Sectors, unread_lines: LineCount, fills: [Fill]) {
+  report = Report { name, errors: errors.numbers, unread_lines, fills }
   if report == @saved_report.value { return }
   @history.record(@saved_report.value)
   @saved_report.set(report)
@@ -54,7 +61,7 @@ pub fn load(name: Str, errors: Sectors, unread_lines: LineCount) {
 
 pub fn load_sample(sample: Sample) {
   seed = if sample == :surprise { Random.below(1 << 30) } else { sample_seed }
-  load(sample.title, make_up(sample, @layout, seed), unread_lines: 0)
+  load(sample.title, make_up(sample, @layout, seed), unread_lines: 0, fills: [])
 }
 
 pub fn undo_load() {

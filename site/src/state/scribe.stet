@@ -56,6 +56,7 @@ pub fn finish() {
       "{drive.name.strip_suffix(suffix) else drive.name}{suffix}",
       errors,
       drive.unread_lines,
+      drive.fills,
     )
   }
 

@@ -1,5 +1,5 @@
 import test_tabs { BrowserTab, css }
-import ../helpers { click_at, load, open_known_drive, text_of }
+import ../helpers { click_at, load, open_filled_drive, open_known_drive, text_of, totals_of }
 
 with test_tabs
 
@@ -65,4 +65,13 @@ test "a stroke that would make the list too long is refused" {
   click_at(tab, "#platter", -44.0, 0.0)
   expect tab.is_visible("That would make more than 50,000 errors.")
   expect text_of(tab, ".total") == "50,000 bad sectors"
+}
+
+test "a filled sector that's spoiled becomes bad, and its fill stays" {
+  tab = open_filled_drive()
+  tab.click("Scratch it")
+
+  // This is the middle of position 300 on track 6.
+  click_at(tab, "#platter", 45.296, 0.119)
+  expect totals_of(tab) == "6 bad sectors | 24 filled sectors | 1 scratch | 160"
 }

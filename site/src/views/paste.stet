@@ -56,7 +56,7 @@ pub view PasteDialog(on.close) {
 
   fn load() {
     errors = @sectors else return
-    commands.open_list(@draft_name, errors, @reading.unread_lines())
+    commands.open_list(@draft_name, errors, @reading.unread_lines(), @reading.fills)
 
     // A draft that has unread lines stays, so that they can be corrected.
     if @reading.problems.is_empty() { (@draft, @draft_name) = ("", pasted_name) }
@@ -83,6 +83,7 @@ pub view PasteDialog(on.close) {
       <div id="reading" role="status">
         if not @file_problem.is_empty() { <p class="danger">{@file_problem}</p> }
         <Tally sectors={@sectors}/>
+        if not @reading.fills.is_empty() { <p>"{@reading.fills.size.with_noun("fill")} read."</p> }
         if @reading.crowded_lines > 0 {
           <p class="warning">
             "{@reading.crowded_lines.with_noun("line has", "lines have")} more than one number. "

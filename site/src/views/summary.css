@@ -3,6 +3,7 @@ p, ul, dl, dd { margin: 0; padding: 0; }
 
 .total { color: var(--muted-foreground); line-height: 1.1; }
 .total strong { color: var(--foreground); font-size: 1.9rem; letter-spacing: -0.02em; }
+#filled { color: var(--kind); line-height: 1.1; }
 
 .kinds { display: grid; grid-template-columns: repeat(3, 1fr); gap: 6px; list-style: none; }
 

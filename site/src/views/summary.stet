@@ -1,5 +1,6 @@
 // The drive's totals, and whether it has spares enough.
 import ../rules/error_list { unread_sentence }
+import ../rules/filling { misfit_sentence }
 import ../rules/shape { Kind }
 import ../state/drive
 
@@ -11,6 +12,11 @@ pub view Summary() {
       <strong>{@survey.errors.size().with_commas()}</strong>
       if @survey.errors.size() == 1 { " bad sector" } else { " bad sectors" }
     </p>
+    if @survey.filling.filled.size > 0 {
+      <p id="filled" class="kind-filled">
+        {@survey.filling.filled.size.with_noun("filled sector")}
+      </p>
+    }
     <ul class="kinds">
       for kind in Kind.all {
         count = @survey.count_of(kind)
@@ -61,6 +67,9 @@ view Spares() {
         }
       </p>
       if @survey.unread_lines > 0 { <p id="unread">{unread_sentence(@survey.unread_lines)}</p> }
+      if @survey.misfit_count() > 0 {
+        <p id="misfits">{misfit_sentence(@survey.misfit_count())}</p>
+      }
     </div>
   </section>
 }

@@ -1,5 +1,8 @@
 import test_tabs { css, open_blank_tab, open_tab }
-import ../helpers { load, load_the_rest, open_half_read_drive, text_of, verdict_of }
+import ../helpers {
+  enter_list, fill_line, load, load_the_rest, open_filled_drive, open_half_read_drive, set_surfaces,
+  text_of, totals_of, verdict_of,
+}
 
 with test_tabs
 
@@ -68,4 +71,63 @@ test "a second tab's unread lines show in the first, though its errors are the s
   load(first, "4805")
   _ = open_half_read_drive()
   expect verdict_of(first) == one_unread and first.is_disabled("Undo")
+}
+
+const filled_scratch = "5 bad sectors | 25 filled sectors | 1 scratch | 160"
+
+test "a fill is kept while the layout doesn't suit it, and holds back the pass" {
+  tab = open_filled_drive()
+  expect totals_of(tab) == filled_scratch and verdict_of(tab) == "Pass 9,840 of 10,000 left"
+  set_surfaces(tab, 3)
+  tab.reload()
+  expect totals_of(tab) == "5 bad sectors | 5 spots | 75"
+  expect verdict_of(tab) == "Check the fills | 1 fill doesn't fit."
+  set_surfaces(tab, 4)
+  expect totals_of(tab) == filled_scratch and verdict_of(tab) == "Pass 9,840 of 10,000 left"
+}
+
+test "fills that don't fit are counted beside another verdict" {
+  tab = open_tab("/")
+  load_the_rest(tab, "0 1200 oops\n0\n1200\n# Fill: 0 1200 round\n# Fill: 0 1200 straight")
+  expect verdict_of(tab) == "{one_unread} | 2 fills don't fit."
+}
+
+test "a fill whose line can't be read counts as an unread line" {
+  tab = open_tab("/")
+  enter_list(tab, "24300\n163500\n# Fill: 24300 163500 wavy\n# Filled in on Monday")
+  expect text_of(tab, "#reading .danger")
+    == "Line 3: “Fill: 24300 163500 wavy” should give two different sectors, then straight or round."
+  tab.click("Cancel")
+  enter_list(tab, "24300\n{fill_line}")
+  expect text_of(tab, "#reading .danger")
+    == "Line 2: “163500” is the end of a fill, but isn't a bad sector in this list."
+  tab.click("Load the rest")
+  expect verdict_of(tab) == one_unread and totals_of(tab) == "1 bad sector | 1 spot | 15"
+}
+
+test "a fill fits up to the 50,000th sector, and no further" {
+  set_time_limit(120s)
+  tab = open_tab("/")
+  load(tab, "{fill_line}\n24300\n163500\n300000-349969")
+  expect text_of(tab, ".total, #filled") == "49,972 bad sectors | 28 filled sectors"
+  expect text_of(tab, "#verdict .badge, #misfits") == "Fail"
+  load(tab, "{fill_line}\n24300\n163500\n300000-349970")
+  expect text_of(tab, ".total, #filled") == "49,973 bad sectors"
+  expect text_of(tab, "#verdict .badge, #misfits") == "Fail | 1 fill doesn't fit."
+}
+
+test "a made-up drive has no fills, and Undo brings them back with their list" {
+  tab = open_filled_drive()
+  tab.click("Make up a drive")
+  tab.click(each("Clean drive", "Dusty assembly"))
+  expect text_of(tab, "#filled, #misfits") == ""
+  tab.click("Undo")
+  expect totals_of(tab) == filled_scratch
+}
+
+test "a list that was saved before there were fills has none" {
+  tab = open_blank_tab()
+  tab.store(:local, "report", `{"name":"Pasted list","errors":[24300,163500],"unread_lines":1}`)
+  tab.visit("/")
+  expect totals_of(tab) == "2 bad sectors | 2 spots | 30" and verdict_of(tab) == one_unread
 }

@@ -57,7 +57,9 @@ view SampleMenu() {
       <menus.MenuItem on.click={commands.open_sample(sample)}>{sample.title}</menus.MenuItem>
     }
     <hr/>
-    <menus.MenuItem on.click={commands.open_list("Clean drive", Sectors.of([]), unread_lines: 0)}>
+    <menus.MenuItem
+      on.click={commands.open_list("Clean drive", Sectors.of([]), unread_lines: 0, fills: [])}
+    >
       "Clean drive"
     </menus.MenuItem>
   </menus.Menu>
