@@ -1,14 +1,19 @@
 // The files that the page can write about a drive.
 import csv
-import ./error_list { unread_sentence, write_list }
-import ./list_format { reads_line_by_line, spans_hold_each_once, spans_in, spans_of, unread_note }
+import ./error_list { fill_entry, unread_sentence, write_list }
+import ./fill { Fill }
+import ./filling { misfit_sentence }
+import ./list_format {
+  fill_notes, misfit_note, reads_line_by_line, spans_hold_each_once, spans_in, spans_of,
+  unread_note,
+}
 import ./runs { RunSet }
 import ./spares { needs_spare }
 import ./survey { Survey }
 
 const headings: List<Text> = [
   "defect", "kind", "surface", "length_mm", "bad_sectors", "spares_on_its_own",
-  "outer_track", "inner_track", "start_degrees", "sweep_degrees",
+  "outer_track", "inner_track", "start_degrees", "sweep_degrees", "filled_sectors",
 ]
 
 pub fn defects_csv(survey: Survey) -> Text {
@@ -27,19 +32,21 @@ pub fn defects_csv(survey: Survey) -> Text {
       "{shape.inner_track}",
       (shape.sweep.start * 360.0).to_fixed(2),
       (shape.sweep.size * 360.0).to_fixed(2),
+      "{defect.filled_count()}",
     ])
   }
 
   out.take_text()
 }
 
-// A CSV file has no comments, so its name has to say when errors are missing from it.
+// A CSV file has no comments, so its name has to say when errors or fills are missing from it.
 pub fn defects_file_name(survey: Survey) -> Text {
   spec is_whole = survey.unread_lines == 0
+    and survey.filling.misfits.all(misfit => misfit is none)
     and every error in survey.reported.numbers { survey.owners.has(error) }
   claim result == if is_whole { "defects.csv" } else { "defects-incomplete.csv" }
 
-  if survey.unread_lines > 0 or survey.strays > 0 {
+  if survey.unread_lines > 0 or survey.strays > 0 or survey.misfit_count() > 0 {
     "defects-incomplete.csv"
   } else {
     "defects.csv"
@@ -50,6 +57,7 @@ pub fn defects_file_name(survey: Survey) -> Text {
 pub fn spares_list(survey: Survey) -> Text {
   claim result.starts_with("# Sectors to swap for spares: {survey.spare_count}\n")
   claim result.bytes.contains(unread_note(survey.unread_lines))
+  claim result.bytes.contains(misfit_note(survey.misfit_count()))
   claim spans_in(result).sum(((first, last)) => last - first + 1) == survey.spare_count
   claim every sector: Int {
     spans_in(result).count(((first, last)) => first <= sector <= last) == Int(
@@ -58,7 +66,12 @@ pub fn spares_list(survey: Survey) -> Text {
   }
 
   proof spans_hold_each_once(survey.spares)
-  var text = with_unread_note(survey, write_list(survey.spares.runs))
+  var text = write_list(survey.spares.runs)
+  if survey.misfit_count() > 0 {
+    text = with_comment("Incomplete: {misfit_sentence(survey.misfit_count())}", text)
+  }
+
+  text = with_unread_note(survey, text)
   if survey.strays > 0 {
     text =
       with_comment("Incomplete: the layout has no place for {survey.strays} of the errors.", text)
@@ -67,10 +80,11 @@ pub fn spares_list(survey: Survey) -> Text {
   with_comment("Sectors to swap for spares: {survey.spare_count}", text)
 }
 
-// This has every error that was loaded, even those that the layout has no place for.
+// This has every error and fill that was loaded, even those that the layout has no place for.
 pub fn errors_list(survey: Survey) -> Text {
   claim result.starts_with("# Bad sectors: {survey.reported.size()}\n")
   claim result.bytes.contains(unread_note(survey.unread_lines))
+  claim result.bytes.contains(fill_notes(survey.fills))
   claim every sector: Int {
     spans_in(result).count(((first, last)) => first <= sector <= last)
       == Int(survey.reported.numbers.has(sector))
@@ -79,8 +93,14 @@ pub fn errors_list(survey: Survey) -> Text {
   errors = survey.reported
   set = RunSet.of_sectors(errors.numbers)
   proof spans_hold_each_once(set)
-  text = with_unread_note(survey, write_list(set.runs))
+  text = with_unread_note(survey, with_fills(survey.fills, write_list(set.runs)))
   with_comment("Bad sectors: {errors.size()}", text)
+}
+
+fn with_fills(fills: [Fill], list: Str) -> Text {
+  var text: Text = list
+  for fill in reverse fills { text = with_comment(fill_entry(fill), text) }
+  text
 }
 
 fn with_unread_note(survey: Survey, list: Str) -> Text {

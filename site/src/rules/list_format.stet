@@ -1,5 +1,6 @@
 // What a written list means to whoever reads it, for the claims on the files that the page writes.
 // None of this is run, and it shares nothing with the code that writes or reads a list.
+import ./fill { Fill }
 import ./runs { Run, RunSet, covers }
 
 // The first and last sector of each entry, in order. One that can't be read gives -1.
@@ -19,6 +20,16 @@ pub spec fn spans_of(runs: [Run]) -> [(Int, Int)] { runs.map(run => (run.start, 
 pub spec fn unread_note(count: Int) -> [u8] {
   if count == 0 { return [] }
   "# Incomplete: {count.with_noun("line")} of the list couldn't be read.\n"
+}
+
+// The line by which the sectors to swap own up to fills that are left out of them.
+pub spec fn misfit_note(count: Int) -> [u8] {
+  if count == 0 { return [] }
+  "# Incomplete: {count.with_noun("fill doesn't", "fills don't")} fit.\n"
+}
+
+pub spec fn fill_notes(fills: [Fill]) -> [u8] {
+  fills.flat_map(fill => "# Fill: {fill.low} {fill.high} {fill.form.name}\n".bytes)
 }
 
 pub proof fn spans_hold_each_once(set: RunSet) {

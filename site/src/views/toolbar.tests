@@ -1,6 +1,7 @@
-import test_tabs { open_tab }
+import test_tabs { css, open_tab }
 import ../helpers {
-  exported, last_file_name, load, load_the_rest, open_half_read_drive, open_known_drive, text_of,
+  enter_list, exported, faint_scratch, fill_line, last_file_name, load, load_the_rest,
+  open_filled_drive, open_half_read_drive, open_known_drive, set_surfaces, text_of, totals_of,
   verdict_of,
 }
 
@@ -8,10 +9,10 @@ with test_tabs
 
 test "the table of defects has each one's measurements" {
   expect exported(open_known_drive(), "Defects, as CSV").lines()[1..] == [
-    "1,arc,1,23.490,100,312,10,10,345.00,30.00",
-    "2,scratch,0,3.250,30,160,5,34,90.00,0.30",
-    "3,spot,0,0.229,1,15,20,20,180.00,0.30",
-    "4,spot,0,0.229,1,15,20,20,181.20,0.30",
+    "1,arc,1,23.490,100,312,10,10,345.00,30.00,0",
+    "2,scratch,0,3.250,30,160,5,34,90.00,0.30,0",
+    "3,spot,0,0.229,1,15,20,20,180.00,0.30,0",
+    "4,spot,0,0.229,1,15,20,20,181.20,0.30,0",
   ]
 }
 
@@ -69,4 +70,56 @@ test "exporting an incomplete list and loading it again doesn't make it pass" {
   expect verdict_of(tab) == "Check the list | 1 line of the list couldn't be read."
   load_the_rest(tab, "{text}oops")
   expect verdict_of(tab) == "Check the list | 2 lines of the list couldn't be read."
+}
+
+test "the table of defects counts filled sectors apart from bad ones" {
+  tab = open_filled_drive()
+  [headings, row] = exported(tab, "Defects, as CSV").lines() else panic("there's one defect")
+  expect headings.ends_with(",sweep_degrees,filled_sectors")
+  expect row == "1,scratch,0,3.250,5,160,5,34,90.00,0.30,25"
+    and last_file_name(tab) == "defects.csv"
+}
+
+test "a fill that doesn't fit marks the spares and the CSV, and stays in the bad sectors" {
+  tab = open_filled_drive()
+  set_surfaces(tab, 3)
+  expect exported(tab, "Sectors to swap for spares")
+    .starts_with("# Sectors to swap for spares: 75\n# Incomplete: 1 fill doesn't fit.\n20698-")
+  _ = exported(tab, "Defects, as CSV")
+  expect last_file_name(tab) == "defects-incomplete.csv"
+  expect exported(tab, "Bad sectors") == "# Bad sectors: 5\n{fill_line}\n{faint_scratch}\n"
+}
+
+test "what's said of fills comes after the other comments" {
+  tab = open_tab("/")
+  load_the_rest(tab, "# Fill: 900000 0 round\n# Fill: 0 1200 straight\n0\n1200\n900000\noops")
+  expect exported(tab, "Sectors to swap for spares").lines()[1..5] == [
+    "# Incomplete: the layout has no place for 1 of the errors.",
+    one_unread,
+    "# Incomplete: 2 fills don't fit.",
+    "0-2",
+  ]
+  expect exported(tab, "Bad sectors").lines()[..5]
+    == ["# Bad sectors: 3", one_unread, "# Fill: 0 900000 round", "# Fill: 0 1200 straight", "0"]
+}
+
+test "a drive that its fill has failed still fails when it's exported and loaded again" {
+  tab = open_tab("/")
+  tab.click("Change the layout")
+  tab.type(css(".fields label:last-child input"), "100")
+  tab.click("Apply")
+  load(tab, faint_scratch)
+  expect verdict_of(tab) == "Pass 25 of 100 left"
+  load(tab, "{faint_scratch}\n{fill_line}")
+  expect verdict_of(tab) == "Fail 60 over its 100"
+  text = exported(tab, "Bad sectors")
+  expect text == "# Bad sectors: 5\n{fill_line}\n{faint_scratch}\n"
+  tab.click("Make up a drive")
+  tab.click("Clean drive")
+  enter_list(tab, text)
+  expect text_of(tab, "#reading p") == "5 bad sectors read. | 1 fill read."
+  tab.click("Load")
+  expect verdict_of(tab) == "Fail 60 over its 100"
+  load(tab, "{text}29100")
+  expect totals_of(tab) == "6 bad sectors | 24 filled sectors | 1 scratch | 160"
 }
