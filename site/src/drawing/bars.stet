@@ -2,8 +2,8 @@
 import ../rules/layout { Layout }
 import ../rules/runs { Run }
 import ../rules/sectors { Sectors }
-import ../rules/shape { Kind }
 import ../rules/survey { Survey }
+import ./ink { Ink, ink_at }
 import ./paths { Marks }
 import ./stretch { Stretch }
 
@@ -16,36 +16,37 @@ const tallest_bar = 74.0
 // Closer in than this many tracks, the line is marked off in tracks and not in zones.
 const most_laps = 60
 
-// The errors in one run of sectors. `counts` has a number for each kind of defect.
+// The bad and filled sectors in one run. `counts` has a number for each ink.
 pub data Column { run: Run, counts: List<Int> }
 
 // How many sectors each column stands for.
 pub fn column_size(view: Stretch) -> Int { (view.span / most_columns).ceil().to_int_clamped(1) }
 
 // Columns begin at multiples of their size, so they hold still while the line slides.
-pub fn columns_of(survey: Survey, errors: Sectors, view: Stretch) -> List<Column> {
+pub fn columns_of(survey: Survey, sectors: Sectors, view: Stretch) -> List<Column> {
   (size, shown) = (column_size(view), view.shown())
   reach = Run { start: shown.start / size * size, end: shown.end.ceil_div(size) * size }
-  count_in_columns(survey, errors.within(reach), size)
+  count_in_columns(survey, sectors.within(reach), size)
 }
 
-fn count_in_columns(survey: Survey, errors: Sectors, size: Int) -> List<Column> {
+fn count_in_columns(survey: Survey, sectors: Sectors, size: Int) -> List<Column> {
   require size > 0
-  claim are_columns_of(survey, errors.numbers, result)
+  claim are_columns_of(survey, sectors.numbers, result)
 
   var columns = List<Column>()
-  for at, error in errors.numbers {
-    invariant are_columns_of(survey, errors.numbers[..at], columns)
+  for at, sector in sectors.numbers {
+    invariant are_columns_of(survey, sectors.numbers[..at], columns)
     invariant every column in columns {
-      column.run.end % size == 0 and every next in errors.numbers[at..] { column.run.start <= next }
+      column.run.end % size == 0
+        and every next in sectors.numbers[at..] { column.run.start <= next }
     }
 
-    kind = survey.kind_at(error) else continue
-    if columns.last()?.run.has(error) != true {
-      columns.push(Column { run: run_holding(error, size), counts: Kind.all.map(_ => 0) })
+    ink = ink_at(survey, sector) else continue
+    if columns.last()?.run.has(sector) != true {
+      columns.push(Column { run: run_holding(sector, size), counts: Ink.all.map(_ => 0) })
     }
 
-    columns[columns.size - 1].counts[Int(kind)] += 1
+    columns[columns.size - 1].counts[Int(ink)] += 1
   }
 
   columns
@@ -62,18 +63,18 @@ fn run_holding(sector: Int, size: Int) -> Run {
   Run { start, end: start + size }
 }
 
-// Each error is in a column, no two columns overlap, and each counts just its own, by their kinds.
-spec fn are_columns_of(survey: Survey, errors: [Int], columns: [Column]) -> Bool {
-  (every error in errors {
-    survey.kind_at(error) is none or any column in columns { column.run.has(error) }
+// Each sector is in a column, no two columns overlap, and each counts just its own, by their inks.
+spec fn are_columns_of(survey: Survey, sectors: [Int], columns: [Column]) -> Bool {
+  (every sector in sectors {
+    ink_at(survey, sector) is none or any column in columns { column.run.has(sector) }
   })
     and (every later in 0..columns.size {
       every earlier in 0..later { columns[earlier].run.end <= columns[later].run.start }
     })
     and every column in columns {
-      column.counts.size == Kind.all.size and every kind: Kind {
-        column.counts[Int(kind)]
-          == errors.count(error => column.run.has(error) and survey.kind_at(error) == kind)
+      column.counts.size == Ink.all.size and every ink: Ink {
+        column.counts[Int(ink)]
+          == sectors.count(sector => column.run.has(sector) and ink_at(survey, sector) == ink)
       }
     }
 }
@@ -81,9 +82,9 @@ spec fn are_columns_of(survey: Survey, errors: [Int], columns: [Column]) -> Bool
 pub fn fullest(columns: [Column]) -> Int { columns.map(column => column.counts.sum()).max() else 1 }
 
 // A bar's height goes by the cube root of its count, so that one error shows beside a hundred.
-// The kinds share it in proportion.
+// The inks share it in proportion, and the filled sectors' part is thinner.
 pub fn bars_of(columns: [Column], view: Stretch, fullest_count: Int) -> List<Marks> {
-  var bars = Kind.all.map(kind => Marks { kind, path: "" })
+  var bars = Ink.all.map(ink => Marks { ink, path: "" })
   for column in columns {
     count = F64(column.counts.sum())
     height = max(tallest_bar * (count / F64(fullest_count)).cbrt(), 6.0)
@@ -91,7 +92,8 @@ pub fn bars_of(columns: [Column], view: Stretch, fullest_count: Int) -> List<Mar
     for i, part in column.counts {
       if part == 0 { continue }
       top = bottom - height * F64(part) / count
-      bars[i].path.add(block(view, column.run, top, bottom, filled: 0.8))
+      width = if bars[i].ink == :filled { 0.4 } else { 0.8 }
+      bars[i].path.add(block(view, column.run, top, bottom, filled: width))
       bottom = top
     }
   }

@@ -1,3 +1,4 @@
+import ../rules/fill { Fill }
 import ../rules/survey { Settings, survey_of }
 
 test "each error is counted in the column that holds it, under its kind" {
@@ -5,13 +6,22 @@ test "each error is counted in the column that holds it, under its kind" {
   survey = survey_of(Settings {}, errors)
   columns = columns_of(survey, errors, Stretch.new(7.0, 4000.0, 864_000))
   expect columns.map(it => (it.run.start, it.counts))
-    == [(0, [0, 5, 0]), (10, [0, 10, 0]), (20, [0, 0, 1])]
+    == [(0, [0, 0, 5, 0]), (10, [0, 0, 10, 0]), (20, [0, 0, 0, 1])]
 }
 
 test "a bar with an eighth of the errors is half as tall, and its kinds are stacked" {
-  column = Column { run: Run { start: 10, end: 20 }, counts: [1, 0, 1] }
+  column = Column { run: Run { start: 10, end: 20 }, counts: [0, 1, 0, 1] }
   paths = bars_of([column], Stretch.whole(100), 16).map(bar => bar.path)
-  expect paths == ["M110 100V81.5H190V100Z", "", "M110 81.5V63H190V81.5Z"]
+  expect paths == ["", "M110 100V81.5H190V100Z", "", "M110 81.5V63H190V81.5Z"]
+}
+
+test "filled sectors are counted apart from their defect's errors, and drawn thinner" {
+  survey =
+    survey_of(Settings {}, Sectors.of([18, 21]), fills: [Fill { low: 18, high: 21, form: :round }])
+  columns = columns_of(survey, survey.damaged, Stretch.new(0.0, 4000.0, 864_000))
+  expect columns.map(it => (it.run.start, it.counts)) == [(10, [1, 0, 0, 1]), (20, [1, 0, 0, 1])]
+  paths = bars_of(columns[..1], Stretch.whole(100), 16).map(bar => bar.path)
+  expect paths == ["M130 100V81.5H170V100Z", "", "", "M110 81.5V63H190V81.5Z"]
 }
 
 test "the line is marked in zones from afar, and in tracks from close by" {

@@ -3,11 +3,11 @@ import ../rules/geometry { Point, Polar, mix, radius_at, turn_at }
 import ../rules/layout { Layout }
 import ../rules/runs { Run, RunSet }
 import ../rules/sectors { Sectors }
-import ../rules/shape { Kind }
 import ../rules/survey { Survey }
+import ./ink { Ink, ink_at }
 
-// What's drawn of one kind of defect.
-pub data Marks { key kind: Kind, path: Text }
+// What's drawn in one ink.
+pub data Marks { key ink: Ink, path: Text }
 
 pub fn coordinates(point: Point) -> Text { "{point.x.round_to(4)} {point.y.round_to(4)}" }
 
@@ -50,43 +50,43 @@ fn sectors_path(layout: Layout, surface: Int, sectors: [Int]) -> Text {
   runs_path(layout, surface, RunSet.of_sectors(sectors).runs)
 }
 
-// Gives each surface a layer for each kind of defect, in which to draw these errors.
-pub fn marks_by_surface(survey: Survey, errors: Sectors) -> List<List<Marks>> {
+// Gives each surface a layer for each ink, in which to draw these bad and filled sectors.
+pub fn marks_by_surface(survey: Survey, sectors: Sectors) -> List<List<Marks>> {
   layout = survey.settings.layout
-  layers = layers_of(survey, errors)
+  layers = layers_of(survey, sectors)
   List.filled_by(layout.surfaces, surface => {
-    Kind.all.map(kind => Marks {
-      kind,
-      path: sectors_path(layout, surface, layers[surface][Int(kind)]),
+    Ink.all.map(ink => Marks {
+      ink,
+      path: sectors_path(layout, surface, layers[surface][Int(ink)]),
     })
   })
 }
 
-// Each error is in the layer of its own surface and its defect's kind, and nothing else is in any.
-fn layers_of(survey: Survey, errors: Sectors) -> List<List<List<Int>>> {
-  claim are_layers_of(survey, errors.numbers, result)
+// Each sector is in the layer of its own surface and ink, and nothing else is in any.
+fn layers_of(survey: Survey, sectors: Sectors) -> List<List<List<Int>>> {
+  claim are_layers_of(survey, sectors.numbers, result)
 
-  var layers = List.filled(survey.settings.layout.surfaces, Kind.all.map(_ => List<Int>()))
-  for at, error in errors.numbers {
-    invariant are_layers_of(survey, errors.numbers[..at], layers)
+  var layers = List.filled(survey.settings.layout.surfaces, Ink.all.map(_ => List<Int>()))
+  for at, sector in sectors.numbers {
+    invariant are_layers_of(survey, sectors.numbers[..at], layers)
 
-    defect = survey.defects[survey.owners[error]]
-    prove survey.kind_at(error) == defect.shape.kind
-    prove survey.settings.layout.place_of(error).surface == defect.surface
-    layers[defect.surface][Int(defect.shape.kind)].push(error)
+    defect = survey.defects[survey.owners[sector]]
+    ink = ink_at(survey, sector) else panic("a sector that has a defect has an ink")
+    prove survey.settings.layout.place_of(sector).surface == defect.surface
+    layers[defect.surface][Int(ink)].push(sector)
   }
 
   layers
 }
 
-spec fn are_layers_of(survey: Survey, errors: [Int], layers: [List<List<Int>>]) -> Bool {
+spec fn are_layers_of(survey: Survey, sectors: [Int], layers: [List<List<Int>>]) -> Bool {
   layout = survey.settings.layout
   layers.size == layout.surfaces and every surface in 0..layout.surfaces {
-    layers[surface].size == Kind.all.size and every kind: Kind {
+    layers[surface].size == Ink.all.size and every ink: Ink {
       every sector: Int {
-        layers[surface][Int(kind)].has(sector)
-          == (errors.has(sector)
-            and survey.kind_at(sector) == kind
+        layers[surface][Int(ink)].has(sector)
+          == (sectors.has(sector)
+            and ink_at(survey, sector) == ink
             and layout.place_of(sector).surface == surface)
       }
     }

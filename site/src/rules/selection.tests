@@ -3,7 +3,7 @@ import ./survey { Settings, survey_of }
 // Sectors 0 and 1,199 meet at the top of surface 0, and 1,200 is under them on surface 1.
 fn sample() -> Survey { survey_of(Settings {}, Sectors.of([0, 1199, 1200])) }
 
-fn selected(pick: Pick) -> List<Int> { selection_of(sample(), pick).errors(sample()).numbers }
+fn selected(pick: Pick) -> List<Int> { selection_of(sample(), pick).sectors(sample()).numbers }
 
 test "a bad sector selects its defect, and a range only the errors that are in it" {
   expect selected(:sector(1199)) == [0, 1199] and selected(:sector(5)) == []
@@ -22,8 +22,8 @@ test "a pick snaps to the nearest error that's close enough" {
   expect snap_on_line(sample().errors, 1190, 8) == 1190
 
   off_the_rim = Point { x: -0.3, y: -46.5 }
-  expect snap_on_platter(sample(), 0, off_the_rim, 1.0) == 1199
-  expect snap_on_platter(sample(), 1, off_the_rim, 1.0) == 1200
-  expect snap_on_platter(sample(), 2, off_the_rim, 1.0) is none
-  expect snap_on_platter(sample(), 0, Point { x: 45.95, y: 0.1 }, 1.0) == 300
+  expect snap_on_platter(Layout {}, sample().errors, 0, off_the_rim, 1.0) == 1199
+  expect snap_on_platter(Layout {}, sample().errors, 1, off_the_rim, 1.0) == 1200
+  expect snap_on_platter(Layout {}, sample().errors, 2, off_the_rim, 1.0) is none
+  expect snap_on_platter(Layout {}, sample().errors, 0, Point { x: 45.95, y: 0.1 }, 1.0) == 300
 }

@@ -44,7 +44,7 @@ pub live can_undo = @history.can_undo()
 pub live can_redo = @history.can_redo()
 
 // These are kept for each surface, since a thumbnail and the platter both draw them.
-pub live marks = marks_by_surface(@survey, @survey.errors)
+pub live marks = marks_by_surface(@survey, @survey.damaged)
 
 // The survey is never left over from another list or other settings.
 tested claim @survey.reported == @reported

@@ -13,16 +13,17 @@ pub var pick = Pick.nothing
 var pointed: Int? = none
 
 pub live current = selection_of(drive.survey, @pick)
-pub live errors = @current.errors(drive.survey)
-pub live marks = marks_by_surface(drive.survey, @errors)
-pub live defects = defects_met(drive.survey, @errors)
+pub live sectors = @current.sectors(drive.survey)
+pub live filled_count = @sectors.numbers.count(sector => drive.survey.filling.filled.has(sector))
+pub live marks = marks_by_surface(drive.survey, @sectors)
+pub live defects = defects_met(drive.survey, @sectors)
 
 // What's lit follows both the pick and the survey, whichever of them has changed.
 tested claim @current == selection_of(drive.survey, @pick)
-  and @errors == @current.errors(drive.survey)
+  and @sectors == @current.sectors(drive.survey)
 
-// While some errors are selected, the others are dimmed.
-pub live is_dimming = @errors.size() > 0
+// While some sectors are selected, the others are dimmed.
+pub live is_dimming = @sectors.size() > 0
 
 // The sector that's under the pointer, in either picture.
 pub live hovered = if @pointed is some(sector) and drive.layout.has_sector(sector) {
@@ -56,7 +57,7 @@ pub fn step(offset: Int) {
 }
 
 pub fn zoom_to_selection() {
-  (layout, numbers) = (drive.layout, @errors.numbers)
+  (layout, numbers) = (drive.layout, @sectors.numbers)
   run = match @current {
     :nothing => return
     :range(run) => run

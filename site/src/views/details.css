@@ -15,3 +15,8 @@ dl div { display: block; }
 dt { color: var(--muted-foreground); font-size: 0.75rem; font-weight: 400; }
 dd { margin: 0; line-height: 1.2; }
 .main dd { font-size: 1.3rem; font-weight: 650; }
+
+/* A count of filled sectors takes a column, and not another row. */
+dl:has(.kind-filled) { grid-template-columns: repeat(4, auto); }
+dl:has(.kind-filled) > :nth-child(7) { grid-column: span 2; }
+.kind-filled dd { color: var(--kind); }

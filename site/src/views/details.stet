@@ -13,8 +13,8 @@ pub view Details() {
     match picking.current {
       :nothing => <Welcome/>
       :good_sector(sector) => <GoodSector sector={sector}/>
-      :defect(index, _) => if drive.survey.defects.get(index) is some(defect) {
-        <DefectFacts defect={defect} index={index}/>
+      :defect(index, sector) => if drive.survey.defects.get(index) is some(defect) {
+        <DefectFacts defect={defect} index={index} sector={sector}/>
       }
       :range(run) => <RangeFacts run={run}/>
     }
@@ -67,9 +67,15 @@ view Heading(children: view()) {
 
 view Fact(name: Str, value: Str, ...div) {<div ...><dt>{name}</dt><dd>{value}</dd></div>}
 
-view DefectFacts(defect: Defect, index: Int) {
+view FilledFact(count: Int) {
+  if count > 0 {
+    <Fact class="main kind-filled" name="Filled" value={count.with_commas()}/>
+  }
+}
+
+view DefectFacts(defect: Defect, index: Int, sector: Int) {
   live shape = defect.shape
-  live numbers = span_text(defect.errors.min() else 0, defect.errors.max() else 0)
+  live numbers = span_text(defect.sectors.min() else 0, defect.sectors.max() else 0)
 
   <Heading>
     <span class="name kind-{@shape.kind.name}">{defect_name(@shape, index)}</span>
@@ -78,12 +84,16 @@ view DefectFacts(defect: Defect, index: Int) {
   <dl>
     <Fact class="main" name="Length" value={millimeters(@shape.length)}/>
     <Fact class="main" name="Bad sectors" value={defect.errors.size.with_commas()}/>
+    <FilledFact count={defect.filled_count()}/>
     <Fact class="main" name="Spares needed" value={defect.spares.with_commas()}/>
     <Fact name="Surface" value="{defect.surface}"/>
     <Fact name="Tracks" value={span_text(@shape.outer_track, @shape.inner_track)}/>
     <Fact name="Angle" value={sweep_text(@shape.sweep)}/>
   </dl>
-  <p>"On the line: {@numbers}"</p>
+  <p>
+    if drive.survey.filling.filled.has(sector) { "Sector {sector.with_commas()} is filled. " }
+    "On the line: {@numbers}"
+  </p>
 }
 
 view GoodSector(sector: Int) {
@@ -112,7 +122,12 @@ view RangeFacts(run: Run) {
   <Heading>{span_text(run.start, run.end - 1)}</Heading>
   <dl>
     <Fact class="main" name="Defects met" value={picking.defects.size.with_commas()}/>
-    <Fact class="main" name="Bad sectors" value={picking.errors.size().with_commas()}/>
+    <Fact
+      class="main"
+      name="Bad sectors"
+      value={(picking.sectors.size() - picking.filled_count).with_commas()}
+    />
+    <FilledFact count={picking.filled_count}/>
     <Fact class="main" name="Spares needed" value={drive.survey.spares_within(run).with_commas()}/>
   </dl>
   <p>

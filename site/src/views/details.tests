@@ -1,5 +1,5 @@
 import test_tabs { css }
-import ../helpers { click_at, open_known_drive, path_of, start_brush, text_of }
+import ../helpers { click_at, open_filled_drive, open_known_drive, path_of, start_brush, text_of }
 
 with test_tabs
 
@@ -66,4 +66,31 @@ test "a range gives its ends, and the platter shades just those sectors" {
 
   // Track 20 is 43.779 mm out, and nine sectors are 2.7°.
   expect path_of(tab, "#platter .range") == "M0 43.7792A43.7792 43.7792 0 0 1 -2.0623 43.7306"
+}
+
+test "a filled sector selects its defect, and says that it's filled" {
+  tab = open_filled_drive()
+  tab.type(css("#find"), "29100")
+  expect text_of(tab, "#details h2") == "Scratch 1"
+  expect tab.texts(css("#details .main"))[1..]
+    == ["Bad sectors 5", "Filled 25", "Spares needed 160"]
+  expect text_of(tab, "#details p") == "Sector 29,100 is filled. On the line: 24,300 to 163,500"
+  tab.type(css("#find"), "57900")
+  expect text_of(tab, "#details p") == "On the line: 24,300 to 163,500"
+
+  // This is just beside position 300 of track 8, and a third of a millimeter from any error.
+  click_at(tab, "#platter", 45.079, 0.4)
+  expect tab.value(css("#find")) == "38700"
+}
+
+test "a range counts its filled sectors apart, and their spares with the rest" {
+  tab = open_filled_drive()
+
+  // That has tracks 11 to 13 of the scratch, of which track 12 is bad.
+  start_brush(tab, 60.0, 75.0)
+  tab.pointer_up()
+  expect text_of(tab, "#details dd") == "1 | 1 | 2 | 25"
+  start_brush(tab, 30.0, 42.0)
+  tab.pointer_up()
+  expect text_of(tab, "#details dd") == "1 | 0 | 2 | 20"
 }

@@ -28,7 +28,7 @@ fn point_of(event: PointerEvent) -> Point {
 
 fn sector_under(event: PointerEvent) -> Int? {
   slack = (if event.touch { finger_slack } else { mouse_slack }) * picture_size / event.width
-  snap_on_platter(drive.survey, camera.surface, point_of(event), slack)
+  snap_on_platter(drive.layout, drive.survey.damaged, camera.surface, point_of(event), slack)
 }
 
 // A press that will be a click unless it moves, or another finger joins it. The lens takes the
@@ -105,9 +105,13 @@ pub view Platter() {
 
 view Errors(marks: [Marks]) {
   for layer in marks {
-    <g class="marks kind-{layer.kind.name}">
+    <g class="marks kind-{layer.ink.name}">
       <path class="beads" d={layer.path}/>
-      <path class="cells" d={layer.path} stroke-width={@pitch}/>
+      <path
+        class="cells"
+        d={layer.path}
+        stroke-width={if layer.ink == :filled { @pitch / 2.0 } else { @pitch }}
+      />
     </g>
   }
 }

@@ -1,5 +1,5 @@
 import test_tabs { BrowserTab, css }
-import ../helpers { click_at, open_known_drive, path_of, pieces, text_of }
+import ../helpers { click_at, open_filled_drive, open_known_drive, path_of, pieces, text_of }
 
 with test_tabs
 
@@ -58,4 +58,23 @@ test "a click picks the right sector when the platter is zoomed in" {
   // This is the middle of position 604 on track 20.
   click_at(tab, "#platter", -1.031, 43.767)
   expect text_of(tab, "#details h2") == "Spot 4"
+}
+
+test "every picture draws filled sectors apart from bad ones" {
+  tab = open_filled_drive()
+  tab.click("Scratch 1")
+  for layer in [".all", ".selected"] {
+    expect pieces(tab, "#platter {layer} .kind-scratch .cells") == 5
+    expect pieces(tab, "#platter {layer} .kind-filled .cells") == 25
+    expect pieces(tab, "#line {layer} .kind-scratch") == 5
+    expect pieces(tab, "#line {layer} .kind-filled") == 25
+    expect pieces(tab, "[aria-selected=true] {layer} .kind-filled") == 25
+  }
+
+  tab.point_at(css("#platter"), 45.079, 0.4)
+  expect text_of(tab, "#readout b") == "Sector 38,700 · Scratch 1 · filled"
+  tab.set_reduced_motion(true)
+  tab.click("Tracks")
+  expect pieces(tab, "#unwrapped .kind-scratch .all") == 5
+  expect pieces(tab, "#unwrapped .kind-filled .all") == 25
 }

@@ -15,7 +15,7 @@ import ../state/picking
 // Further out than this many sectors to a column, margins are too thin to see.
 const margins_shown_from = 12
 
-// How far from an error the pointer may be, in pixels, and still mean it.
+// How far from a mark the pointer may be, in pixels, and still mean it.
 const slack = 6.0
 
 // A drag that selects. `before` is what to go back to if it's interrupted.
@@ -28,9 +28,9 @@ pub fn percent(share: F64) -> F64 { (share * 100.0).round_to(3) }
 
 fn sector_under(event: PointerEvent) -> Int { line_camera.stretch.sector_at(event.x / event.width) }
 
-fn error_near(event: PointerEvent) -> Int {
+fn mark_near(event: PointerEvent) -> Int {
   sectors = (slack / event.width * line_camera.stretch.span).to_int_clamped(0)
-  snap_on_line(drive.survey.errors, sector_under(event), sectors)
+  snap_on_line(drive.survey.damaged, sector_under(event), sectors)
 }
 
 // One pointer selects. With Shift or a second finger, the gesture moves the line instead.
@@ -44,7 +44,7 @@ fn press(event: PointerEvent) {
 }
 
 fn move(event: PointerEvent) {
-  picking.hover(if @pointers.count() == 0 { error_near(event) } else { none })
+  picking.hover(if @pointers.count() == 0 { mark_near(event) } else { none })
   motion = @pointers.move(event) else return
   if @brush is some(held) {
     (from, to) = (held.anchor, sector_under(event))
@@ -55,7 +55,7 @@ fn move(event: PointerEvent) {
 }
 
 fn lift(event: PointerEvent) {
-  if @pointers.lift(event) and @brush is not none { picking.pick_sector(error_near(event)) }
+  if @pointers.lift(event) and @brush is not none { picking.pick_sector(mark_near(event)) }
   @brush = none
 }
 
@@ -80,8 +80,8 @@ fn press_key(event: KeyEvent) {
 }
 
 pub view Plot(view: Stretch) {
-  live columns = columns_of(drive.survey, drive.survey.errors, view)
-  live selected = columns_of(drive.survey, picking.errors, view)
+  live columns = columns_of(drive.survey, drive.survey.damaged, view)
+  live selected = columns_of(drive.survey, picking.sectors, view)
 
   <div class="plot">
     <Bands view={view}/>
@@ -120,7 +120,7 @@ pub view Plot(view: Stretch) {
 }
 
 view Bars(bars: [Marks]) {
-  for layer in bars { <path class="bars kind-{layer.kind.name}" d={layer.path}/> }
+  for layer in bars { <path class="bars kind-{layer.ink.name}" d={layer.path}/> }
 }
 
 view Bands(view: Stretch) {

@@ -64,7 +64,7 @@
 
 #readout b { display: block; color: var(--foreground); }
 
-.swatch { color: var(--margin); font-weight: 600; }
+.swatch { color: var(--kind, var(--margin)); font-weight: 600; }
 
 @media (max-width: 700px) {
   .stage { flex-direction: column; }

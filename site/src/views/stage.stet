@@ -54,12 +54,16 @@ view Readout() {
         if drive.survey.owners.get(sector) is some(index) {
           " · {defect_name(drive.survey.defects[index].shape, index)}"
         }
+        if drive.survey.filling.filled.has(sector) { " · filled" }
       </b>
       " {place_text(drive.layout, sector)}"
     </p>
   } else if shows_sectors(drive.layout, camera.scale) {
     <p id="readout">
       "Each cell is a sector. " <span class="swatch">"Violet"</span>" is a safety margin."
+      if drive.survey.filling.filled.size > 0 {
+        " " <span class="swatch kind-filled">"Green"</span>" is filled."
+      }
     </p>
   }
 }
@@ -76,5 +80,5 @@ view Thumbnail(surface: Int) {
 }
 
 view Layers(marks: [Marks]) {
-  for layer in marks { <path class="kind-{layer.kind.name}" d={layer.path}/> }
+  for layer in marks { <path class="kind-{layer.ink.name}" d={layer.path}/> }
 }

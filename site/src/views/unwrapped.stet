@@ -1,8 +1,8 @@
 // A surface on its way between being a line and being a platter.
+import ../drawing/ink { Ink, ink_at }
 import ../drawing/wrapping { Form, dots_path, thinned, tracks_path }
 import ../rules/layout { Place }
 import ../rules/sectors { Sectors }
-import ../rules/shape { Kind }
 import ../state/camera { picture_size }
 import ../state/drive
 import ../state/picking
@@ -30,14 +30,14 @@ pub view Unwrapped() {
       <Disc layout={drive.layout} scale={1.0}/>
     </g>
     <path class="tracks" d={tracks_path(drive.layout, camera.surface, winding.progress)}/>
-    for kind in Kind.all {
-      <g class="kind-{kind.name}">
+    for ink in Ink.all {
+      <g class="kind-{ink.name}">
         <Dots
           class="all"
           class.dimmed={picking.is_dimming}
-          places={places_of(drive.survey.errors, kind)}
+          places={places_of(drive.survey.damaged, ink)}
         />
-        <Dots class="selected" places={places_of(picking.errors, kind)}/>
+        <Dots class="selected" places={places_of(picking.sectors, ink)}/>
       </g>
     }
   </svg>
@@ -48,11 +48,11 @@ view Dots(places: [Place], ...path) {
   <path d={dots_path(drive.layout, places, winding.progress)} .../>
 }
 
-fn places_of(errors: Sectors, kind: Kind) -> List<Place> {
-  wanted = errors.numbers.filter(error => {
-    defect = drive.survey.defects[drive.survey.owners[error]]
-    defect.surface == camera.surface and defect.shape.kind == kind
+fn places_of(sectors: Sectors, ink: Ink) -> List<Place> {
+  wanted = sectors.numbers.filter(sector => {
+    defect = drive.survey.defects[drive.survey.owners[sector]]
+    defect.surface == camera.surface and ink_at(drive.survey, sector) == ink
   })
 
-  thinned(wanted).map(error => drive.layout.place_of(error))
+  thinned(wanted).map(sector => drive.layout.place_of(sector))
 }
