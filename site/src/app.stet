@@ -6,6 +6,7 @@ import ./state/keys
 import ./state/sheets
 import ./views/defects { Defects }
 import ./views/details { Details }
+import ./views/fills { Fills }
 import ./views/help { HelpDialog }
 import ./views/layout_form { LayoutCard, LayoutDialog }
 import ./views/line { NumberLine }
@@ -27,7 +28,7 @@ view Page() {
     <Toolbar/>
     <aside class="totals panel" aria-label="The drive"><Summary/><Tuning/><LayoutCard/></aside>
     <Stage/>
-    <div class="findings"><Details/><Defects/></div>
+    <div class="findings"><Details/><Defects/><Fills/></div>
     <NumberLine/>
     match sheets.current {
       some(:paste) => <PasteDialog on.close={sheets.close()}/>

@@ -1,4 +1,7 @@
 // How the page puts its measurements into words.
+import ../rules/error_list { max_errors }
+import ../rules/fill { Fill }
+import ../rules/filling { Misfit }
 import ../rules/layout { Layout }
 import ../rules/shape { Shape }
 import ../rules/sweep { Sweep }
@@ -24,6 +27,17 @@ pub fn place_text(layout: Layout, sector: Int) -> Text {
 
 // People number the defects from 1.
 pub fn defect_name(shape: Shape, index: Int) -> Text { "{shape.kind.label} {index + 1}" }
+
+pub fn fill_name(fill: Fill) -> Text { "{span_text(fill.low, fill.high)}, {fill.form.name}" }
+
+pub fn misfit_reason(misfit: Misfit) -> Text {
+  match misfit {
+    :off_the_drive => "The layout has no place for one of its ends."
+    :two_surfaces => "Its ends are on different surfaces."
+    :leaves_the_tracks => "Its path leaves the tracks, and crosses the hub."
+    :too_many => "It would take bad and filled sectors past {max_errors.with_commas()}."
+  }
+}
 
 expect sweep_text(Sweep { start: 0.75, size: 0.5 }) == "270.0° to 90.0°"
 expect sweep_text(Sweep { start: 0.75, size: 0.25 }) == "270.0° to 360.0°"

@@ -64,6 +64,10 @@ pub fn load_sample(sample: Sample) {
   load(sample.title, make_up(sample, @layout, seed), unread_lines: 0, fills: [])
 }
 
+pub fn remove_fill(fill: Fill) {
+  load(@name, @reported, @unread_lines, @fills.filter(other => other != fill))
+}
+
 pub fn undo_load() {
   var report = copy @saved_report.value
   if @history.undo(edit report) { @saved_report.set(report) }
