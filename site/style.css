@@ -6,6 +6,7 @@
   --font-size: 14px;
   --well: #0b0e14;
   --margin: #9d84ff;
+  --filled: #8fe388;
   font-variant-numeric: tabular-nums;
 }
 
@@ -13,7 +14,7 @@
 .kind-scratch { --kind: #ff6f5e; }
 .kind-arc { --kind: #ffc94d; }
 .kind-spot { --kind: #4fdcea; }
-.kind-filled { --kind: #8fe388; }
+.kind-filled { --kind: var(--filled); }
 
 .bench {
   display: grid;
@@ -42,6 +43,8 @@
 .totals > * + * { padding-top: 12px; border-top: 1px solid var(--border); }
 
 .findings { grid-area: findings; display: flex; flex-direction: column; gap: 8px; min-height: 0; }
+.findings:has(#fills) { overflow-y: auto; }
+.findings:has(#fills) #defects { min-height: 4.5rem; }
 
 #defects {
   --row-background: var(--card);
@@ -86,7 +89,8 @@
 
 @media (max-width: 880px) {
   .bench { grid-template: "masthead" "stage" "line" "findings" "totals" / minmax(0, 1fr); }
-  .stage { height: min(80vw, 60dvh); }
+  .stage { height: calc(min(80vw, 60dvh) + var(--tool-height, 0rem)); }
+  .stage:has(#fill-tool) { --tool-height: 7.5rem; }
   #defects { flex: none; max-height: 19rem; }
 }
 

@@ -1,6 +1,7 @@
 // The finer things on a platter: the edges of its sectors, and the line that a defect is measured
 // by.
 import math { tau }
+import ../rules/fill { Fill }
 import ../rules/geometry { Point, Polar, mix, radius_at, shortest_sector, track_at, track_pitch }
 import ../rules/layout { Layout }
 import ./paths { arc_path, coordinates, line_path }
@@ -68,6 +69,15 @@ pub fn spine_path(spine: [Polar]) -> Text {
   }
 
   line_path(points)
+}
+
+// The line that a fill follows, whether or not that stays on the tracks.
+pub fn fill_path(layout: Layout, fill: Fill) -> Text {
+  (from, to) = fill.ends(layout)
+  match fill.form {
+    :straight => line_path([from.point(), to.point()])
+    :round => spine_path([from, to])
+  }
 }
 
 // A point that's `distance` past the start of a spine, where a label hides none of the defect.

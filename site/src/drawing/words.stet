@@ -1,8 +1,9 @@
 // How the page puts its measurements into words.
 import ../rules/error_list { max_errors }
-import ../rules/fill { Fill }
+import ../rules/fill { Fill, max_fills }
 import ../rules/filling { Misfit }
 import ../rules/layout { Layout }
+import ../rules/proposal { Proposal }
 import ../rules/shape { Shape }
 import ../rules/sweep { Sweep }
 
@@ -36,6 +37,17 @@ pub fn misfit_reason(misfit: Misfit) -> Text {
     :two_surfaces => "Its ends are on different surfaces."
     :leaves_the_tracks => "Its path leaves the tracks, and crosses the hub."
     :too_many => "It would take bad and filled sectors past {max_errors.with_commas()}."
+  }
+}
+
+pub fn proposal_text(proposal: Proposal) -> Text {
+  match proposal {
+    :fits(_, more_spares) => "The drive would need {more_spares.with_noun("more spare")}."
+    :not_bad(sector) => "Sector {sector.with_commas()} isn't bad."
+    :same_sector => "Its ends have to be two different sectors."
+    :repeated => "The list has this fill already."
+    :list_is_full => "A list has at most {max_fills} fills."
+    :misfit(misfit) => misfit_reason(misfit)
   }
 }
 

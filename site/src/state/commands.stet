@@ -5,6 +5,7 @@ import ../rules/samples { Sample }
 import ../rules/sectors { Sectors }
 import ./camera
 import ./drive
+import ./filler
 import ./line_camera
 import ./picking
 import ./winding
@@ -22,6 +23,7 @@ pub fn open_sample(sample: Sample) {
 // A new drive is seen whole, on the surface that has its longest defect.
 fn look_afresh() {
   picking.clear()
+  filler.put_down()
   winding.skip_to_platter()
   line_camera.show_all()
   camera.show_all()

@@ -64,6 +64,8 @@ pub fn load_sample(sample: Sample) {
   load(sample.title, make_up(sample, @layout, seed), unread_lines: 0, fills: [])
 }
 
+pub fn add_fill(fill: Fill) { load(@name, @reported, @unread_lines, @fills + [fill]) }
+
 pub fn remove_fill(fill: Fill) {
   load(@name, @reported, @unread_lines, @fills.filter(other => other != fill))
 }

@@ -1,6 +1,7 @@
 // The keyboard's shortcuts.
 import widgets/shortcuts { Command, Listener }
 import ./drive
+import ./filler
 import ./line_camera
 import ./picking
 import ./scribe
@@ -14,7 +15,7 @@ pub const commands: List<Command<Shortcut>> = [
   Command { id: :select_shown, label: "Select what the line shows", keys: "s" },
   Command { id: :zoom, label: "Zoom to the selection", keys: "z" },
   Command { id: :find, label: "Find a sector", keys: "/" },
-  Command { id: :back_out, label: "Stop scratching, or clear the selection", keys: "escape" },
+  Command { id: :back_out, label: "Put down a tool, or clear the selection", keys: "escape" },
   Command { id: :undo, label: "Undo", keys: "mod+z" },
   Command { id: :redo, label: "Redo", keys: "mod+shift+z" },
   Command { id: :help, label: "Help", keys: "?" },
@@ -30,7 +31,13 @@ pub fn press(event: KeyEvent) {
     :select_shown => picking.set_pick(:range(line_camera.stretch.shown()))
     :zoom => picking.zoom_to_selection()
     :find => Window.focus("find")
-    :back_out => if scribe.is_in_hand { scribe.put_down() } else { picking.clear() }
+    :back_out => if scribe.is_in_hand {
+      scribe.put_down()
+    } else if filler.is_in_hand {
+      filler.put_down()
+    } else {
+      picking.clear()
+    }
     :undo => drive.undo_load()
     :redo => drive.redo_load()
     :help => sheets.open(:help)

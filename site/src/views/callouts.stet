@@ -1,8 +1,10 @@
-// What's drawn over a platter's errors: the long defects' numbers, and rings round chosen sectors.
-import ../drawing/close_up { beyond_start, spine_path }
+// What's drawn over a platter's errors: the long defects' numbers, rings round chosen sectors,
+// and the fill that's being made.
+import ../drawing/close_up { beyond_start, fill_path, spine_path }
 import ../rules/geometry { middle_of }
 import ../state/camera
 import ../state/drive
+import ../state/filler
 import ../state/picking
 import ./disc { Upright }
 
@@ -20,6 +22,14 @@ pub view Callouts() {
       and drive.survey.defects[index].surface == camera.surface {
     <path class="spine" d={spine_path(drive.survey.defects[index].shape.spine)}/>
   }
+
+  // A number stands in line with its scratch, and so may hide the next piece of a faint one.
+  if filler.is_in_hand { <DraftFill/> } else { <Badges/> }
+  <Ring class="hover" sector={picking.hovered}/>
+  <Ring class="cursor" sector={picking.current.cursor()}/>
+}
+
+view Badges() {
   for index in @badged[..min(@badged.size, most_badges)] {
     shape = drive.survey.defects[index].shape
     <Upright at={beyond_start(shape.spine, 2.6 / camera.scale)} scale={camera.scale}>
@@ -36,8 +46,19 @@ pub view Callouts() {
       </g>
     </Upright>
   }
-  <Ring class="hover" sector={picking.hovered}/>
-  <Ring class="cursor" sector={picking.current.cursor()}/>
+}
+
+view DraftFill() {
+  if filler.fill is some(fill) and [fill.low, fill.high].all(end => is_error_on_show(end)) {
+    <path class="fill-path" d={fill_path(drive.layout, fill)}/>
+  }
+  for i, end in [filler.from, filler.to] key i {
+    if end is some(sector) and is_error_on_show(sector) { <Ring class="fill-end" sector={sector}/> }
+  }
+}
+
+fn is_error_on_show(sector: Int) -> Bool {
+  drive.survey.errors.has(sector) and drive.layout.place_of(sector).surface == camera.surface
 }
 
 // Rings a sector, if it's on the surface that's on show.

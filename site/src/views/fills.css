@@ -3,7 +3,7 @@
 h2 { margin: 0; font-size: 0.95rem; }
 
 /* A long list scrolls, so that it leaves room for the defects. */
-ul { max-height: 7.6rem; margin: 0; overflow-y: auto; font-size: 0.85rem; }
+ul { max-height: clamp(4.5rem, 14vh, 9rem); margin: 0; overflow-y: auto; font-size: 0.85rem; }
 li { min-height: 0; padding: 2px 0; }
 li > div { display: block; flex: 1; }
 small { display: block; }

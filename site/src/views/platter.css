@@ -23,7 +23,7 @@
 .selected .beads { stroke-width: calc(var(--hair) * 4); }
 .selected .kind-spot .beads { stroke-width: calc(var(--hair) * 6); }
 #platter .kind-filled .beads { stroke-width: calc(var(--hair) * 1.4); }
-#platter .selected .kind-filled .beads { stroke-width: calc(var(--hair) * 2.6); }
+#platter .selected .kind-filled .beads { stroke-width: calc(var(--hair) * 3); }
 #platter.close .beads { display: none; }
 .range { stroke: rgb(130 160 255 / 0.22); }
 .grid { stroke: rgb(8 10 16 / 0.55); stroke-width: var(--hair); }

@@ -5,6 +5,7 @@ import ../rules/geometry { Point, track_pitch }
 import ../rules/selection { snap_on_platter }
 import ../state/camera { picture_size }
 import ../state/drive
+import ../state/filler
 import ../state/picking
 import ../state/scribe
 import ./callouts { Callouts }
@@ -28,7 +29,8 @@ fn point_of(event: PointerEvent) -> Point {
 
 fn sector_under(event: PointerEvent) -> Int? {
   slack = (if event.touch { finger_slack } else { mouse_slack }) * picture_size / event.width
-  snap_on_platter(drive.layout, drive.survey.damaged, camera.surface, point_of(event), slack)
+  marks = if filler.is_in_hand { drive.survey.errors } else { drive.survey.damaged }
+  snap_on_platter(drive.layout, marks, camera.surface, point_of(event), slack)
 }
 
 // A press that will be a click unless it moves, or another finger joins it. The lens takes the
@@ -56,7 +58,12 @@ fn follow_press(event: PointerEvent) {
 
 fn end_press() {
   held = @press.take() else return
-  if held.sector is some(sector) { picking.pick_sector(sector) } else { picking.clear() }
+  match (held.sector, filler.is_in_hand) {
+    (some(sector), true) => filler.click(sector)
+    (some(sector), false) => picking.pick_sector(sector)
+    (none, true) => {}
+    (none, false) => picking.clear()
+  }
 }
 
 pub view Platter() {

@@ -34,6 +34,8 @@
 .thumbnail path { stroke: var(--kind); stroke-width: 2.4; stroke-linecap: round; }
 .thumbnail .dimmed { opacity: 0.35; }
 
+.deck { display: flex; flex: 1; flex-direction: column; min-width: 0; }
+
 .turntable {
   container-type: size;
   position: relative;
@@ -44,7 +46,8 @@
   overflow: clip;
 }
 
-.scribe { position: absolute; top: 8px; right: 8px; }
+.tools { position: absolute; top: 8px; right: 8px; display: grid; justify-items: end; gap: 4px; pointer-events: none; }
+.tools > :global(*) { pointer-events: auto; }
 .scribe[aria-pressed="true"] { background: #ff6f5e; color: var(--well); }
 
 #readout {
@@ -69,5 +72,6 @@
 @media (max-width: 700px) {
   .stage { flex-direction: column; }
   .surfaces { flex-direction: row; border-inline-end: 0; }
+  .deck { flex: none; }
   .turntable { flex: none; aspect-ratio: 1 / 1.25; }
 }

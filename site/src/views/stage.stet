@@ -6,9 +6,11 @@ import ../drawing/paths { Marks }
 import ../drawing/words { defect_name, place_text }
 import ../state/camera
 import ../state/drive
+import ../state/filler
 import ../state/picking
 import ../state/scribe
 import ../state/winding
+import ./fill_tool { FillButton, FillTool }
 import ./platter { Platter }
 import ./unwrapped { FormSwitch, Unwrapped }
 
@@ -27,10 +29,13 @@ pub view Stage() {
     >
       view label(surface) { <Thumbnail surface={surface}/> }
     </tabs.Tabs>
-    <tabs.Panel id="surfaces" class="turntable">
-      if winding.is_platter { <Platter/><Readout/> } else { <Unwrapped/> } <FormSwitch/>
-      if winding.is_platter { <ScribeButton/> }
-    </tabs.Panel>
+    <div class="deck">
+      <tabs.Panel id="surfaces" class="turntable">
+        if winding.is_platter { <Platter/><Readout/> } else { <Unwrapped/> } <FormSwitch/>
+        if winding.is_platter { <div class="tools"><ScribeButton/><FillButton/></div> }
+      </tabs.Panel>
+      if winding.is_platter and filler.is_in_hand { <FillTool/> }
+    </div>
   </section>
 }
 
@@ -39,7 +44,10 @@ view ScribeButton() {
     class="small scribe"
     aria-pressed={scribe.is_in_hand}
     data-tip="Drag on the platter to add errors"
-    on.click={scribe.toggle()}
+    on.click={
+      filler.put_down()
+      scribe.toggle()
+    }
   >
     <Icon name={icons.pencil_line}/>"Scratch it"
   </button>
