@@ -5,8 +5,11 @@ import json
 import random { Rng }
 import test_tabs { BrowserTab, css, open_blank_tab, wait }
 import ./drawing/words { millimeters }
-import ./helpers { exported, last_file_name, load, load_the_rest, path_of, start_brush, text_of }
+import ./helpers {
+  exported, last_file_name, load, load_the_rest, path_of, set_surfaces, start_brush, text_of,
+}
 import ./rules/error_list { read_list }
+import ./rules/fill { Fill, FillForm }
 import ./rules/geometry { Point, Polar, place_under }
 import ./rules/layout { Layout, SurfaceCount }
 import ./rules/sectors { Sectors }
@@ -37,13 +40,15 @@ type Step =
   | margin_across(MarginWidth)
   | margin_along(MarginWidth)
   | surfaces(SurfaceCount)
+  | fill(from: Int, to: Int, form: FillForm)
+  | remove_fill(Int)
   | find(sector: Int)
   | click_row(Int)
   | drag(from: Int, to: Int)
 
 type Picked = nothing | one(Int) | between(Int, Int)
 
-type Loaded { errors: List<Int>, unread_lines: Int = 0 }
+type Loaded { errors: List<Int>, unread_lines: Int = 0, fills: List<Fill> = [] }
 
 type Model {
   loaded: Loaded = Loaded { errors: lists[0] },
@@ -53,14 +58,22 @@ type Model {
   picked: Picked = :nothing,
 }
 
-fn Model.survey(self) -> Survey { survey_of(@settings, Sectors.of(@loaded.errors)) }
+fn Model.survey(self) -> Survey {
+  survey_of(@settings, Sectors.of(@loaded.errors), fills: @loaded.fills)
+}
+
+fn Model.set_fills(edit self, fills: [Fill]) {
+  @earlier.push(@loaded)
+  @later.clear()
+  @loaded.fills = fills
+}
 
 fn Model.selected(self) -> List<Int> {
   found = @survey()
   match @picked {
     :nothing => []
-    :one(sector) => found.defects.first_where(it => it.errors.has(sector))?.errors else []
-    :between(first, last) => found.errors.numbers.filter(error => first <= error <= last)
+    :one(sector) => found.defects.first_where(it => it.sectors.has(sector))?.sectors else []
+    :between(first, last) => found.damaged.numbers.filter(sector => first <= sector <= last)
   }
 }
 
@@ -108,10 +121,16 @@ fn take_step(tab: BrowserTab, edit model: Model, step: Step) {
       model.settings.margin_sectors = width
     }
     :surfaces(count) => {
-      tab.click("Change the layout")
-      tab.type(css(".fields label:first-child input"), "{count}")
-      tab.click("Apply")
+      set_surfaces(tab, count)
       model.settings.layout.surfaces = count
+    }
+    :fill(from, to, form) => try_fill(tab, edit model, from, to, form)
+    :remove_fill(number) => {
+      var fills = copy model.loaded.fills
+      if fills.is_empty() { return }
+      fill = fills.remove(number % fills.size)
+      tab.click("Remove {fill.low} to {fill.high}, {fill.form.name}")
+      model.set_fills(fills)
     }
     :find(sector) => {
       tab.type(css("#find"), "{sector}")
@@ -133,7 +152,31 @@ fn take_step(tab: BrowserTab, edit model: Model, step: Step) {
   }
 }
 
-// This has no count of unread lines, as in a list that an older version of the page saved.
+fn try_fill(tab: BrowserTab, edit model: Model, from: Int, to: Int, form: FillForm) {
+  tab.click("Fill in")
+  tab.type("From", "{from}")
+  tab.type("To", "{to}")
+  tab.click(form.label)
+  Loaded { errors, fills, .. } = copy model.loaded
+  if from != to and errors.has(from) and errors.has(to) {
+    fill = Fill { low: min(from, to), high: max(from, to), form }
+    after = survey_of(model.settings, Sectors.of(errors), fills: fills + [fill])
+    if not fills.has(fill) and after.filling.misfits[fills.size] is none {
+      more = after.spare_count - model.survey().spare_count
+      expect text_of(tab, "#proposal").starts_with("The drive would need {more} more spare")
+      tab.click("Add the fill")
+      model.set_fills(after.fills)
+      model.picked = :one(fill.low)
+      return
+    }
+  }
+
+  expect tab.is_disabled("Add the fill")
+  tab.click("Cancel")
+}
+
+// This has no count of unread lines and no fills, as in a list that an older version of the page
+// saved.
 fn store_errors(tab: BrowserTab, errors: [Int]) {
   tab.store(
     :local,
@@ -145,6 +188,17 @@ fn store_errors(tab: BrowserTab, errors: [Int]) {
 fn expect_figures(tab: BrowserTab, model: Model) {
   found = model.survey()
   added_up = found.defects.sum(defect => defect.spares)
+  (filled, misfits) = (found.filling.filled.size, found.filling.misfits.count(it => it is not none))
+  expect text_of(tab, "#filled") == if filled == 0 { "" } else { filled.with_noun("filled sector") }
+  expect tab.texts(css("#fills li span:first-child"))
+    == model.loaded.fills.map(it => "{it.low} to {it.high}, {it.form.name}")
+  expect tab.count(css("#fills .badge")) == misfits
+  expect text_of(tab, "#misfits") == match misfits {
+    0 => ""
+    1 => "1 fill doesn't fit."
+    else => "{misfits} fills don't fit."
+  }
+
   expect text_of(tab, ".total strong") == "{found.errors.size()}"
   expect tab.texts(css(".kinds strong"))
     == Kind.all.map(kind => "{found.defects.count(it => it.shape.kind == kind)}")
@@ -157,6 +211,8 @@ fn expect_figures(tab: BrowserTab, model: Model) {
       "Fail"
     } else if model.loaded.unread_lines > 0 {
       "Check the list"
+    } else if misfits > 0 {
+      "Check the fills"
     } else {
       "Pass"
     }
@@ -171,7 +227,7 @@ fn expect_figures(tab: BrowserTab, model: Model) {
   for index, it in found.defects {
     title = "{it.shape.kind.label} {index + 1}"
     rows.push("{title} {it.surface} {millimeters(it.shape.length)} {it.errors.size} {it.spares}")
-    if it.errors.any(error => model.selected().has(error)) { lit.push(title) }
+    if it.sectors.any(sector => model.selected().has(sector)) { lit.push(title) }
   }
 
   expect tab.texts(css("#defects tbody tr:has(.row-link)")) == rows
@@ -185,15 +241,20 @@ fn expect_exports(tab: BrowserTab, model: Model) {
   errors = read_list(exported(tab, "Bad sectors"))
   spares = read_list(exported(tab, "Sectors to swap for spares"))
   expect errors.sectors()?.numbers == model.loaded.errors and spares.found == found.spares
+  expect errors.fills == model.loaded.fills
   expect errors.unread_lines() == model.loaded.unread_lines
   expect spares.unread_lines() == model.loaded.unread_lines
   records = exported(tab, "Defects, as CSV").lines()[1..]
-  is_whole = model.loaded == Loaded { errors: found.errors.numbers }
+  is_whole = model.loaded == Loaded { errors: found.errors.numbers, fills: found.fills }
+    and found.misfit_count() == 0
   expect last_file_name(tab) == if is_whole { "defects.csv" } else { "defects-incomplete.csv" }
   expect records.size == found.defects.size
   for index, it in found.defects {
     expect records[index].starts_with(
       "{index + 1},{it.shape.kind.name},{it.surface},{it.shape.length.to_fixed(3)},{it.errors.size},{it.spares},"
+    )
+    expect records[index].ends_with(
+      ",{it.sectors.count(sector => not model.loaded.errors.has(sector))}"
     )
   }
 }
@@ -228,18 +289,25 @@ fn sectors_on_platter(path: Str, layout: Layout, surface: Int) -> List<Int> {
   sectors
 }
 
-fn expect_pictures(tab: BrowserTab, model: Model, layer: Str, errors: [Int]) {
+fn expect_pictures(tab: BrowserTab, model: Model, layer: Str, sectors: [Int]) {
   (found, layout) = (model.survey(), model.settings.layout)
-  for kind in Kind.all {
-    wanted = errors.filter(error => found.kind_at(error) == kind)
-    expect sectors_on_line(path_of(tab, "#line {layer} .kind-{kind.name}"), layout) == wanted
+  for color in ["scratch", "arc", "spot", "filled"] {
+    wanted = sectors.filter(sector => {
+      if model.loaded.errors.has(sector) {
+        found.kind_at(sector)?.name == color
+      } else {
+        color == "filled"
+      }
+    })
+
+    expect sectors_on_line(path_of(tab, "#line {layer} .kind-{color}"), layout) == wanted
     for surface in 0..layout.surfaces {
       thumbnail = ".surfaces [role=tab]:nth-child({surface + 1})"
-      path = path_of(tab, "{thumbnail} {layer} .kind-{kind.name}")
+      path = path_of(tab, "{thumbnail} {layer} .kind-{color}")
       expect sectors_on_platter(path, layout, surface)
         == wanted.filter(error => layout.place_of(error).surface == surface)
       if tab.attribute(css(thumbnail), "aria-selected") == "true" {
-        expect path_of(tab, "#platter {layer} .kind-{kind.name} .cells") == path
+        expect path_of(tab, "#platter {layer} .kind-{color} .cells") == path
       }
     }
   }
@@ -255,7 +323,7 @@ fn play(steps: [Step]) {
     take_step(tab, edit model, step)
     expect_figures(tab, model)
     expect_exports(tab, model)
-    expect_pictures(tab, model, ".all", model.survey().errors.numbers)
+    expect_pictures(tab, model, ".all", model.survey().damaged.numbers)
     expect_pictures(tab, model, ".selected", model.selected())
   }
 }
@@ -277,18 +345,28 @@ test "a count of unread lines stays with its list, under every verdict" {
   ])
 }
 
+test "fills stay with their list, whether or not they fit" {
+  set_time_limit(120s)
+  play([
+    :margin_across(0), :fill(315, 50, :round), :fill(7, 29, :round), :fill(7, 29, :straight),
+    :fill(0, 50, :round), :find(70), :surfaces(1), :undo, :redo, :reload, :surfaces(2),
+    :drag(130, 2), :remove_fill(0), :paste(0, 1), :undo, :gap(0), :fill(54, 379, :straight),
+    :paste_in_another_tab(0),
+  ])
+}
+
 // A step takes most of a second, so these are drawn from a few seeds and not generated.
 test "everything on the page follows sessions that are made up at random" {
   set_time_limit(120s)
   var rng = random.new(each(1..=4))
   var steps = List<Step>()
-  for _ in 0..12 { steps.push(any_step(edit rng)) }
+  for _ in 0..15 { steps.push(any_step(edit rng)) }
   play(steps)
 }
 
 // The first 198 sectors are on the drive even when it has one surface.
 fn any_step(edit rng: Rng) -> Step {
-  match rng.below(12) {
+  match rng.below(15) {
     0 => :paste(rng.below(2), rng.below(3))
     1 => :paste_in_another_tab(rng.below(3))
     2 => :undo
@@ -300,6 +378,8 @@ fn any_step(edit rng: Rng) -> Step {
     8 => :surfaces(rng.below(2) + 1)
     9 => :find(rng.below(198))
     10 => :click_row(rng.below(20))
+    11 | 12 => :fill(lists[0][rng.below(21)], lists[0][rng.below(21)], FillForm.all[rng.below(2)])
+    13 => :remove_fill(rng.below(3))
     else => :drag(rng.below(198), rng.below(198))
   }
 }
