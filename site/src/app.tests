@@ -1,5 +1,5 @@
 import test_tabs { css, open_tab, role, wait }
-import ./helpers { click_at, load, start_brush, text_of }
+import ./helpers { click_at, exported, load, start_brush, text_of }
 
 with test_tabs
 
@@ -53,4 +53,27 @@ test "the longest list, with nearly every error a defect of its own, can be load
   tab.pointer_up()
   tab.type("Margin across", "0")
   expect text_of(tab, ".ledger .sum dd") == "250,000"
+}
+
+// Each fill is 500 sectors of a track of its own, with its ends.
+test "a hundred fills that make 50,000 sectors can be loaded, changed and exported" {
+  set_time_limit(120s)
+  starts = List.filled_by(100, i => i * 1200)
+  fills = starts.map(start => "# Fill: {start} {start + 499} round\n").join("")
+  errors = starts.map(start => "{start}\n{start + 499}\n").join("")
+  tab = open_tab("/")
+  load(tab, errors + fills)
+  expect text_of(tab, ".total, #filled, #misfits") == "200 bad sectors | 49,800 filled sectors"
+  expect exported(tab, "Bad sectors") == "# Bad sectors: 200\n{fills}{errors}"
+  tab.click("Fill in")
+  tab.type("From", "118800")
+  tab.type("To", "119299")
+  expect text_of(tab, "#proposal") == "A list has at most 100 fills."
+  tab.click("Remove 118,800 to 119,299, round")
+  tab.click("Round")
+
+  // Of the 504 spares on the next track in, the two ends keep ten.
+  expect text_of(tab, "#proposal") == "The drive would need 494 more spares."
+  tab.click("Add the fill")
+  expect text_of(tab, "#filled") == "49,800 filled sectors"
 }
