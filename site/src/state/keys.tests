@@ -77,6 +77,7 @@ test "Escape closes the help or a menu, and leaves the selection" {
   tab.click("Spot 3")
   tab.press("?")
   expect tab.has_text(role(:dialog), "Next defect")
+    and tab.has_text(role(:dialog), "Press “Fill in”")
   tab.press("escape")
   tab.click("Export")
   tab.press("escape")

@@ -1,6 +1,8 @@
 // Says how the page works things out, and how to get about in it.
 import widgets/dialog
 import widgets/shortcuts
+import ../rules/error_list { max_errors }
+import ../rules/fill { max_fills }
 import ../rules/geometry { hub_radius, rim_radius }
 import ../rules/shape { arc_slimness, spot_length, spot_slimness }
 import ../state/keys
@@ -9,7 +11,7 @@ pub view HelpDialog(on.close) {
   <dialog.Dialog class="help" aria-labelledby="help-title" on.close={on.close()}>
     <h2 id="help-title" tabindex="-1" autofocus>"How it works"</h2>
     <div class="halves">
-      <div><Method/></div>
+      <div><Method/><AboutFills/></div>
       <div>
         <h3>"Getting about"</h3>
         <p>
@@ -44,5 +46,20 @@ view Method() {
     "Each bad sector takes a spare, and so does each sector in the " <b>"margin"</b>
     " on every side of it. The list gives what a defect would need on its own. Where two defects' "
     "margins overlap, the drive's total counts those sectors once."
+  </p>
+}
+
+view AboutFills() {
+  <h3>"Fills"</h3>
+  <p>
+    "A faint scratch fails only some of its sectors. Press “Fill in”, click two of its marks or type "
+    "their numbers, and choose a line that's straight, or round the spindle. The good sectors on it "
+    "are " <b class="kind-filled">"filled"</b>
+    ". They join defects and take spares as errors do, but aren't counted as bad."
+  </p>
+  <p>
+    "A list keeps up to {max_fills} fills, and exports them with its bad sectors. One doesn't fit "
+    "if its ends aren't on one surface, if it leaves the tracks, or if it would take bad and filled "
+    "sectors past {max_errors.with_commas()}. It then fills nothing, and the drive can't pass."
   </p>
 }
