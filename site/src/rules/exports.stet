@@ -66,12 +66,7 @@ pub fn spares_list(survey: Survey) -> Text {
   }
 
   proof spans_hold_each_once(survey.spares)
-  var text = write_list(survey.spares.runs)
-  if survey.misfit_count() > 0 {
-    text = with_comment("Incomplete: {misfit_sentence(survey.misfit_count())}", text)
-  }
-
-  text = with_unread_note(survey, text)
+  var text = with_unread_note(survey, with_misfit_note(survey, write_list(survey.spares.runs)))
   if survey.strays > 0 {
     text =
       with_comment("Incomplete: the layout has no place for {survey.strays} of the errors.", text)
@@ -98,13 +93,29 @@ pub fn errors_list(survey: Survey) -> Text {
 }
 
 fn with_fills(fills: [Fill], list: Str) -> Text {
+  claim result.bytes == fill_notes(fills) + list.bytes and spans_in(result) == spans_in(list)
+
   var text: Text = list
-  for fill in reverse fills { text = with_comment(fill_entry(fill), text) }
+  for at, fill in reverse fills {
+    invariant text.bytes == fill_notes(fills[at..]) + list.bytes
+      and spans_in(text) == spans_in(list)
+
+    text = with_comment(fill_entry(fill), text)
+  }
+
   text
 }
 
+fn with_misfit_note(survey: Survey, list: Str) -> Text {
+  claim result.bytes == misfit_note(survey.misfit_count()) + list.bytes
+    and spans_in(result) == spans_in(list)
+
+  if survey.misfit_count() == 0 { return list }
+  with_comment("Incomplete: {misfit_sentence(survey.misfit_count())}", list)
+}
+
 fn with_unread_note(survey: Survey, list: Str) -> Text {
-  claim result.bytes.starts_with(unread_note(survey.unread_lines))
+  claim result.bytes == unread_note(survey.unread_lines) + list.bytes
     and spans_in(result) == spans_in(list)
 
   if survey.unread_lines == 0 { return list }
@@ -113,7 +124,7 @@ fn with_unread_note(survey: Survey, list: Str) -> Text {
 
 fn with_comment(comment: Str, list: Str) -> Text {
   proved require not comment.bytes.has('\n')
-  claim result.starts_with("# {comment}\n") and spans_in(result) == spans_in(list)
+  claim result == "# {comment}\n{list}" and spans_in(result) == spans_in(list)
 
   proof reads_line_by_line("# {comment}", list)
   "# {comment}\n{list}"

@@ -2,9 +2,10 @@
 import json { Json }
 import math { tau }
 import ./geometry { Polar, hub_radius, middle_of, radius_at, track_at }
-import ./layout { Layout, Place }
+import ./grouping { are_on, is_clean_cut }
+import ./layout { Layout, Place, numbers_go_inward }
 import ./sectors { Sectors }
-import ./walk { Crossing, walk }
+import ./walk { Crossing, holds_together, is_route, touching, walk }
 
 pub const max_fills = 100
 
@@ -20,6 +21,11 @@ pub Fill is Json
 
 // Gives none unless these are two different sectors' numbers.
 pub fn fill_between(a: Int, b: Int, form: FillForm) -> Fill? {
+  claim (result is none) == (a == b or a < 0 or b < 0)
+  claim if result is some(fill) {
+    fill.form == form and ((fill.low, fill.high) == (a, b) or (fill.low, fill.high) == (b, a))
+  }
+
   (low, high) = (min(a, b), max(a, b))
   if 0 <= low < high { Fill { low, high, form } } else { none }
 }
@@ -38,15 +44,38 @@ pub fn Fill.ends(self, layout: Layout) -> (Polar, Polar) {
 // The sectors that it passes over, with its ends, or none if it leaves the tracks.
 pub fn Fill.path(self, layout: Layout) -> Sectors? {
   require @is_on_one_surface(layout)
+  claim if result is some(path) { @is_joined_by(layout, path.numbers) }
 
-  // On one surface, the lower number is never further in.
   (from, to) = (layout.place_of(@low), layout.place_of(@high))
+  proof numbers_go_inward(layout, from, to)
   crossings = match @form {
     :straight => try straight_crossings(layout, from, to)
     :round => round_crossings(layout, from, to)
   }
 
-  Sectors.of(walk(layout, from, crossings, to))
+  sectors = walk(layout, from, crossings, to)
+  spec walked = sectors
+  path = Sectors.of(sectors)
+  prove every side: List<Int> {
+    if is_clean_cut(layout, path.numbers, touching, side) {
+      every sector in path.numbers { side.has(sector) == side.has(@low) }
+    }
+  } by {
+    if is_clean_cut(layout, path.numbers, touching, side) {
+      holds_together(layout, walked, path.numbers, side, walked.size)
+    }
+  }
+
+  path
+}
+
+// The path has both ends, and can't be cut in two without parting sectors that touch.
+pub spec fn Fill.is_joined_by(self, layout: Layout, path: [Int]) -> Bool {
+  are_on(layout, path) and path.has(@low) and path.has(@high) and every side: List<Int> {
+    if is_clean_cut(layout, path, touching, side) {
+      every sector in path { side.has(sector) == side.has(@low) }
+    }
+  }
 }
 
 // How far it is clockwise from one middle to the other, the short way round. This goes by whole
@@ -59,6 +88,9 @@ fn short_turn(layout: Layout, from: Place, to: Place) -> F64 {
 }
 
 fn round_crossings(layout: Layout, from: Place, to: Place) -> List<Crossing> {
+  proved require 0 <= from.track <= to.track < layout.track_count()
+  claim is_route(layout, from.track, result, to.track)
+
   (turn, count) = (short_turn(layout, from, to), to.track - from.track)
   List.filled_by(count, i => Crossing {
     track: from.track + i + 1,
@@ -66,39 +98,59 @@ fn round_crossings(layout: Layout, from: Place, to: Place) -> List<Crossing> {
   })
 }
 
-// A straight line goes inward until it's nearest to the spindle, and outward if it goes on past
-// there. `start` and `start + length` are how far its ends are past that point.
+// A straight line comes within `nearest` of the spindle, and begins `start` past that point.
+data Chord { nearest: F64, start: F64, is_clockwise: Bool }
+
+// The line goes inward until it's nearest to the spindle, and outward if it goes on past there.
 fn straight_crossings(layout: Layout, from: Place, to: Place) -> List<Crossing>? {
+  proved require 0 <= from.track <= to.track < layout.track_count()
+  claim if result is some(route) { is_route(layout, from.track, route, to.track) }
+
   (outer, inner) = (middle_of(layout, from).radius, middle_of(layout, to).radius)
   angle = short_turn(layout, from, to) * tau
-  length = (inner * angle.cos() - outer).hypot(inner * angle.sin())
-  nearest = outer * inner * angle.sin().abs() / length
-  start = outer * (inner * angle.cos() - outer) / length
-  turns_back = start + length > 0.0
-  if turns_back and nearest < hub_radius { return none }
-
-  deepest = if turns_back { max(track_at(layout, nearest), to.track) } else { to.track }
-  var crossings = List<Crossing>()
-  for track in from.track + 1..=deepest {
-    past = -half_chord(radius_at(layout, F64(track)), nearest)
-    crossings.push(Crossing { track, turn: turn_along(start, past, nearest, angle) })
+  (outward, sideways) = (inner * angle.cos() - outer, inner * angle.sin().abs())
+  length = outward.hypot(sideways)
+  chord = Chord {
+    nearest: outer * sideways / length,
+    start: outer * outward / length,
+    is_clockwise: angle >= 0.0,
   }
 
-  for track in reverse to.track..deepest {
-    past = half_chord(radius_at(layout, F64(track + 1)), nearest)
-    crossings.push(Crossing { track, turn: turn_along(start, past, nearest, angle) })
+  turns_back = chord.start + length > 0.0
+  if turns_back and chord.nearest < hub_radius { return none }
+  deepest = if turns_back { max(track_at(layout, chord.nearest), to.track) } else { to.track }
+  chord.crossings(layout, from.track, deepest, to.track)
+}
+
+fn Chord.crossings(self, layout: Layout, first: Int, deepest: Int, last: Int) -> List<Crossing> {
+  proved require 0 <= first <= last <= deepest < layout.track_count()
+  claim is_route(layout, first, result, last)
+
+  var crossings = List<Crossing>()
+  for track in first..deepest {
+    invariant is_route(layout, first, crossings, track)
+
+    crossings.push(Crossing { track: track + 1, turn: @turn_to(-@half_within(layout, track)) })
+  }
+
+  for track in reverse last..deepest {
+    invariant is_route(layout, first, crossings, track)
+
+    crossings.push(Crossing { track, turn: @turn_to(@half_within(layout, track)) })
   }
 
   crossings
 }
 
-// A line that only touches a circle may seem by rounding to miss it.
-fn half_chord(radius: F64, nearest: F64) -> F64 {
-  max(radius * radius - nearest * nearest, 0.0).sqrt()
+// Half the length of the line that's within a track's inner edge. One that only touches that edge
+// may seem by rounding to miss it.
+fn Chord.half_within(self, layout: Layout, track: Int) -> F64 {
+  radius = radius_at(layout, F64(track + 1))
+  max(radius * radius - @nearest * @nearest, 0.0).sqrt()
 }
 
-// The angle between two points of a straight line, which goes the same way round as `direction`.
-fn turn_along(from: F64, to: F64, nearest: F64, direction: F64) -> F64 {
-  turn = (to.atan2(nearest) - from.atan2(nearest)) / tau
-  if direction < 0.0 { -turn } else { turn }
+// How far it is clockwise from the line's start to the point that's this far past its nearest.
+fn Chord.turn_to(self, past: F64) -> F64 {
+  turn = (past.atan2(@nearest) - @start.atan2(@nearest)) / tau
+  if @is_clockwise { turn } else { -turn }
 }

@@ -33,6 +33,10 @@ pub fn group_errors(layout: Layout, errors: Sectors, reach: Reach) -> List<List<
   // Each error is in exactly one group, and nothing else is in any.
   claim every error in errors.numbers { result.count(group => group.has(error)) == 1 }
   claim result.sum(group => group.size) == errors.size()
+  claim every marked: List<Int> {
+    result.sum(group => group.count(a => marked.has(a))) == errors.numbers.count(a => marked.has(a))
+  }
+
   claim every group in result {
     not group.is_empty() and group.all(a => errors.numbers.has(a))
   }
@@ -73,6 +77,10 @@ fn gather(errors: Sectors, labels: [Size]) -> List<List<Int>> {
   proved require labels.size == errors.size()
   claim every error in errors.numbers { result.count(group => group.has(error)) == 1 }
   claim result.sum(group => group.size) == errors.size()
+  claim every marked: List<Int> {
+    result.sum(group => group.count(a => marked.has(a))) == errors.numbers.count(a => marked.has(a))
+  }
+
   claim every group in result {
     not group.is_empty() and group.all(a => errors.numbers.has(a))
   }
@@ -88,6 +96,11 @@ fn gather(errors: Sectors, labels: [Size]) -> List<List<Int>> {
   var groups = Map<Size, List<Int>>()
   for at, error in errors.numbers {
     invariant groups.values().sum(group => group.size) == at
+    invariant every marked: List<Int> {
+      groups.values().sum(group => group.count(a => marked.has(a)))
+        == errors.numbers[..at].count(a => marked.has(a))
+    }
+
     invariant every i in 0..at { groups.has(labels[i]) }
     invariant every label, group in groups {
       not group.is_empty() and group.all(a => errors.numbers.has(a)) and every i in 0..labels.size {

@@ -145,6 +145,32 @@ pub proof fn every_place_has_its_own_number(layout: Layout, place: Place) {
   numbers_differ(layout, place, layout.place_of(layout.sector_at(place)))
 }
 
+// On one surface, a lower number is never further in.
+pub proof fn numbers_go_inward(layout: Layout, a: Place, b: Place) {
+  require layout.has_place(a) and layout.has_place(b) and a.surface == b.surface
+  require layout.sector_at(a) < layout.sector_at(b)
+  claim a.track <= b.track
+
+  (zone_a, zone_b) = (layout.zone_of(a.track), layout.zone_of(b.track))
+  lies_in_its_zone(layout, a)
+  lies_in_its_zone(layout, b)
+  if zone_b < zone_a { zones_in_order(layout, zone_b + 1, zone_a) }
+  prove layout.sector_at(a) >= sectors_before(layout, zone_a)
+  prove layout.sector_at(b) < sectors_before(layout, zone_b + 1)
+  prove zone_a <= zone_b
+  if zone_a == zone_b {
+    digits_in_order(
+      layout.sectors_on(a.track),
+      layout.laps_before(a),
+      a.position,
+      layout.laps_before(b),
+      b.position,
+    )
+    width = layout.tracks_per_zone
+    digits_in_order(layout.surfaces, a.track % width, a.surface, b.track % width, b.surface)
+  }
+}
+
 pub proof fn outer_tracks_hold_more(layout: Layout, outer: Int, inner: Int) {
   require 0 <= outer <= inner < layout.track_count()
   claim layout.sectors_on(outer) >= layout.sectors_on(inner)

@@ -46,3 +46,9 @@ proof fn digits_agree(base: Int, high_a: Int, low_a: Int, high_b: Int, low_b: In
   require high_a * base + low_a == high_b * base + low_b
   claim high_a == high_b and low_a == low_b
 }
+
+proof fn digits_in_order(base: Int, high_a: Int, low_a: Int, high_b: Int, low_b: Int) {
+  require 0 <= low_a < base and 0 <= low_b < base
+  require high_a * base + low_a <= high_b * base + low_b
+  claim high_a <= high_b
+}

@@ -3,7 +3,7 @@
 import ./grouping { are_neighbors, is_clean_cut }
 import ./layout { Place, every_place_has_its_own_number }
 import ./reach { the_zero_angle_is_no_edge }
-import ./survey { Survey }
+import ./survey { Survey, is_one_chain }
 
 pub proof fn every_error_has_a_defect(survey: Survey, sector: Int) {
   claim survey.owners.has(sector)
@@ -35,6 +35,10 @@ pub proof fn clean_cuts_part_defects(survey: Survey, side: [Int], a: Int, b: Int
   )
   require survey.damaged.numbers.has(a) and side.has(a) and not side.has(b)
   claim survey.owners.get(a) != survey.owners.get(b)
+
+  defect = survey.defects[survey.owners[a]]
+  prove is_one_chain(survey.settings, survey.damaged, defect)
+  prove not defect.sectors.has(b)
 }
 
 // Whatever the settings, the zero angle never parts a track's last sector from the first of that

@@ -65,6 +65,7 @@ pub type Survey {
       == (@reported.numbers.has(sector) and @settings.layout.has_sector(sector))
   }
   claim @strays == @reported.numbers.count(sector => not @settings.layout.has_sector(sector))
+  claim @filling.is_of(@settings.layout, @reported.numbers, @fills)
   claim every sector: Int {
     @damaged.numbers.has(sector) == (@errors.numbers.has(sector) or @filling.filled.has(sector))
   }
@@ -72,6 +73,7 @@ pub type Survey {
   claim every defect in @defects {
     defect.errors == defect.sectors.filter(sector => @reported.numbers.has(sector))
   }
+  claim @defects.sum(defect => defect.errors.size) == @errors.size()
   claim are_owners_of(@defects, @owners)
   claim every sector: Int { @owners.has(sector) == @damaged.numbers.has(sector) }
   claim every sector: Int {
@@ -92,6 +94,8 @@ pub fn survey_of(
   claim result.is_of(settings, reported, unread_lines, fills)
 
   errors = reported.within(Run { start: 0, end: settings.layout.sector_count() })
+  strays = reported.size() - errors.size()
+  prove strays == reported.numbers.count(sector => not settings.layout.has_sector(sector))
   filling = filling_of(settings.layout, reported, fills)
   damaged = Sectors.of(errors.numbers + filling.filled.keys())
   defects = find_defects(settings, damaged, reported)
@@ -101,8 +105,14 @@ pub fn survey_of(
     count_range(defects, defect => defect.sectors.has(sector))
   }
 
+  proof filter_is(damaged.numbers, sector => reported.numbers.has(sector))
+  prove every error in errors.numbers { damaged.numbers.has(error) and reported.numbers.has(error) }
+  proof same_members_sorted(
+    damaged.numbers.filter(sector => reported.numbers.has(sector)),
+    errors.numbers,
+    (a, b) => a < b,
+  )
   spares = spares_for(settings.layout, damaged.numbers, settings.margin())
-  strays = reported.size() - errors.size()
   Survey {
     settings,
     reported,
@@ -207,6 +217,12 @@ fn find_defects(settings: Settings, damaged: Sectors, bad: Sectors) -> List<Defe
   proved require are_on(settings.layout, damaged.numbers)
   claim are_defects_of(settings, damaged, result)
   claim every defect in result { defect.spares == spares_needed(settings, defect.sectors) }
+  claim every defect in result {
+    defect.errors == defect.sectors.filter(sector => bad.numbers.has(sector))
+  }
+
+  claim result.sum(defect => defect.errors.size)
+    == damaged.numbers.count(sector => bad.numbers.has(sector))
 
   groups = group_errors(settings.layout, damaged, settings.reach())
   var defects = List<Defect>()
@@ -217,6 +233,8 @@ fn find_defects(settings: Settings, damaged: Sectors, bad: Sectors) -> List<Defe
     }
 
     invariant defects.sum(defect => defect.sectors.size) == groups[..at].sum(it => it.size)
+    invariant defects.sum(defect => defect.errors.size)
+      == groups[..at].sum(it => it.count(sector => bad.numbers.has(sector)))
 
     defects.push(defect_from(settings, group, bad))
   }
@@ -230,6 +248,7 @@ fn defect_from(settings: Settings, sectors: [Int], bad: Sectors) -> Defect {
   proved require are_on(settings.layout, sectors) and not sectors.is_empty()
   claim result.sectors == sectors and result.surface == settings.layout.place_of(sectors[0]).surface
   claim result.spares == spares_needed(settings, sectors)
+  claim result.errors == sectors.filter(sector => bad.numbers.has(sector))
 
   layout = settings.layout
   Defect {
