@@ -56,6 +56,7 @@ pub fn Fill.path(self, layout: Layout) -> Sectors? {
   sectors = walk(layout, from, crossings, to)
   spec walked = sectors
   path = Sectors.of(sectors)
+  prove walked[0] == @low and every sector in path.numbers { walked.has(sector) }
   prove every side: List<Int> {
     if is_clean_cut(layout, path.numbers, touching, side) {
       every sector in path.numbers { side.has(sector) == side.has(@low) }
@@ -128,6 +129,7 @@ fn Chord.crossings(self, layout: Layout, first: Int, deepest: Int, last: Int) ->
 
   var crossings = List<Crossing>()
   for track in first..deepest {
+    // So far they lead to `track`, on the way in and on the way out alike.
     invariant is_route(layout, first, crossings, track)
 
     crossings.push(Crossing { track: track + 1, turn: @turn_to(-@half_within(layout, track)) })

@@ -31,7 +31,6 @@ pub proof fn a_fill_that_fits_joins_its_ends(survey: Survey, index: Int) {
     if are_neighbors(layout, a, b, touching) { touching_sectors_join(survey, a, b) }
   }
 
-  prove is_clean_cut(layout, path.numbers, touching, side)
   prove every sector in path.numbers { side.has(sector) }
 }
 

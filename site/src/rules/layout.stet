@@ -157,7 +157,6 @@ pub proof fn numbers_go_inward(layout: Layout, a: Place, b: Place) {
   if zone_b < zone_a { zones_in_order(layout, zone_b + 1, zone_a) }
   prove layout.sector_at(a) >= sectors_before(layout, zone_a)
   prove layout.sector_at(b) < sectors_before(layout, zone_b + 1)
-  prove zone_a <= zone_b
   if zone_a == zone_b {
     digits_in_order(
       layout.sectors_on(a.track),
@@ -166,8 +165,6 @@ pub proof fn numbers_go_inward(layout: Layout, a: Place, b: Place) {
       layout.laps_before(b),
       b.position,
     )
-    width = layout.tracks_per_zone
-    digits_in_order(layout.surfaces, a.track % width, a.surface, b.track % width, b.surface)
   }
 }
 

@@ -3,7 +3,7 @@
 import ./grouping { are_neighbors, is_clean_cut }
 import ./layout { Place, every_place_has_its_own_number }
 import ./reach { the_zero_angle_is_no_edge }
-import ./survey { Survey, is_one_chain }
+import ./survey { Survey }
 
 pub proof fn every_error_has_a_defect(survey: Survey, sector: Int) {
   claim survey.owners.has(sector)
@@ -37,7 +37,6 @@ pub proof fn clean_cuts_part_defects(survey: Survey, side: [Int], a: Int, b: Int
   claim survey.owners.get(a) != survey.owners.get(b)
 
   defect = survey.defects[survey.owners[a]]
-  prove is_one_chain(survey.settings, survey.damaged, defect)
   prove not defect.sectors.has(b)
 }
 

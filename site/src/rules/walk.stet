@@ -41,14 +41,8 @@ pub fn walk(layout: Layout, from: Place, crossings: [Crossing], to: Place) -> Li
   start = from.position * ticks_per_sector + ticks_per_sector / 2
   var sectors = List<Int>(), place = from
   for at, crossing in crossings {
-    invariant layout.has_place(place) and place.surface == from.surface
     invariant place.track == track_after(from.track, crossings, at)
     invariant is_unbroken(layout, sectors) and leads_to(layout, sectors, place)
-    invariant if at == 0 {
-      sectors.is_empty() and place == from
-    } else {
-      sectors.first() == layout.sector_at(from)
-    }
 
     ticks = (crossing.turn * F64(whole_turn)).round().to_int() else panic("an angle is a number")
     tick = (start + ticks).floor_mod(whole_turn)
@@ -74,18 +68,14 @@ fn positions_at(tick: Int, whole_turn: Int, here: Int, there: Int) -> (Int, Int)
 
   (ours, theirs) = (tick * here / whole_turn, tick * there / whole_turn)
   proof begins_before_end(tick, whole_turn, ours, here, theirs, there)
-  proof begins_before_end(tick, whole_turn, theirs, there, ours, here)
   (ours, theirs)
 }
 
-// Of two sectors that hold one angle, either begins before the other ends.
+// Of two sectors that hold one angle, the first begins before the second ends.
 proof fn begins_before_end(tick: Int, whole_turn: Int, a: Int, here: Int, b: Int, there: Int) {
   require whole_turn > 0 and here > 0 and there > 0
   require a * whole_turn <= tick * here and tick * there < (b + 1) * whole_turn
   claim a * there < (b + 1) * here
-
-  prove a * whole_turn * there <= tick * here * there
-  prove tick * there * here < (b + 1) * whole_turn * here
 }
 
 spec fn leads_to(layout: Layout, sectors: [Int], place: Place) -> Bool {
@@ -107,8 +97,6 @@ fn go_along(layout: Layout, from: Place, to: Int, edit sectors: List<Int>) {
   sectors.push(lap.start + position)
   while position != to {
     invariant 0 <= position < lap.size() and sectors.last() == lap.start + position
-    invariant is_unbroken(layout, sectors)
-    invariant sectors.first() == ((old sectors).first() else layout.sector_at(from))
 
     proof next_touches(layout, Place { ..from, position }, step)
     position = (position + step).floor_mod(lap.size())
