@@ -1,4 +1,7 @@
+import random
+import ./damage { sectors_along }
 import ./fill { FillForm, fill_between }
+import ./geometry { Point }
 import ./helpers { SmallSector, at, small }
 import ./runs { Run }
 import ./survey { Gap, MarginWidth, Settings, Survey, survey_of }
@@ -26,6 +29,17 @@ test "a fill makes one scratch of five spots, at any gap" {
   expect survey.spares_within(Run { start: 29_100, end: 33_901 }) == 20
   tight = Settings { gap: 0, margin_tracks: 0, margin_sectors: 0 }
   expect figures(surveyed(faint, [down], tight)) == (1, 5, 25, 30)
+}
+
+test "a fill from end to end of a faint scratch leaves none of it in use" (seed: u32) {
+  whole = sectors_along(Layout {}, 0, [Point { x: 14.0, y: -43.0 }, Point { x: -0.4, y: -23.8 }])
+  (first, last) = (whole[0], whole[whole.size - 1])
+  var rng = random.new(seed)
+  errors = whole.filter(_ => rng.chance(0.3)) + [first, last]
+  survey = surveyed(errors, [Fill { low: first, high: last, form: :straight }])
+  expect survey.defects.size == 1 and survey.defects[0].shape.kind == :scratch
+  expect survey.defects[0].shape.length.is_near(24.0, 0.5)
+  expect whole.all(sector => survey.spares.has(sector))
 }
 
 test "a sector where two fills cross is filled once, and by either" {
