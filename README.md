@@ -12,19 +12,20 @@ It runs in the browser, with no server. It's written in Stet, whose pages are ex
 ## Using it
 
 - **Load errors.** *Make up a drive*, or *Paste errors* as numbers, ranges or a text file. *Scratch it* lets you draw your own on the platter. Undo takes any of these back.
+- **Fill in** a faint scratch, so that the sectors between its errors get spares too. See [Fills](#fills).
 - **Select.** Click a mark in either picture or a row of the list, drag along the line, or type a sector's number or its place. `S` selects all that the line shows. Both pictures, the thumbnails and the list share the selection.
 - **Look closer.** Scroll or pinch either picture, down to single sectors. The platter stops short of that on the finest layouts. *Watch it wrap* shows the line being cut into tracks and bent into a platter.
 - **Adjust and export.** Set the gap that joins errors, the safety margin, the layout and the number of spares. *Export* writes the defects, the sectors to swap, or the errors.
 
-Press `?` for the keys. The errors and the settings are kept in the browser.
+Press `?` for the keys. The errors, the fills and the settings are kept in the browser.
 
 ## Fills
 
 A faint scratch fails only some of its sectors. A *fill* joins two bad sectors, from middle to middle, and the good sectors that it passes over are *filled*. It's *straight* across the platter, or *round*, changing evenly in radius and angle, the short way round. At exactly half a turn it goes clockwise from the lower number. A sector that it barely grazes may go either way.
 
 - **Making one.** Press *Fill in*, click two marks or type their numbers, and choose the form. The page shows the path and how many more spares it needs before you confirm it. A list has at most 100 fills, and repeating one changes nothing. Each is listed, and can be removed.
-- **Filled sectors** count as errors do for joining, length, kind, margins and spares, and selecting one selects its defect. They're never counted or exported as bad sectors. They have a color of their own, a count of their own, and the CSV's last column, `filled_sectors`. One that *Scratch it* spoils becomes bad.
-- **A fill doesn't fit** if its ends aren't on one surface of the drive, if its path leaves the tracks, or if it would take bad and filled sectors together past 50,000, taking fills in the order made. Errors that the layout has no place for count toward that. *Fill in* refuses such a fill, and says why.
+- **Filled sectors** count as errors do for joining, length, kind, margins and spares, and selecting one selects its defect. They're never counted or exported as bad sectors. They are drawn thinner and in green, and have a count of their own and the CSV's last column, `filled_sectors`. One that *Scratch it* spoils becomes bad.
+- **A fill doesn't fit** if its ends aren't on one surface of the drive, if its path leaves the tracks, or if it would take bad and filled sectors together past 50,000, taking fills in the order made. Errors that the layout has no place for count toward that, and a fill that doesn't fit takes up none of it. *Fill in* refuses such a fill, and says why.
 - **One that's loaded that way, or stops fitting,** is kept and marked, and fills nothing until it fits again. Meanwhile a Pass becomes "Check the fills", and the page says how many don't fit beside any verdict. So does the last comment of the sectors to swap, and the CSV file is named `defects-incomplete.csv`.
 - **Fills belong to their list.** They last through a reload, *Scratch it* and any change of settings or layout. Adding or removing one is a step of Undo. A made-up drive has none, and nor has a list that was saved before there were fills.
 - **The exported bad sectors** have a line such as `# Fill: 24300 163500 straight` for each fill, and loading a list restores them. Any comment that begins with `Fill:` is taken for one, even if it's indented, padded by a spreadsheet or follows a sector on its line. Its line can't be read if it's malformed, would be the 101st fill, or names a sector that isn't bad in that list.
@@ -54,23 +55,26 @@ The owner has decided each of these.
 
 ### Proved
 
-These hold for every layout, every setting and every list of errors, for calls that return. No proof says that a call won't panic, apart from those that turn a number into a place and back. The files are in site/src/rules unless they say otherwise.
+These hold for every layout, every setting and every list of errors and fills, for calls that return. In 2 to 4, a filled sector counts as an error. No proof says that a call won't panic, apart from those that turn a number into a place and back. The files are in site/src/rules unless they say otherwise.
 
 1. **Every sector number has exactly one surface, track and position, and back again.** A track holds more sectors than one in any zone further in. (layout.stet)
 2. **Errors on different surfaces never join one defect.** Each error that's on the drive is in exactly one defect, and looking it up finds that one. Neighbors are never parted, and nothing is joined that a chain of neighbors doesn't link. So no defect spans a band of good tracks that's wider than the gap. (survey.stet, promises.stet)
 3. **A defect that crosses the zero angle stays whole.** An error in a track's last sector is always in the same defect as one in the first sector of that track or the next, even in another zone. Wider gaps are bridged there as they are anywhere else. (reach.stet, promises.stet)
 4. **Overlapping margins never count a spare twice.** The drive's total, each defect's own and a selected range's are exactly the number of different sectors that are bad or in a margin. No bad sector is left out. The overlap is what the defects' own add up to beyond the total, and is never negative. (spares.stet, survey.stet)
-5. **A drive passes just when its list has no unread lines, the layout has a place for every error, and its spares are enough.** The counts of spares left, of spares missing and of errors with no place are exact. The count of unread lines changes no defect and no spare. Counting those lines, and keeping the count with its list, are only tested. (survey.stet)
-6. **The exported sectors to swap are just those that need a spare, each once,** and are as many as the total. The exported errors are just those that were loaded, each once. If the list has unread lines, both files say how many. This is proved of the files' text. The name that's chosen for the CSV file says that it's incomplete just when lines were unread or an error has no place. (exports.stet, list_format.stet)
+5. **A drive passes just when its list has no unread lines, the layout has a place for every error, every fill fits, and its spares are enough.** The counts of spares left, of spares missing and of errors with no place are exact. The count of unread lines changes no defect and no spare. Counting those lines, and keeping the count with its list, are only tested. (survey.stet)
+6. **The exported sectors to swap are just those that need a spare, each once,** and are as many as the total. The exported errors are just those that were loaded, each once. If the list has unread lines, both files say how many. The first also says how many fills don't fit, and the second has the line of each fill, in order. This is proved of the files' text. The name that's chosen for the CSV file says that it's incomplete just when lines were unread, an error has no place or a fill doesn't fit. (exports.stet, list_format.stet)
 7. **The list has a row for each defect,** and its bad sectors, spares and kinds add up to the totals. (drawing/rows.stet)
-8. **A bad sector selects exactly its defect, and a range exactly the errors in it.** The rows to light are those that have a selected error. Of the errors that they're given, the platter sorts each into its own surface and kind, and the line counts each once, in the bar that holds it. (selection.stet, drawing/paths.stet, drawing/bars.stet)
-9. **Every export is made from a survey of the errors, the count of unread lines and the settings that the page has at that moment.** This one relies on Stet's experimental model of a page. (app.stet)
+8. **A bad or filled sector selects exactly its defect, and a range exactly the bad and filled sectors in it.** The rows to light are those that have a selected sector. Of the sectors that they're given, the platter sorts each into its own surface and color, and the line counts each once, in the bar that holds it. Just the filled sectors get their color. (selection.stet, drawing/ink.stet, drawing/paths.stet, drawing/bars.stet)
+9. **Every export is made from a survey of the errors, the fills, the count of unread lines and the settings that the page has at that moment.** This one relies on Stet's experimental model of a page. (app.stet)
+10. **A fill that fits puts both its ends in one defect, at any gap, and every sector that it fills gets exactly one spare.** The filled sectors are just the good ones on the paths of the fills that fit. A fill fits just when its ends are on one surface, it has a path, and the 50,000 has room for it after the earlier ones. Where a path runs between its ends, and whether it leaves the tracks, are only tested. (fill.stet, walk.stet, filling.stet, fill_promises.stet)
+11. **A fill never changes which sectors are bad, and adding one never takes a spare away.** No filled sector is counted among the drive's bad sectors or a defect's. (survey.stet, fill_promises.stet)
+12. **A fill is offered just when its ends are two bad sectors, it's new, the list has fewer than 100, and it fits.** It then needs exactly as many more spares as were worked out for it. Which reason a refusal gives is only tested. (proposal.stet, fill_promises.stet)
 
 The rules on defects and spares are claims on the type `Survey`, which no other file can make or change. package.stet lets only state/drive.stet ask for a survey, and only state/picking.stet turn a pick into a selection, so a view that asked for one of its own wouldn't build.
 
 ### Only tested
 
-- **That the page shows those answers.** No claim can say what a view draws. sessions.tests plays sessions of loading, undoing, adjusting and selecting beside a model, and after each step reads back the totals, the verdict, the rows, the three exports, and the sectors that are drawn and lit on the line, the platter and the thumbnails. Two `tested claim`s in state/ check, as the page tests run, that neither the survey nor the selection is stale. A release doesn't run them.
+- **That the page shows those answers.** No claim can say what a view draws. sessions.tests plays sessions of loading, filling, undoing, adjusting and selecting beside a model, and after each step reads back the totals, the verdict, the rows, the fills, the three exports, and the sectors that are drawn and lit on the line, the platter and the thumbnails. Two `tested claim`s in state/ check, as the page tests run, that neither the survey nor the selection is stale. A release doesn't run them.
 - **The words that the claims use:** the order of the numbering, that "near" means what's said above, and how far each slider reaches. These are compared with slow models and with answers worked out by hand.
 - **Lengths, angles and kinds,** which use floating point, and that the longest defect comes first.
   - The zero angle plays no part in a length. A defect that's turned round the platter by whole sectors keeps exactly the same length and kind, whatever its shape.
@@ -78,24 +82,28 @@ The rules on defects and spares are claims on the type `Survey`, which no other 
   - On a coarser layout, a straight scratch may also be out by a sector at each end, and a band round the platter is as long as some circle inside it.
   - Nothing bounds other shapes, and tight bends are cut short. A narrow V of 30 mm measures 22 to 25, a wave of 46 mm that turns every 2 mm measures 26, and an L of 6 mm measures 3.6.
   - A patch is tested for being a spot when its errors are evenly spread. One that's so thin and ragged that it barely holds together may be called a scratch.
+- **Where a fill's path runs,** which uses floating point. It's compared with thousands of points along its line. It has to have a sector within a fiftieth of a sector of each, and no other, and to be missing just when the line crosses the hub.
+- **That the exported bad sectors load again** with the same fills, defects, spares and verdict. Generated drives are written and read back.
 - **Reading lists, and the text of the CSV file.** Lists are generated with many kinds of label, padding and line ending, and each line has to be read correctly or reported. Generated lists also check the count of unread lines, that an export reads back with its count, and the warning about several numbers on a line.
 - **The rest of what the page draws and does,** such as which sector a click means, which bars are in view, and where a mark goes. Page tests also try interrupted gestures, two tabs, narrow screens and the longest list.
 
 ### Checked as it runs
 
-The limits on the settings are checked as they're typed, and again with those on the list when they're read from the browser's storage. An index, a sum or a `require` that isn't proved safe has a guard, which panics and so gives no wrong answer.
+The limits on the settings are checked as they're typed, and again with those on the list and its fills when they're read from the browser's storage. An index, a sum or a `require` that isn't proved safe has a guard, which panics and so gives no wrong answer.
 
 ## Other rules that you'd notice
 
 - Errors beyond the last sector are kept, but left out of the pictures, the totals and the list of defects. The verdict is then "Check the layout", the exported spares say so, and the CSV file is named `defects-incomplete.csv`.
 - The count of unread lines belongs to its list. It lasts through a reload, a change of settings or layout, and *Scratch it*, and Undo and Redo bring it back. A made-up drive has none, and nor has a list that was saved without a count.
 - With unread lines, the CSV file is named `defects-incomplete.csv`, and both text exports have a line such as `# Incomplete: 2 lines of the list couldn't be read.` When a list is loaded, the count in each such comment is added to its own. One whose count isn't a number, or is too large to add up, is reported as a line that can't be read.
-- Changing the layout keeps the errors' numbers, so a scratch falls apart under the wrong one. Undo covers the last 1,000 changes to the errors, and not the settings. It ends at a reload or when another tab loads a list.
+- Changing the layout keeps the errors' numbers, so a scratch falls apart under the wrong one. Undo covers the last 1,000 changes to the errors and the fills, and not the settings. It ends at a reload or when another tab loads a list.
+- A click with *Fill in* takes the nearest bad sector, and a third begins again. While it's open, the defects' numbers are left off the platter, where they could hide a mark. A confirmed fill selects its defect.
+- A hundred long fills on the very finest layout add about a second to each change, even if most don't fit.
 - A file has at most 2 MB.
 - A line that can't be read is reported, and none of it is loaded. That includes `12,345`, or the same with a no-break space, which could be one number or two, and `Sector #12`, which could be a comment. A plain space always parts two numbers. Hex, `#` comments and the labels `LBA` and `sector` are accepted.
 - The dialog keeps what's typed in it when it's closed, and after *Load the rest*, so that the unread lines can be corrected or given a `#`. A paste on the page, a file or a reload replaces that.
 - A margin stops at the rim and the hub, and stays on its own surface.
-- A bar's height on the line goes by the cube root of its count. The Line and Tracks forms of a surface are for looking at, and draw a share of the errors if there are thousands.
+- A bar's height on the line goes by the cube root of its count of bad and filled sectors. The Line and Tracks forms of a surface are for looking at, and draw a share of the errors if there are thousands.
 
 ## The code
 
