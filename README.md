@@ -13,6 +13,7 @@ It runs in the browser, with no server. It's written in Stet, whose pages are ex
 
 - **Load errors.** *Make up a drive*, or *Paste errors* as numbers, ranges or a text file. *Scratch it* lets you draw your own on the platter. Undo takes any of these back.
 - **Fill in** a faint scratch, so that the sectors between its errors get spares too. See [Fills](#fills).
+- **Dismiss** a false alarm, so that it takes no spares. See [Dismissing](#dismissing).
 - **Select.** Click a mark in either picture or a row of the list, drag along the line, or type a sector's number or its place. `S` selects all that the line shows. Both pictures, the thumbnails and the list share the selection.
 - **Look closer.** Scroll or pinch either picture, down to single sectors. The platter stops short of that on the finest layouts. *Watch it wrap* shows the line being cut into tracks and bent into a platter.
 - **Adjust and export.** Set the gap that joins errors, the safety margin, the layout and the number of spares. *Export* writes the defects, the sectors to swap, or the errors.
@@ -35,6 +36,22 @@ These always hold:
 - A fill that fits puts both its ends in one defect, at any gap, and every sector that it fills gets exactly one spare.
 - A fill never changes which sectors are bad, and adding one never takes a spare away.
 - Exporting the bad sectors and loading them again, with the same settings, gives the same fills, defects, spares and verdict.
+
+## Dismissing
+
+Dust or a knock on the bench can fail sectors that pass a retest. Select a defect or a range, and *Dismiss* takes its bad sectors off the list, without asking. So does the Delete key, except in a field that takes typing or in a dialog. Neither is offered unless a bad sector is selected. On a phone the button floats at the bottom of the screen, unless *Fill in* is open.
+
+- **The page says how many went,** and clears the selection. Both pictures stay where they were.
+- **A dismissed sector is a good one again,** so it may still be in a margin, or be filled by a fill that passes over it. No record of it is kept, and a list that's loaded later has all its own errors.
+- **The list's name gains ", edited",** unless it has that already. Nor does a dismissal between two strokes of *Scratch it* bring ", scratched" twice.
+- **The rest of the list is kept:** its count of unread lines, any errors that the layout has no place for, and each fill whose ends are both still bad.
+- **A fill goes when either of its ends is dismissed,** and the page says so. The owner hasn't decided this. The ticket keeps every fill, but one that ends at a good sector couldn't be loaded again from the export, and that rule always holds.
+- **It's one step of Undo,** and lasts through a reload and any change of settings or layout.
+
+These always hold:
+
+- Dismissing never takes off a bad sector that wasn't selected, and every one that's left on the drive still gets its spare.
+- One Undo brings back the list exactly as it was.
 
 ## Where the brief was silent
 
