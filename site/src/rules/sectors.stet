@@ -39,5 +39,14 @@ pub fn Sectors.within(self, run: Run) -> Sectors {
   Sectors { numbers: @numbers[first..end] }
 }
 
+pub fn Sectors.without(self, others: Sectors) -> Sectors {
+  claim every sector: Int {
+    result.numbers.has(sector) == (@numbers.has(sector) and not others.numbers.has(sector))
+  }
+
+  Sectors { numbers: @numbers.filter(sector => not others.has(sector)) }
+}
+
 expect Sectors.of([9, 2, 9, 5]).numbers == [2, 5, 9]
 expect Sectors.of([2, 5, 7, 9]).within(Run { start: 5, end: 9 }).numbers == [5, 7]
+expect Sectors.of([2, 5, 7]).without(Sectors.of([5, 6])).numbers == [2, 7]
