@@ -36,7 +36,8 @@ view Page() {
       some(:help) => <HelpDialog on.close={sheets.close()}/>
       none => {}
     }
-    <toasts.ToastList/>
+    // A toast's × would otherwise be called "Dismiss" too.
+    <toasts.ToastList dismiss_label="Close the notice"/>
     <tooltips.Tooltips/>
   </main>
 }

@@ -1,5 +1,6 @@
 // The one selection that the number line, the platters and the list all share.
 import ../drawing/paths { marks_by_surface }
+import ../rules/dismissal { dismissal_of }
 import ../rules/geometry { middle_of }
 import ../rules/layout { Place }
 import ../rules/runs { Run }
@@ -17,6 +18,9 @@ pub live sectors = @current.sectors(drive.survey)
 pub live filled_count = @sectors.numbers.count(sector => drive.survey.filling.filled.has(sector))
 pub live marks = marks_by_surface(drive.survey, @sectors)
 pub live defects = defects_met(drive.survey, @sectors)
+
+// What Dismiss would leave of the list, or none if no bad sector is selected.
+pub live dismissal = dismissal_of(drive.survey, @current)
 
 // What's lit follows both the pick and the survey, whichever of them has changed.
 tested claim @current == selection_of(drive.survey, @pick)

@@ -3,13 +3,12 @@ import widgets/toasts
 import ../rules/damage { sectors_along }
 import ../rules/error_list { max_errors }
 import ../rules/geometry { Point }
+import ../rules/list_name { scratched_name }
 import ../rules/sectors { Sectors }
 import ./camera
 import ./drive
 import ./picking
 import ./winding
-
-const suffix = ", scratched"
 
 // Nothing is spoiled until the pointer that began the stroke is lifted.
 pub data Stroke { pointer: Int, surface: Int, points: List<Point> }
@@ -52,12 +51,7 @@ pub fn finish() {
 
   // The name changes, so that a real test's list isn't mistaken for this one.
   if errors != drive.reported {
-    drive.load(
-      "{drive.name.strip_suffix(suffix) else drive.name}{suffix}",
-      errors,
-      drive.unread_lines,
-      drive.fills,
-    )
+    drive.load(scratched_name(drive.name), errors, drive.unread_lines, drive.fills)
   }
 
   picking.pick_sector(last)

@@ -1,5 +1,5 @@
 /* Its height is the same for any selection, so that the list below holds still under the pointer. */
-#details { display: flex; flex: none; flex-direction: column; gap: 6px; min-height: 10.5rem; }
+#details { display: flex; flex: none; flex-direction: column; gap: 6px; min-height: 11rem; }
 
 header { display: flex; align-items: center; gap: 4px; }
 h2 { margin: 0 auto 0 0; font-size: 1.1rem; }
@@ -9,6 +9,10 @@ h2 { margin: 0 auto 0 0; font-size: 1.1rem; }
 p { margin: 0; color: var(--muted-foreground); font-size: 0.85rem; line-height: 1.45; }
 header + p { font-size: 0.95rem; }
 .hint { margin-top: auto; color: var(--foreground); font-size: 0.95rem; }
+
+footer { display: flex; align-items: center; gap: 8px; margin-top: auto; }
+footer p { flex: 1; line-height: 1.15; }
+#dismiss { flex: none; }
 
 dl { display: grid; grid-template-columns: 1fr 1fr 1.25fr; gap: 4px 8px; margin: 0; }
 dl div { display: block; }

@@ -4,6 +4,7 @@ import ../drawing/words { defect_name, degrees, millimeters, place_text, span_te
 import ../rules/geometry { middle_of }
 import ../rules/runs { Run }
 import ../rules/survey { Defect }
+import ../state/commands
 import ../state/drive
 import ../state/picking
 import ../state/winding
@@ -65,6 +66,17 @@ view Heading(children: view()) {
   </header>
 }
 
+view Footer(children: view()) {
+  <footer>
+    <p>children()</p>
+    if picking.dismissal is not none {
+      <button id="dismiss" class="small" on.click={commands.dismiss_selection()}>
+        <Icon name={icons.eraser}/>"Dismiss"
+      </button>
+    }
+  </footer>
+}
+
 view Fact(name: Str, value: Str, ...div) {<div ...><dt>{name}</dt><dd>{value}</dd></div>}
 
 view FilledFact(count: Int) {
@@ -90,10 +102,10 @@ view DefectFacts(defect: Defect, index: Int, sector: Int) {
     <Fact name="Tracks" value={span_text(@shape.outer_track, @shape.inner_track)}/>
     <Fact name="Angle" value={sweep_text(@shape.sweep)}/>
   </dl>
-  <p>
+  <Footer>
     if drive.survey.filling.filled.has(sector) { "Sector {sector.with_commas()} is filled. " }
     "On the line: {@numbers}"
-  </p>
+  </Footer>
 }
 
 view GoodSector(sector: Int) {
@@ -130,7 +142,7 @@ view RangeFacts(run: Run) {
     <FilledFact count={picking.filled_count}/>
     <Fact class="main" name="Spares needed" value={drive.survey.spares_within(run).with_commas()}/>
   </dl>
-  <p>
+  <Footer>
     "From {place_text(drive.layout, run.start)}"<br/>"to {place_text(drive.layout, run.end - 1)}."
-  </p>
+  </Footer>
 }

@@ -94,3 +94,14 @@ test "a range counts its filled sectors apart, and their spares with the rest" {
   tab.pointer_up()
   expect text_of(tab, "#details dd") == "1 | 0 | 2 | 20"
 }
+
+test "the list holds still when a selection brings Dismiss" {
+  tab = open_filled_drive()
+  tab.resize(1280, 720)
+  top = tab.bounding_box(css("#defects")).y
+  tab.type(css("#find"), each("24300", "29100"))
+  expect tab.is_visible("Dismiss") and tab.bounding_box(css("#defects")).y == top
+  start_brush(tab, 60.0, 75.0)
+  tab.pointer_up()
+  expect tab.is_visible("Dismiss") and tab.bounding_box(css("#defects")).y == top
+}
