@@ -1,5 +1,7 @@
-import test_tabs { css, role }
-import ../helpers { open_known_drive, text_of }
+import test_tabs { css, open_tab, role }
+import ../helpers {
+  click_at, faint_scratch, load, open_known_drive, start_brush, text_of, totals_of, verdict_of,
+}
 import ../rules/runs { Run }
 import ../rules/selection { Selection }
 
@@ -90,4 +92,78 @@ test "text that's pasted on the page opens for a look before it's loaded" {
   expect not tab.is_visible(role(:dialog))
   tab.paste(css("h1"), "5-9")
   expect tab.value("Sector numbers") == "5-9" and text_of(tab, ".total") == "132 bad sectors"
+}
+
+test "Delete dismisses the defect whose row was clicked, and the drive then passes" {
+  tab = open_tab("/")
+  tab.click("Change the layout")
+  tab.type(css(".fields label:last-child input"), "100")
+  tab.click("Apply")
+  load(tab, "49200-49249\n50350-50399\n24300")
+  expect verdict_of(tab) == "Fail 227 over its 100"
+  tab.click("Arc 1")
+  tab.press("delete")
+  expect tab.is_visible("Dismissed 100 bad sectors.")
+
+  // The spot has taken over that row and its focus, but it isn't selected.
+  tab.press("delete")
+  expect totals_of(tab) == "1 bad sector | 1 spot | 15" and verdict_of(tab) == "Pass 85 of 100 left"
+}
+
+test "Delete works after a click in either picture, even if a field had the focus" {
+  tab = open_known_drive()
+  tab.type(css("#find"), "7")
+  click_at(tab, "#platter", 44.0, 0.0)
+  tab.press("delete")
+  expect text_of(tab, ".total") == "102 bad sectors"
+  tab.type(css("#find"), "7")
+  start_brush(tab, 108.0, 115.0)
+  tab.pointer_up()
+  tab.press("delete")
+  expect text_of(tab, ".total") == "100 bad sectors"
+}
+
+test "Delete changes nothing unless a bad sector is selected" {
+  tab = open_tab("/")
+  load(tab, faint_scratch)
+  tab.press("delete")
+  tab.type(css("#find"), "24301")
+  tab.press_in(css("#line"), "delete")
+  expect text_of(tab, "#details h2") == "Sector 24,301"
+  start_brush(tab, 463.0, 579.0)
+  tab.pointer_up()
+  tab.press("delete")
+  expect text_of(tab, "#details dd") == "0 | 0 | 0" and tab.count(css("[data-kind]")) == 0
+  expect text_of(tab, "#drive-name, .total") == "Pasted list | 5 bad sectors"
+}
+
+test "Delete dismisses nothing in a field, or while a dialog is open" {
+  tab = open_tab("/")
+  load(tab, faint_scratch)
+  tab.type(css("#find"), "96300")
+  tab.press("delete")
+  for opener in ["Help", "Paste errors", "Change the layout"] {
+    tab.click(opener)
+    tab.press("delete")
+    tab.click(css("dialog h2"))
+    tab.press("delete")
+    tab.press("escape")
+  }
+
+  expect text_of(tab, ".total") == "5 bad sectors"
+  tab.press("delete")
+  expect text_of(tab, ".total") == "4 bad sectors"
+}
+
+test "Delete dismisses nothing from a dialog whose focused button has been disabled" {
+  tab = open_known_drive()
+  tab.click("Spot 3")
+  tab.click("Paste errors")
+  tab.type("Sector numbers", "5")
+  tab.focus("Load")
+  tab.add_file("empty.txt", "text/plain", "".bytes)
+  tab.drop_files("Sector numbers", ["empty.txt"])
+  expect tab.is_disabled("Load")
+  tab.press("delete")
+  expect text_of(tab, ".total") == "132 bad sectors"
 }
