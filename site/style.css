@@ -88,6 +88,9 @@
 }
 
 @media (max-width: 880px) {
+  /* The toasts keep clear of Dismiss, which floats in their corner. */
+  .toasts { --toasts-inset: auto 16px 64px auto; }
+
   .bench { grid-template: "masthead" "stage" "line" "findings" "totals" / minmax(0, 1fr); }
   .stage { height: calc(min(80vw, 60dvh) + var(--tool-height, 0rem)); }
   .stage:has(#fill-tool) { --tool-height: 7.5rem; }

@@ -24,3 +24,18 @@ dd { margin: 0; line-height: 1.2; }
 dl:has(.kind-filled) { grid-template-columns: repeat(4, auto); }
 dl:has(.kind-filled) > :nth-child(7) { grid-column: span 2; }
 .kind-filled dd { color: var(--kind); }
+
+/* In a narrow window this panel is a screen below the platter, so the button floats. It would cover
+   the buttons of Fill in, so it stays here while that's open. */
+@media (max-width: 880px) {
+  #dismiss { height: 44px; padding-inline: 16px; font-size: 1rem; }
+
+  #dismiss.floating {
+    position: fixed;
+    right: 16px;
+    bottom: 12px;
+    z-index: 5;
+    border: 1px solid var(--ring);
+    box-shadow: 0 2px 12px rgb(0 0 0 / 0.7);
+  }
+}

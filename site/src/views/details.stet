@@ -6,6 +6,7 @@ import ../rules/runs { Run }
 import ../rules/survey { Defect }
 import ../state/commands
 import ../state/drive
+import ../state/filler
 import ../state/picking
 import ../state/winding
 
@@ -69,12 +70,24 @@ view Heading(children: view()) {
 view Footer(children: view()) {
   <footer>
     <p>children()</p>
-    if picking.dismissal is not none {
-      <button id="dismiss" class="small" on.click={commands.dismiss_selection()}>
-        <Icon name={icons.eraser}/>"Dismiss"
-      </button>
-    }
+    if picking.dismissal is not none { <DismissButton/> }
   </footer>
+}
+
+// It may appear under the finger that selects a mark, and be sent the click that ends that tap. So
+// a finger has to come down on it first.
+view DismissButton() {
+  var was_touched = false
+
+  <button
+    id="dismiss"
+    class="small"
+    class.floating={not filler.is_in_hand}
+    on.pointerdown={@was_touched = true}
+    on.click={if @was_touched or not event.touch { commands.dismiss_selection() }}
+  >
+    <Icon name={icons.eraser}/>"Dismiss"
+  </button>
 }
 
 view Fact(name: Str, value: Str, ...div) {<div ...><dt>{name}</dt><dd>{value}</dd></div>}

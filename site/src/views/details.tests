@@ -1,5 +1,7 @@
-import test_tabs { css }
-import ../helpers { click_at, open_filled_drive, open_known_drive, path_of, start_brush, text_of }
+import test_tabs { BrowserTab, css, open_blank_tab, wait }
+import ../helpers {
+  click_at, load, open_filled_drive, open_known_drive, path_of, start_brush, text_of,
+}
 
 with test_tabs
 
@@ -104,4 +106,58 @@ test "the list holds still when a selection brings Dismiss" {
   start_brush(tab, 60.0, 75.0)
   tab.pointer_up()
   expect tab.is_visible("Dismiss") and tab.bounding_box(css("#defects")).y == top
+}
+
+fn open_on_a_phone(list: Str, height: Int) -> BrowserTab {
+  tab = open_blank_tab()
+  tab.add_touch_screen()
+  tab.resize(360, height)
+  tab.visit("/")
+  load(tab, list)
+  tab
+}
+
+// The page ignores a second tap that comes at once, and close to the first.
+fn tap_platter(tab: BrowserTab, x: F64, y: F64) {
+  tab.finger_down(css("#platter"), x, y)
+  tab.finger_up()
+  wait(1s)
+}
+
+test "on a phone, Dismiss is in reach after each tap, and the platter holds still" {
+  set_time_limit(120s)
+  tab = open_on_a_phone("300\n900", 640)
+  platter = tab.bounding_box(css("#platter"))
+  for x in [45.9, -45.9] {
+    tap_platter(tab, x, 0.0)
+    button = tab.bounding_box(css("#dismiss"))
+    expect button.height >= 44.0 and button.y + button.height <= 640.0
+    expect button.x + button.width <= 360.0
+    tab.tap("Dismiss")
+    wait(1s)
+    expect tab.bounding_box(css("#platter")) == platter
+  }
+
+  expect text_of(tab, ".total") == "0 bad sectors"
+}
+
+test "the tap that selects a mark doesn't press Dismiss as that appears over it" {
+  set_time_limit(120s)
+  tab = open_on_a_phone("96484", 300)
+  tap_platter(tab, 25.0, 36.0)
+  (platter, button) = (tab.bounding_box(css("#platter")), tab.bounding_box(css("#dismiss")))
+  expect button.y < platter.y + platter.height * (0.5 + 36.0 / 108.0) < button.y + button.height
+  expect button.x < platter.x + platter.width * (0.5 + 25.0 / 108.0) < button.x + button.width
+  expect text_of(tab, ".total") == "1 bad sector"
+  tab.press_in("Dismiss", "enter")
+  expect text_of(tab, ".total") == "0 bad sectors"
+}
+
+test "on a phone, Dismiss keeps clear of the buttons of Fill in" {
+  set_time_limit(120s)
+  tab = open_on_a_phone("300", 640)
+  tap_platter(tab, 45.9, 0.0)
+  tab.tap("Fill in")
+  wait(1s)
+  expect tab.bounding_box(css("#dismiss")).y > tab.bounding_box(css("#details")).y
 }
