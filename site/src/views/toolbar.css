@@ -2,14 +2,19 @@
 .masthead > :global(svg) { width: 26px; height: 26px; margin-inline-start: 4px; color: var(--primary-text); }
 h1 { margin: 0; font-size: 1.15rem; }
 
+/* Its length plays no part in where the bar wraps, so a new name doesn't move the pictures. */
 #drive-name {
+  flex: 1 1 7rem;
   max-width: 14rem;
-  padding-inline-start: 10px;
-  border-inline-start: 1px solid var(--border);
+  padding-left: 10px;
+  border-left: 1px solid var(--border);
   overflow: hidden;
   text-overflow: ellipsis;
   white-space: nowrap;
 }
+
+/* An edited name that's too long loses its start, so that its mark stays in sight. */
+.edited { direction: rtl; text-align: left; }
 
 .actions { display: flex; flex-wrap: wrap; gap: 6px; margin-inline-start: auto; }
 

@@ -2,6 +2,7 @@
 import icons { Icon }
 import widgets/menus
 import ../rules/exports { defects_csv, defects_file_name, errors_list, spares_list }
+import ../rules/list_name { is_edited }
 import ../rules/samples { Sample }
 import ../rules/sectors { Sectors }
 import ../rules/survey { Survey }
@@ -13,7 +14,9 @@ pub view Toolbar() {
   <header class="masthead">
     <Icon name={icons.disc_3}/>
     <h1>"Disk Surface Error Viewer"</h1>
-    <span id="drive-name" class="muted">{drive.name}</span>
+    <span id="drive-name" class="muted" class.edited={is_edited(drive.name)}>
+      <bdi>{drive.name}</bdi>
+    </span>
     <div class="actions">
       <button
         class="ghost icon"

@@ -123,3 +123,19 @@ test "a drive that its fill has failed still fails when it's exported and loaded
   load(tab, "{text}29100")
   expect totals_of(tab) == "6 bad sectors | 24 filled sectors | 1 scratch | 160"
 }
+
+test "the end of an edited name is in sight at any width, and the pictures haven't moved for it" {
+  set_time_limit(120s)
+  tab = open_tab("/")
+  for width in [360, 900, 930, 960] {
+    tab.resize(width, 800)
+    stage = tab.bounding_box(css("#stage"))
+    tab.press("n")
+    tab.press("delete")
+    (room, name) = (tab.bounding_box(css("#drive-name")), tab.bounding_box(css("#drive-name bdi")))
+    expect text_of(tab, "#drive-name") == "Rough handling, edited"
+    expect name.x + name.width <= room.x + room.width + 0.5
+    expect tab.bounding_box(css("#stage")) == stage
+    tab.press("ctrl+z")
+  }
+}
