@@ -1,5 +1,6 @@
 /* Its height is the same for any selection, so that the list below holds still under the pointer. */
 #details { display: flex; flex: none; flex-direction: column; gap: 6px; min-height: 11rem; }
+@media (pointer: coarse) { #details { min-height: 12rem; } }
 
 header { display: flex; align-items: center; gap: 4px; }
 h2 { margin: 0 auto 0 0; font-size: 1.1rem; }

@@ -10,6 +10,8 @@ import ../state/filler
 import ../state/picking
 import ../state/winding
 
+const double_tap_ms = 500.0
+
 pub view Details() {
   <section id="details" class="panel" aria-label="Selection">
     match picking.current {
@@ -74,17 +76,23 @@ view Footer(children: view()) {
   </footer>
 }
 
-// It may appear under the finger that selects a mark, and be sent the click that ends that tap. So
-// a finger has to come down on it first.
+// It may appear under the finger that selects a mark, and be sent the click that ends that tap. It
+// then takes neither that click nor the rest of a double tap.
 view DismissButton() {
   var was_touched = false
+  var deaf_until = 0.0
+
+  fn press(event: PointerEvent) {
+    if event.touch and not @was_touched { @deaf_until = event.time_stamp + double_tap_ms }
+    if not event.touch or event.time_stamp >= @deaf_until { commands.dismiss_selection() }
+  }
 
   <button
     id="dismiss"
     class="small"
     class.floating={not filler.is_in_hand}
     on.pointerdown={@was_touched = true}
-    on.click={if @was_touched or not event.touch { commands.dismiss_selection() }}
+    on.click={press(event)}
   >
     <Icon name={icons.eraser}/>"Dismiss"
   </button>

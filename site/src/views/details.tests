@@ -153,6 +153,21 @@ test "the tap that selects a mark doesn't press Dismiss as that appears over it"
   expect text_of(tab, ".total") == "0 bad sectors"
 }
 
+test "a double tap on a mark doesn't press Dismiss, and a later tap does" {
+  set_time_limit(120s)
+  tab = open_on_a_phone("96484", 300)
+  tab.finger_down(css("#platter"), 25.0, 36.0)
+  tab.finger_up()
+
+  // This is the same point of the screen.
+  tab.finger_down(css("#dismiss"), 28.0, 41.0)
+  tab.finger_up()
+  wait(1s)
+  expect text_of(tab, ".total") == "1 bad sector"
+  tab.tap("Dismiss")
+  expect text_of(tab, ".total") == "0 bad sectors"
+}
+
 test "on a phone, Dismiss keeps clear of the buttons of Fill in" {
   set_time_limit(120s)
   tab = open_on_a_phone("300", 640)
