@@ -53,6 +53,15 @@ test "the longest list, with nearly every error a defect of its own, can be load
   tab.pointer_up()
   tab.type("Margin across", "0")
   expect text_of(tab, ".ledger .sum dd") == "250,000"
+
+  // The line is still zoomed in on one spot, so that's all that the drag selected.
+  tab.click("Dismiss")
+  expect text_of(tab, ".total") == "49,999 bad sectors"
+  tab.click("Show the whole line")
+  tab.press("s")
+  tab.press("delete")
+  expect tab.is_visible("Dismissed 49,999 bad sectors.")
+    and text_of(tab, ".total") == "0 bad sectors"
 }
 
 // Each fill is 500 sectors of a track of its own, with its ends.
@@ -76,4 +85,7 @@ test "a hundred fills that make 50,000 sectors can be loaded, changed and export
   expect text_of(tab, "#proposal") == "The drive would need 494 more spares."
   tab.click("Add the fill")
   expect text_of(tab, "#filled") == "49,800 filled sectors"
+  tab.click("Dismiss")
+  expect text_of(tab, ".total, #filled") == "150 bad sectors | 37,350 filled sectors"
+  expect tab.is_visible("Removed 25 fills that ended at a dismissed sector.")
 }

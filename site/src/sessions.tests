@@ -42,13 +42,19 @@ type Step =
   | surfaces(SurfaceCount)
   | fill(from: Int, to: Int, form: FillForm)
   | remove_fill(Int)
+  | dismiss
   | find(sector: Int)
   | click_row(Int)
   | drag(from: Int, to: Int)
 
 type Picked = nothing | one(Int) | between(Int, Int)
 
-type Loaded { errors: List<Int>, unread_lines: Int = 0, fills: List<Fill> = [] }
+type Loaded {
+  errors: List<Int>,
+  unread_lines: Int = 0,
+  fills: List<Fill> = [],
+  is_edited: Bool = false,
+}
 
 type Model {
   loaded: Loaded = Loaded { errors: lists[0] },
@@ -76,6 +82,8 @@ fn Model.selected(self) -> List<Int> {
     :between(first, last) => found.damaged.numbers.filter(sector => first <= sector <= last)
   }
 }
+
+fn Model.selected_errors(self) -> List<Int> { @selected().filter(it => @loaded.errors.has(it)) }
 
 fn take_step(tab: BrowserTab, edit model: Model, step: Step) {
   match step {
@@ -131,6 +139,20 @@ fn take_step(tab: BrowserTab, edit model: Model, step: Step) {
       fill = fills.remove(number % fills.size)
       tab.click("Remove {fill.low} to {fill.high}, {fill.form.name}")
       model.set_fills(fills)
+    }
+    :dismiss => {
+      gone = model.selected_errors()
+      if gone.is_empty() { return tab.press_in(css("#line"), "delete") }
+      tab.click("Dismiss")
+      expect tab.is_visible("Dismissed {gone.size.with_noun("bad sector")}.")
+      model.set_fills(
+        model.loaded.fills.filter(it => not gone.has(it.low) and not gone.has(it.high))
+      )
+      model.loaded.errors.retain(error => not gone.has(error))
+      (model.loaded.is_edited, model.picked) = (true, :nothing)
+
+      // The toasts cover a part of the line until they go.
+      wait(11s)
     }
     :find(sector) => {
       tab.type(css("#find"), "{sector}")
@@ -199,6 +221,9 @@ fn expect_figures(tab: BrowserTab, model: Model) {
     else => "{misfits} fills don't fit."
   }
 
+  expect text_of(tab, "#drive-name")
+    == if model.loaded.is_edited { "Pasted list, edited" } else { "Pasted list" }
+  expect tab.is_visible("Dismiss") == not model.selected_errors().is_empty()
   expect text_of(tab, ".total strong") == "{found.errors.size()}"
   expect tab.texts(css(".kinds strong"))
     == Kind.all.map(kind => "{found.defects.count(it => it.shape.kind == kind)}")
@@ -245,7 +270,8 @@ fn expect_exports(tab: BrowserTab, model: Model) {
   expect errors.unread_lines() == model.loaded.unread_lines
   expect spares.unread_lines() == model.loaded.unread_lines
   records = exported(tab, "Defects, as CSV").lines()[1..]
-  is_whole = model.loaded == Loaded { errors: found.errors.numbers, fills: found.fills }
+  is_whole = model.loaded.errors == found.errors.numbers
+    and model.loaded.unread_lines == 0
     and found.misfit_count() == 0
   expect last_file_name(tab) == if is_whole { "defects.csv" } else { "defects-incomplete.csv" }
   expect records.size == found.defects.size
@@ -333,7 +359,7 @@ test "everything on the page follows a session that has each kind of step" {
   play([
     :click_row(0), :find(54), :gap(3), :margin_across(0), :margin_along(5), :paste(1, 0),
     :find(118), :undo, :redo, :drag(130, 2), :surfaces(1), :paste_in_another_tab(0), :surfaces(2),
-    :reload, :click_row(1), :paste_in_another_tab(2),
+    :reload, :click_row(1), :dismiss, :paste_in_another_tab(2),
   ])
 }
 
@@ -355,12 +381,38 @@ test "fills stay with their list, whether or not they fit" {
   ])
 }
 
+test "dismissals take just what's selected, among fills, strays and unread lines" {
+  set_time_limit(120s)
+  play([
+    :paste(0, 1), :fill(7, 29, :round), :fill(315, 50, :round), :drag(10, 20), :dismiss,
+    :drag(0, 5), :dismiss, :drag(40, 52), :dismiss, :undo, :redo, :surfaces(1), :drag(0, 197),
+    :dismiss, :reload, :surfaces(2), :click_row(0), :dismiss, :undo,
+  ])
+}
+
 // A step takes most of a second, so these are drawn from a few seeds and not generated.
 test "everything on the page follows sessions that are made up at random" {
   set_time_limit(120s)
   var rng = random.new(each(1..=4))
   var steps = List<Step>()
   for _ in 0..15 { steps.push(any_step(edit rng)) }
+  play(steps)
+}
+
+test "everything on the page follows dismissals among steps that are made up at random" {
+  set_time_limit(120s)
+  var rng = random.new(each(5..=6))
+  var steps = List<Step>()
+  for _ in 0..5 {
+    pick: Step = if rng.chance(0.5) {
+      :click_row(rng.below(20))
+    } else {
+      :drag(rng.below(198), rng.below(198))
+    }
+
+    steps.append([pick, any_step(edit rng), :dismiss])
+  }
+
   play(steps)
 }
 
