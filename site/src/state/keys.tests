@@ -80,6 +80,7 @@ test "Escape closes the help or a menu, and leaves the selection" {
   tab.press("?")
   expect tab.has_text(role(:dialog), "Next defect")
     and tab.has_text(role(:dialog), "Press “Fill in”")
+    and tab.has_text(role(:dialog), "press “Dismiss” or the Delete key")
   tab.press("escape")
   tab.click("Export")
   tab.press("escape")

@@ -20,6 +20,7 @@ pub view HelpDialog(on.close) {
           "0 move it too."
         </p>
         <shortcuts.Sheet commands={keys.commands}/>
+        <AboutDismissing/>
       </div>
     </div>
     <footer><button class="primary" on.click={on.close()}>"Close"</button></footer>
@@ -61,5 +62,14 @@ view AboutFills() {
     "A list keeps up to {max_fills} fills, and exports them with its bad sectors. One doesn't fit "
     "if its ends aren't on one surface, if it leaves the tracks, or if it would take bad and filled "
     "sectors past {max_errors.with_commas()}. It then fills nothing, and the drive can't pass."
+  </p>
+}
+
+view AboutDismissing() {
+  <h3>"False alarms"</h3>
+  <p>
+    "If sectors pass a retest, select their defect or a range, and press “Dismiss” or the Delete "
+    "key. They're good again, and the list's name gains “, edited”. A fill that ends at one of them "
+    "goes too. Undo brings it all back."
   </p>
 }
