@@ -43,9 +43,9 @@ Dust or a knock on the bench can fail sectors that pass a retest. Select a defec
 
 - **The page says how many went,** and clears the selection. Both pictures stay where they were.
 - **A dismissed sector is a good one again,** so it may still be in a margin, or be filled by a fill that passes over it. No record of it is kept, and a list that's loaded later has all its own errors.
-- **The list's name gains ", edited",** unless it has that already. Nor does a dismissal between two strokes of *Scratch it* bring ", scratched" twice.
+- **The list's name gains ", edited",** unless it has that already. If it's then too long to show, it loses its start and not its end. A dismissal between two strokes of *Scratch it* doesn't bring ", scratched" twice.
 - **The rest of the list is kept:** its count of unread lines, any errors that the layout has no place for, and each fill whose ends are both still bad.
-- **A fill goes when either of its ends is dismissed,** and the page says so. The owner hasn't decided this. The ticket keeps every fill, but one that ends at a good sector couldn't be loaded again from the export, and that rule always holds.
+- **A fill goes when either of its ends is dismissed,** and the page says so. Its filled sectors then lose their spares, so the rest of a real scratch needs filling in again. The owner hasn't decided this. The ticket keeps every fill, but one that ends at a good sector couldn't be loaded again from the export, and that rule always holds.
 - **It's one step of Undo,** and lasts through a reload and any change of settings or layout.
 
 These always hold:
@@ -86,12 +86,13 @@ These hold for every layout, every setting and every list of errors and fills, f
 10. **A fill that fits puts both its ends in one defect, at any gap, and every sector that it fills gets exactly one spare.** The filled sectors are just the good ones on the paths of the fills that fit. A fill fits just when its ends are on one surface, it has a path, and the 50,000 has room for it after the earlier ones. Where a path runs between its ends, and whether it leaves the tracks, are only tested. (fill.stet, walk.stet, filling.stet, fill_promises.stet)
 11. **A fill never changes which sectors are bad, and adding one never takes a spare away.** No filled sector is counted among the drive's bad sectors or a defect's. (survey.stet, fill_promises.stet)
 12. **A fill is offered just when its ends are two bad sectors, it's new, the list has fewer than 100, and it fits.** It then needs exactly as many more spares as were worked out for it. Which reason a refusal gives is only tested. (proposal.stet, fill_promises.stet)
+13. **A dismissal leaves just the bad sectors that weren't selected, and each that's on the drive still gets its spare.** An error that the layout has no place for stays, and still gives "Check the layout". There's something to dismiss just when a bad sector is selected, the count of those that go is exact, and the fills that stay are just those whose ends are both still bad, in order. That the page then keeps this as its list is only tested. (dismissal.stet)
 
 The rules on defects and spares are claims on the type `Survey`, which no other file can make or change. package.stet lets only state/drive.stet ask for a survey, and only state/picking.stet turn a pick into a selection, so a view that asked for one of its own wouldn't build.
 
 ### Only tested
 
-- **That the page shows those answers.** No claim can say what a view draws. sessions.tests plays sessions of loading, filling, undoing, adjusting and selecting beside a model, and after each step reads back the totals, the verdict, the rows, the fills, the three exports, and the sectors that are drawn and lit on the line, the platter and the thumbnails. Two `tested claim`s in state/ check, as the page tests run, that neither the survey nor the selection is stale. A release doesn't run them.
+- **That the page shows those answers.** No claim can say what a view draws. sessions.tests plays sessions of loading, filling, dismissing, undoing, adjusting and selecting beside a model, and after each step reads back the totals, the verdict, the rows, the fills, the three exports, and the sectors that are drawn and lit on the line, the platter and the thumbnails. Two `tested claim`s in state/ check, as the page tests run, that neither the survey nor the selection is stale. A release doesn't run them.
 - **The words that the claims use:** the order of the numbering, that "near" means what's said above, and how far each slider reaches. These are compared with slow models and with answers worked out by hand.
 - **Lengths, angles and kinds,** which use floating point, and that the longest defect comes first.
   - The zero angle plays no part in a length. A defect that's turned round the platter by whole sectors keeps exactly the same length and kind, whatever its shape.
@@ -100,7 +101,8 @@ The rules on defects and spares are claims on the type `Survey`, which no other 
   - Nothing bounds other shapes, and tight bends are cut short. A narrow V of 30 mm measures 22 to 25, a wave of 46 mm that turns every 2 mm measures 26, and an L of 6 mm measures 3.6.
   - A patch is tested for being a spot when its errors are evenly spread. One that's so thin and ragged that it barely holds together may be called a scratch.
 - **Where a fill's path runs,** which uses floating point. It's compared with thousands of points along its line. It has to have a sector within a fiftieth of a sector of each, and no other, and to be missing just when the line crosses the hub.
-- **That the exported bad sectors load again** with the same fills, defects, spares and verdict. Generated drives are written and read back.
+- **That the exported bad sectors load again** with the same fills, defects, spares and verdict. Generated drives are written and read back, after a dismissal too. A list with no bad sectors, such as one that's had them all dismissed, can't be loaded.
+- **That one Undo takes a dismissal back exactly,** and that a dismissal keeps the count of unread lines and marks the name once.
 - **Reading lists, and the text of the CSV file.** Lists are generated with many kinds of label, padding and line ending, and each line has to be read correctly or reported. Generated lists also check the count of unread lines, that an export reads back with its count, and the warning about several numbers on a line.
 - **The rest of what the page draws and does,** such as which sector a click means, which bars are in view, and where a mark goes. Page tests also try interrupted gestures, two tabs, narrow screens and the longest list.
 
