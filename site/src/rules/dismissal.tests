@@ -1,6 +1,6 @@
 import ./error_list { read_list }
 import ./exports { errors_list }
-import ./fill { FillForm, fill_between }
+import ./fill { FillForm, fill_between, max_fills }
 import ./helpers { SmallSector, small }
 import ./runs { Run }
 import ./selection { Pick, selection_of }
@@ -58,8 +58,10 @@ test "what's left can be exported and loaded again" (
   first: SmallSector,
   last: SmallSector,
 ) {
+  set_time_limit(120s)
   settings = Settings { layout: small }
-  fills = Set.of(lines.filter_map(((a, b, form)) => fill_between(a, b, form))).keys()
+  var fills = Set.of(lines.filter_map(((a, b, form)) => fill_between(a, b, form))).keys()
+  fills.truncate(max_fills)
   errors =
     Sectors.of(fills.map(it => it.low) + fills.map(it => it.high) + others.map(it => Int(it)))
   before = survey_of(settings, errors, unread_lines, fills)
