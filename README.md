@@ -72,23 +72,25 @@ The owner has decided each of these.
 
 ### Proved
 
-These hold for every layout, every setting and every list of errors and fills, for calls that return. In 2 to 4, a filled sector counts as an error. No proof says that a call won't panic, apart from those that turn a number into a place and back. The files are in site/src/rules unless they say otherwise.
+These hold for every layout, every setting and every list of errors and fills. They're about the answers that are worked out from a list. Reading the list, keeping it and showing those answers are [only tested](#only-tested), and so are each defect's length and kind. A calculation could still stop with a panic and give no answer, except one that turns a number into a place or back.
+
+In 2 to 4, an error is any bad or filled sector that the layout has a place for. The files are in site/src/rules unless they say otherwise.
 
 1. **Every sector number has exactly one surface, track and position, and back again.** A track holds more sectors than one in any zone further in. (layout.stet)
-2. **Errors on different surfaces never join one defect.** Each error that's on the drive is in exactly one defect, and looking it up finds that one. Neighbors are never parted, and nothing is joined that a chain of neighbors doesn't link. So no defect spans a band of good tracks that's wider than the gap. (survey.stet, promises.stet)
+2. **Errors on different surfaces never join one defect.** Each error is in exactly one defect, and looking it up finds that one. Neighbors are never parted, and nothing is joined that a chain of neighbors doesn't link. So no defect spans a band of good tracks that's wider than the gap. (survey.stet, promises.stet)
 3. **A defect that crosses the zero angle stays whole.** An error in a track's last sector is always in the same defect as one in the first sector of that track or the next, even in another zone. Wider gaps are bridged there as they are anywhere else. (reach.stet, promises.stet)
-4. **Overlapping margins never count a spare twice.** The drive's total, each defect's own and a selected range's are exactly the number of different sectors that are bad or in a margin. No bad sector is left out. The overlap is what the defects' own add up to beyond the total, and is never negative. (spares.stet, survey.stet)
-5. **A drive passes just when its list has no unread lines, the layout has a place for every error, every fill fits, and its spares are enough.** The counts of spares left, of spares missing and of errors with no place are exact. The count of unread lines changes no defect and no spare. Counting those lines, and keeping the count with its list, are only tested. (survey.stet)
-6. **The exported sectors to swap are just those that need a spare, each once,** and are as many as the total. The exported errors are just those that were loaded, each once. If the list has unread lines, both files say how many. The first also says how many fills don't fit, and the second has the line of each fill, in order. This is proved of the files' text. The name that's chosen for the CSV file says that it's incomplete just when lines were unread, an error has no place or a fill doesn't fit. (exports.stet, list_format.stet)
-7. **The list has a row for each defect,** and its bad sectors, spares and kinds add up to the totals. (drawing/rows.stet)
-8. **A bad or filled sector selects exactly its defect, and a range exactly the bad and filled sectors in it.** The rows to light are those that have a selected sector. Of the sectors that they're given, the platter sorts each into its own surface and color, and the line counts each once, in the bar that holds it. Just the filled sectors get their color. (selection.stet, drawing/ink.stet, drawing/paths.stet, drawing/bars.stet)
-9. **Every export is made from a survey of the errors, the fills, the count of unread lines and the settings that the page has at that moment.** This one relies on Stet's experimental model of a page. (app.stet)
-10. **A fill that fits puts both its ends in one defect, at any gap, and every sector that it fills gets exactly one spare.** The filled sectors are just the good ones on the paths of the fills that fit. A fill fits just when its ends are on one surface, it has a path, and the 50,000 has room for it after the earlier ones. Where a path runs between its ends, and whether it leaves the tracks, are only tested. (fill.stet, walk.stet, filling.stet, fill_promises.stet)
+4. **Overlapping margins never count a spare twice.** The drive needs exactly one spare for each sector that's an error or in an error's margin. The same goes for one defect's errors, and for those in a selected range. The overlap is the sum of the defects' own spares less the drive's total, and is never negative. (spares.stet, survey.stet)
+5. **A drive passes just when its list has no unread lines, the layout has a place for every error, every fill fits, and its spares are enough.** The counts of spares left, of spares missing and of errors with no place are exact. The count of unread lines changes no defect and no spare. (survey.stet)
+6. **The exported sectors to swap are just those that need a spare, each once,** and are as many as the total. The exported bad sectors are just those on the list, each once, with a line for each fill, in order. Both files say how many lines were unread, if any were, and the sectors to swap say how many fills don't fit. Of the CSV file, only the name is proved: it says "incomplete" just when lines were unread, an error has no place or a fill doesn't fit. (exports.stet, list_format.stet)
+7. **The table of defects has a row for each one,** and the rows' bad sectors, spares and kinds add up to the totals. (drawing/rows.stet)
+8. **A bad or filled sector selects exactly its defect, and a range exactly the bad and filled sectors in it.** The rows to highlight are those of the defects that have a selected sector. A sector to be drawn goes to its own surface, and is counted in just one bar of the line. It has its defect's color, or green if it's filled. (selection.stet, drawing/ink.stet, drawing/paths.stet, drawing/bars.stet)
+9. **An export is never out of date.** It's made from the errors, the fills, the count of unread lines and the settings that the page has at that moment. This proof relies on Stet's experimental model of a page. (app.stet)
+10. **A fill that fits puts both its ends in one defect, at any gap, and every sector that it fills gets exactly one spare.** The filled sectors are just the good ones on the paths of the fills that fit. A fill fits just when its ends are on one surface, its path stays on the tracks, and with the earlier fills it doesn't take bad and filled sectors past 50,000. Where a path runs between its ends, and whether it leaves the tracks, are only tested. (fill.stet, walk.stet, filling.stet, fill_promises.stet)
 11. **A fill never changes which sectors are bad, and adding one never takes a spare away.** No filled sector is counted among the drive's bad sectors or a defect's. (survey.stet, fill_promises.stet)
-12. **A fill is offered just when its ends are two bad sectors, it's new, the list has fewer than 100, and it fits.** It then needs exactly as many more spares as were worked out for it. Which reason a refusal gives is only tested. (proposal.stet, fill_promises.stet)
-13. **A dismissal leaves just the bad sectors that weren't selected, and each that's on the drive still gets its spare.** An error that the layout has no place for stays, and still gives "Check the layout". There's something to dismiss just when a bad sector is selected, the count of those that go is exact, and the fills that stay are just those whose ends are both still bad, in order. That the page then keeps this as its list is only tested. (dismissal.stet)
+12. **A fill is offered just when its ends are two bad sectors, it's new, the list has fewer than 100 fills, and it fits.** Adding it takes exactly as many more spares as were forecast. Which reason a refusal gives is only tested. (proposal.stet, fill_promises.stet)
+13. **A dismissal leaves just the bad sectors that weren't selected, and each that's on the drive still gets its spare.** An error that the layout has no place for stays, and still gives "Check the layout". There's something to dismiss just when a bad sector is selected, and the count of those that go is exact. A fill stays just when both its ends are still bad, so a filled sector may lose its spare. (dismissal.stet)
 
-The rules on defects and spares are claims on the type `Survey`, which no other file can make or change. package.stet lets only state/drive.stet ask for a survey, and only state/picking.stet turn a pick into a selection, so a view that asked for one of its own wouldn't build.
+The rules on defects and spares are claims on the type `Survey`, which holds all that's worked out from a list, and which only survey.stet can make or change. package.stet lets only state/drive.stet ask for a survey, and only state/picking.stet turn a pick into a selection, so a view that asked for one of its own wouldn't build.
 
 ### Only tested
 
@@ -96,7 +98,7 @@ The rules on defects and spares are claims on the type `Survey`, which no other 
 - **The words that the claims use:** the order of the numbering, that "near" means what's said above, and how far each slider reaches. These are compared with slow models and with answers worked out by hand.
 - **Lengths, angles and kinds,** which use floating point, and that the longest defect comes first.
   - The zero angle plays no part in a length. A defect that's turned round the platter by whole sectors keeps exactly the same length and kind, whatever its shape.
-  - On the usual layout, a thin straight scratch is within 0.5 mm of its true length, one with a long square branch or bend within 0.8 mm, and a ring with a scratch through it within 1%. A rectangular spot is between about its long side and its diagonal.
+  - On the usual layout, a thin straight scratch is within 0.5 mm of its true length, one with a long square branch or bend within 0.8 mm, and a ring with a scratch through it within 1%. A rectangular spot is between about its long side and its diagonal. That's tested only up to twice as long as it's wide, and REVIEWS.md has longer ones that break it.
   - On a coarser layout, a straight scratch may also be out by a sector at each end, and a band round the platter is as long as some circle inside it.
   - Nothing bounds other shapes, and tight bends are cut short. A narrow V of 30 mm measures 22 to 25, a wave of 46 mm that turns every 2 mm measures 26, and an L of 6 mm measures 3.6.
   - A patch is tested for being a spot when its errors are evenly spread. One that's so thin and ragged that it barely holds together may be called a scratch.
