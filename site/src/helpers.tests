@@ -100,3 +100,9 @@ pub fn set_surfaces(tab: BrowserTab, count: Int) {
   tab.type(css(".fields label:first-child input"), "{count}")
   tab.click("Apply")
 }
+
+pub fn set_spares(tab: BrowserTab, count: Int) {
+  tab.click("Change the layout")
+  tab.type(css(".fields label:last-child input"), "{count}")
+  tab.click("Apply")
+}

@@ -1,6 +1,7 @@
 import test_tabs { css, open_tab, role }
 import ../helpers {
-  click_at, faint_scratch, load, open_known_drive, start_brush, text_of, totals_of, verdict_of,
+  click_at, faint_scratch, load, open_known_drive, start_brush, set_spares, text_of, totals_of,
+  verdict_of,
 }
 import ../rules/runs { Run }
 import ../rules/selection { Selection }
@@ -97,9 +98,7 @@ test "text that's pasted on the page opens for a look before it's loaded" {
 
 test "Delete dismisses the defect whose row was clicked, and the drive then passes" {
   tab = open_tab("/")
-  tab.click("Change the layout")
-  tab.type(css(".fields label:last-child input"), "100")
-  tab.click("Apply")
+  set_spares(tab, 100)
   load(tab, "49200-49249\n50350-50399\n24300")
   expect verdict_of(tab) == "Fail 227 over its 100"
   tab.click("Arc 1")

@@ -2,7 +2,7 @@ import random
 import test_tabs { css, open_tab, role }
 import ../helpers {
   enter_list, exported, known_errors, last_file_name, load, open_half_read_drive, open_known_drive,
-  text_of, verdict_of,
+  set_spares, text_of, verdict_of,
 }
 
 with test_tabs
@@ -137,6 +137,26 @@ test "a dropped file names the drive, and one that isn't text is refused" {
   tab.drop_files(css(".drop-zone"), ["bay-7.txt"])
   tab.click("Load")
   expect text_of(tab, "#drive-name") == "bay-7.txt" and text_of(tab, ".total") == "132 bad sectors"
+}
+
+test "of several files that are dropped together, none is read" {
+  tab = open_tab("/")
+  set_spares(tab, 100)
+  tab.add_file("a.txt", "text/plain", "24300".bytes)
+  tab.add_file("b.txt", "text/plain", "49200-49249\n50350-50399".bytes)
+  tab.add_file("c.txt", "text/plain", "7".bytes)
+  tab.click("Paste errors")
+  tab.drop_files("Sector numbers", ["a.txt", "b.txt"])
+  expect text_of(tab, "#reading .danger") == "That's 2 files. Drop one at a time."
+  expect tab.value("Sector numbers") == "" and tab.is_disabled("Load")
+  tab.type("Sector numbers", "4805")
+  tab.drop_files("Sector numbers", ["a.txt", "b.txt", "c.txt"])
+  expect text_of(tab, "#reading .danger") == "That's 3 files. Drop one at a time."
+  expect tab.value("Sector numbers") == "4805"
+  tab.drop_files("Sector numbers", ["a.txt"])
+  expect text_of(tab, "#reading p") == "1 bad sector read."
+  tab.click("Load")
+  expect verdict_of(tab) == "Pass 85 of 100 left"
 }
 
 test "Undo brings back the list that a sample replaced, and it outlasts a reload" {

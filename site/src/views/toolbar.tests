@@ -1,8 +1,8 @@
 import test_tabs { css, open_tab }
 import ../helpers {
   enter_list, exported, faint_scratch, fill_line, last_file_name, load, load_the_rest,
-  open_filled_drive, open_half_read_drive, open_known_drive, set_surfaces, text_of, totals_of,
-  verdict_of,
+  open_filled_drive, open_half_read_drive, open_known_drive, set_surfaces, set_spares, text_of,
+  totals_of, verdict_of,
 }
 
 with test_tabs
@@ -105,9 +105,7 @@ test "what's said of fills comes after the other comments" {
 
 test "a drive that its fill has failed still fails when it's exported and loaded again" {
   tab = open_tab("/")
-  tab.click("Change the layout")
-  tab.type(css(".fields label:last-child input"), "100")
-  tab.click("Apply")
+  set_spares(tab, 100)
   load(tab, faint_scratch)
   expect verdict_of(tab) == "Pass 25 of 100 left"
   load(tab, "{faint_scratch}\n{fill_line}")
