@@ -159,6 +159,44 @@ test "of several files that are dropped together, none is read" {
   expect verdict_of(tab) == "Pass 85 of 100 left"
 }
 
+const dialog_parts: List<Text> = [
+  "#paste-title", "dialog", ".paste .muted", ".paste textarea", "#reading", ".paste footer",
+  ".paste .primary",
+]
+
+// Each drop has its files, and then either the draft that it gives or why it's refused.
+const drops: List<(List<Text>, Text?, Text)> = [
+  (["a.txt"], "5", ""),
+  (["b.txt"], "6-9", ""),
+  (["empty.txt"], "", ""),
+  (["photo.jpg"], none, "photo.jpg isn't a text file."),
+  (["huge.txt"], none, "huge.txt is over 2 MB, which is too large."),
+  (["a.txt", "b.txt"], none, "That's 2 files. Drop one at a time."),
+  (["photo.jpg", "b.txt"], none, "That's 2 files. Drop one at a time."),
+  (["empty.txt", "huge.txt", "a.txt", "b.txt"], none, "That's 4 files. Drop one at a time."),
+]
+
+test "whatever is dropped anywhere in the dialog, it's all read or the page says why it isn't" {
+  set_time_limit(120s)
+  tab = open_tab("/")
+  tab.add_file("a.txt", "text/plain", "5".bytes)
+  tab.add_file("b.txt", "text/plain", "6-9".bytes)
+  tab.add_file("empty.txt", "text/plain", "".bytes)
+  tab.add_file("photo.jpg", "image/jpeg", [0xff, 0xd8, 0xff])
+  tab.add_file("huge.txt", "text/plain", "7\n".repeat(1_000_001).bytes)
+  tab.click("Paste errors")
+  var rng = random.new(1), kept = ""
+  for part in dialog_parts {
+    var shuffled = copy drops
+    rng.shuffle(edit shuffled)
+    for (names, text, refusal) in shuffled {
+      tab.drop_files(css(part), names)
+      if text is some(read) { kept = read }
+      expect tab.value("Sector numbers") == kept and text_of(tab, "#reading .danger") == refusal
+    }
+  }
+}
+
 test "Undo brings back the list that a sample replaced, and it outlasts a reload" {
   tab = open_known_drive()
   tab.click("Make up a drive")
