@@ -120,7 +120,7 @@ The limits on the settings are checked as they're typed, and again with those on
 - Changing the layout keeps the errors' numbers, so a scratch falls apart under the wrong one. Undo covers the last 1,000 changes to the errors and the fills, and not the settings. It ends at a reload or when another tab loads a list.
 - A click with *Fill in* takes the nearest bad sector, and a third begins again. While it's open, the defects' numbers are left off the platter, where they could hide a mark. A confirmed fill selects its defect.
 - A hundred long fills on the very finest layout add about a second to each change, even if most don't fit.
-- A file has at most 2 MB.
+- A file has at most 2 MB, and may be dropped anywhere on the dialog. Of several that are dropped together none is read, since they may not be of one drive, and the draft stays as it was. No dropped file is left unread without the page saying so.
 - A line that can't be read is reported, and none of it is loaded. That includes `12,345`, or the same with a no-break space, which could be one number or two, and `Sector #12`, which could be a comment. A plain space always parts two numbers. Hex, `#` comments and the labels `LBA` and `sector` are accepted.
 - The dialog keeps what's typed in it when it's closed, and after *Load the rest*, so that the unread lines can be corrected or given a `#`. A paste on the page, a file or a reload replaces that.
 - A margin stops at the rim and the hub, and stays on its own surface.

@@ -41,9 +41,15 @@ pub view PasteDialog(on.close) {
   live sectors = @reading.sectors()
   live marks = @reading.problems.map(it => Mark { line: it.line, start: 0, end: it.size })
 
-  action open(file: File) {
-    restart if running
+  // The page can't know whether several files are of one drive, so it reads none of them.
+  action open(files: List<File>) {
+    queue if running
 
+    if files.size > 1 {
+      @file_problem = "That's {files.size} files. Drop one at a time."
+    }
+
+    [file] = files else return
     name = Files.name(file)
     if Files.size(file) > max_file_size {
       @file_problem = "{name} is over 2 MB, which is too large."
@@ -63,14 +69,15 @@ pub view PasteDialog(on.close) {
     on.close()
   }
 
-  <dialog.Dialog aria-labelledby="paste-title" class="paste" on.close={on.close()}>
-    <form on.submit={load()}>
-      <h2 id="paste-title">"Paste errors"</h2>
-      <p class="muted">
-        "Give the numbers of the bad sectors, or drop a text file here. This layout's sectors go "
-        "from 0 to {(drive.layout.sector_count() - 1).with_commas()}."
-      </p>
-      <uploads.DropZone on.files={if value.first() is some(file) { open(file) }}>
+  // The zone goes round the dialog, so that no part of that lets a file fall through.
+  <uploads.DropZone class="paste-zone" on.files={open(value)}>
+    <dialog.Dialog aria-labelledby="paste-title" class="paste" on.close={on.close()}>
+      <form on.submit={load()}>
+        <h2 id="paste-title">"Paste errors"</h2>
+        <p class="muted">
+          "Give the numbers of the bad sectors, or drop a text file here. This layout's sectors go "
+          "from 0 to {(drive.layout.sector_count() - 1).with_commas()}."
+        </p>
         <CodeField
           aria-label="Sector numbers"
           placeholder={example}
@@ -79,33 +86,32 @@ pub view PasteDialog(on.close) {
           marks={@marks}
           on.input={(@draft_name, @file_problem) = (pasted_name, "")}
         />
-      </uploads.DropZone>
-      <div id="reading" role="status">
-        if not @file_problem.is_empty() { <p class="danger">{@file_problem}</p> }
-        <Tally sectors={@sectors}/>
-        if not @reading.fills.is_empty() { <p>"{@reading.fills.size.with_noun("fill")} read."</p> }
-        if @reading.crowded_lines > 0 {
-          <p class="warning">
-            "{@reading.crowded_lines.with_noun("line has", "lines have")} more than one number. "
-            "Each is taken for a bad sector."
-          </p>
-        }
-        <Problems problems={@reading.problems}/>
-      </div>
-      <footer>
-        <uploads.FileButton
-          multiple={false}
-          on.files={if value.first() is some(file) { open(file) }}
-        >
-          "Open a file"
-        </uploads.FileButton>
-        <button type="button" on.click={on.close()}>"Cancel"</button>
-        <button class="primary" disabled={(@sectors?.size() else 0) == 0}>
-          if @reading.problems.is_empty() { "Load" } else { "Load the rest" }
-        </button>
-      </footer>
-    </form>
-  </dialog.Dialog>
+        <div id="reading" role="status">
+          if not @file_problem.is_empty() { <p class="danger">{@file_problem}</p> }
+          <Tally sectors={@sectors}/>
+          if not @reading.fills.is_empty() {
+            <p>"{@reading.fills.size.with_noun("fill")} read."</p>
+          }
+          if @reading.crowded_lines > 0 {
+            <p class="warning">
+              "{@reading.crowded_lines.with_noun("line has", "lines have")} more than one number. "
+              "Each is taken for a bad sector."
+            </p>
+          }
+          <Problems problems={@reading.problems}/>
+        </div>
+        <footer>
+          <uploads.FileButton multiple={false} on.files={open(value)}>
+            "Open a file"
+          </uploads.FileButton>
+          <button type="button" on.click={on.close()}>"Cancel"</button>
+          <button class="primary" disabled={(@sectors?.size() else 0) == 0}>
+            if @reading.problems.is_empty() { "Load" } else { "Load the rest" }
+          </button>
+        </footer>
+      </form>
+    </dialog.Dialog>
+  </uploads.DropZone>
 }
 
 view Tally(sectors: Sectors?) {

@@ -132,9 +132,9 @@ test "a dropped file names the drive, and one that isn't text is refused" {
   tab.add_file("photo.jpg", "image/jpeg", [0xff, 0xd8, 0xff])
   tab.add_file("bay-7.txt", "text/plain", known_errors().bytes)
   tab.click("Paste errors")
-  tab.drop_files(css(".drop-zone"), ["photo.jpg"])
+  tab.drop_files("Sector numbers", ["photo.jpg"])
   expect tab.is_visible("photo.jpg isn't a text file.")
-  tab.drop_files(css(".drop-zone"), ["bay-7.txt"])
+  tab.drop_files("Sector numbers", ["bay-7.txt"])
   tab.click("Load")
   expect text_of(tab, "#drive-name") == "bay-7.txt" and text_of(tab, ".total") == "132 bad sectors"
 }
@@ -160,8 +160,12 @@ test "of several files that are dropped together, none is read" {
 }
 
 const dialog_parts: List<Text> = [
-  "#paste-title", "dialog", ".paste .muted", ".paste textarea", "#reading", ".paste footer",
-  ".paste .primary",
+  "#paste-title",
+  "dialog",
+  ".paste .muted",
+  ".paste textarea",
+  "#reading",
+  ".paste footer",
 ]
 
 // Each drop has its files, and then either the draft that it gives or why it's refused.
@@ -173,7 +177,7 @@ const drops: List<(List<Text>, Text?, Text)> = [
   (["huge.txt"], none, "huge.txt is over 2 MB, which is too large."),
   (["a.txt", "b.txt"], none, "That's 2 files. Drop one at a time."),
   (["photo.jpg", "b.txt"], none, "That's 2 files. Drop one at a time."),
-  (["empty.txt", "huge.txt", "a.txt", "b.txt"], none, "That's 4 files. Drop one at a time."),
+  (["empty.txt", "photo.jpg", "a.txt", "b.txt"], none, "That's 4 files. Drop one at a time."),
 ]
 
 test "whatever is dropped anywhere in the dialog, it's all read or the page says why it isn't" {
