@@ -1,5 +1,5 @@
-import test_tabs { BrowserTab, css, role }
-import ../helpers { click_at, open_known_drive, path_of, text_of }
+import test_tabs { BrowserTab, css, open_tab, role }
+import ../helpers { click_at, load, open_known_drive, path_of, text_of }
 
 with test_tabs
 
@@ -50,4 +50,53 @@ test "a good sector says whether it's in a margin, which the line draws from clo
 
   // The view has 24 sectors from 96,594.5, and the margin goes from 96,598 to 96,606.
   expect path_of(tab, "#line .margins") == "M145.83 100V86H520.83V100Z"
+}
+
+fn open_three_spots() -> BrowserTab {
+  tab = open_tab("/")
+  load(tab, "24300\n57900\n96300")
+  tab
+}
+
+fn expect_nothing_selected(tab: BrowserTab) {
+  expect text_of(tab, "#details h2") == "One list, two pictures" and not tab.is_visible("Dismiss")
+  expect tab.count(css(".row-link[aria-current]")) == 0
+}
+
+fn expect_third_spot_selected(tab: BrowserTab) {
+  expect text_of(tab, "#details footer p") == "On the line: 96,300" and tab.is_visible("Dismiss")
+  expect entries(tab) == ["96300", "0", "20", "300"] and text_of(tab, "#locator-problem") == ""
+}
+
+test "a number with a digit too many doesn't leave the sector before it selected" {
+  tab = open_three_spots()
+  tab.type(field(1), "963000")
+  expect entries(tab) == ["963000", "", "", ""]
+  expect text_of(tab, "#locator-problem") == "Sectors go from 0 to 863,999."
+  expect_nothing_selected(tab)
+  tab.press_in(css("#line"), "delete")
+  expect text_of(tab, ".total") == "3 bad sectors"
+  tab.press_in(field(1), "end")
+  tab.press("backspace")
+  expect_third_spot_selected(tab)
+  tab.press("x")
+  expect entries(tab) == ["96300x", "", "", ""]
+  expect_nothing_selected(tab)
+  tab.press("backspace")
+  expect_third_spot_selected(tab)
+  tab.type(field(1), "")
+  expect_nothing_selected(tab)
+}
+
+test "nor does a position with a digit too many" {
+  tab = open_three_spots()
+  tab.type(field(1), "96300")
+  expect_third_spot_selected(tab)
+  tab.press_in(field(4), "end")
+  tab.press("0")
+  expect entries(tab) == ["", "0", "20", "3000"]
+  expect text_of(tab, "#locator-problem") == "That track's positions go from 0 to 1,199."
+  expect_nothing_selected(tab)
+  tab.press("backspace")
+  expect_third_spot_selected(tab)
 }
