@@ -1,5 +1,7 @@
+import random
 import test_tabs { BrowserTab, css, open_tab, role }
 import ../helpers { click_at, load, open_known_drive, path_of, text_of }
+import ../rules/layout { Layout, Place }
 
 with test_tabs
 
@@ -99,4 +101,61 @@ test "nor does a position with a digit too many" {
   expect_nothing_selected(tab)
   tab.press("backspace")
   expect_third_spot_selected(tab)
+}
+
+const typos: List<Text> = ["0", "3", "9", "x", "backspace", "backspace", "backspace"]
+
+// The sector of the usual layout that the fields name, going by the side that was typed in.
+fn named_by(typed: [Text], is_by_number: Bool) -> Int? {
+  (layout, numbers) = (Layout {}, typed.map(text => text.parse_digits(10)))
+  if is_by_number {
+    return if (try numbers[0]) < 864_000 { numbers[0] } else { none }
+  }
+
+  place = Place { surface: try numbers[1], track: try numbers[2], position: try numbers[3] }
+  if layout.has_place(place) { layout.sector_at(place) } else { none }
+}
+
+test "after any key in any field, just the sector that's named is selected, and the typing stays" {
+  set_time_limit(120s)
+  tab = open_three_spots()
+  var rng = random.new(each(1..=2))
+  for _ in 0..10 {
+    // Each round begins with something selected: a spot, a good sector or a range.
+    match rng.below(3) {
+      0 => tab.click("Spot 3")
+      1 => tab.type(field(1), "193085")
+      else => tab.press_in(css("#line"), "s")
+    }
+
+    for _ in 0..2 {
+      index = rng.below(4)
+      tab.press_in(field(index + 1), "end")
+      var typed = entries(tab)
+      for _ in 0..3 {
+        key = typos[rng.below(typos.size)]
+        if key == "backspace" and typed[index].is_empty() { continue }
+        tab.press(key)
+        if key == "backspace" {
+          typed[index].truncate(typed[index].size - 1)
+        } else {
+          typed[index].add(key)
+        }
+
+        if named_by(typed, index == 0) is some(sector) {
+          expect tab.has_text(css("#details"), sector.with_commas())
+          expect tab.is_visible("Dismiss") == [24_300, 57_900, 96_300].has(sector)
+          expect named_by(entries(tab), true) == sector and named_by(entries(tab), false) == sector
+        } else {
+          expect_nothing_selected(tab)
+          expect index == 0 or entries(tab)[1..] == typed[1..]
+        }
+
+        expect tab.value(field(index + 1)) == typed[index]
+      }
+
+      tab.focus(css("#line"))
+      expect tab.value(field(index + 1)) == typed[index]
+    }
+  }
 }
