@@ -118,6 +118,7 @@ The limits on the settings are checked as they're typed, and again with those on
 - The count of unread lines belongs to its list. It lasts through a reload, a change of settings or layout, and *Scratch it*, and Undo and Redo bring it back. A made-up drive has none, and nor has a list that was saved without a count.
 - With unread lines, the CSV file is named `defects-incomplete.csv`, and both text exports have a line such as `# Incomplete: 2 lines of the list couldn't be read.` When a list is loaded, the count in each such comment is added to its own. One whose count isn't a number, or is too large to add up, is reported as a line that can't be read.
 - Changing the layout keeps the errors' numbers, so a scratch falls apart under the wrong one. Undo covers the last 1,000 changes to the errors and the fills, and not the settings. It ends at a reload or when another tab loads a list.
+- While what's typed in Sector, Surface, Track or Position names no sector of the drive, nothing is selected. What's typed stays, and has a red border if it isn't a number.
 - A click with *Fill in* takes the nearest bad sector, and a third begins again. While it's open, the defects' numbers are left off the platter, where they could hide a mark. A confirmed fill selects its defect.
 - A hundred long fills on the very finest layout add about a second to each change, even if most don't fit.
 - A file has at most 2 MB, and may be dropped anywhere on the dialog. Of several that are dropped together none is read, since they may not be of one drive, and the draft stays as it was. No dropped file is left unread without the page saying so.

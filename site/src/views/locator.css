@@ -11,6 +11,7 @@ label {
 
 input { width: 3.6rem; height: 1.7rem; min-height: 0; padding: 0 6px; color: var(--foreground); }
 input.short { width: 2.2rem; }
+input:invalid { border-color: var(--destructive); }
 #find { width: 5.8rem; }
 .equals { color: var(--muted-foreground); }
 

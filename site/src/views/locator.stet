@@ -10,8 +10,18 @@ pub view Locator() {
   var position: Int? = none
   var problem = ""
 
+  // Only one side is filled in while what's typed names no sector.
+  live names_a_sector = @sector is not none and @surface is not none
+
+  // Typing that names no sector clears the selection, and has to outlast that.
   task follow_selection {
-    restart on picking.current, drive.layout
+    restart on picking.current
+
+    if @names_a_sector or picking.current != :nothing { fill_in(picking.current.cursor()) }
+  }
+
+  task follow_layout {
+    restart on drive.layout
 
     fill_in(picking.current.cursor())
   }
@@ -30,8 +40,10 @@ pub view Locator() {
     picking.pick_sector(number)
   }
 
-  // Whichever side isn't being typed in is blank until the other makes sense.
+  // Nothing is selected, and the side that isn't being typed in is blank, until the other side
+  // makes sense.
   fn read_number() {
+    picking.clear()
     fill_in_place(none)
     number = @sector else return
     if drive.layout.has_sector(number) {
@@ -42,6 +54,7 @@ pub view Locator() {
   }
 
   fn read_place() {
+    picking.clear()
     (@sector, @problem) = (none, "")
     (some(on_surface), some(on_track), some(along)) = (@surface, @track, @position) else return
     place = Place { surface: on_surface, track: on_track, position: along }
@@ -52,7 +65,8 @@ pub view Locator() {
     }
   }
 
-  <div class="locator" role="group" aria-label="Find a sector">
+  // Outside a form, text that isn't a number would go when its field was left.
+  <form class="locator" role="group" aria-label="Find a sector">
     <p id="locator-problem" class="danger" role="status">{@problem}</p>
     <label>
       "Sector" <input id="find" inputmode="numeric" value={edit @sector} on.input={read_number()}/>
@@ -66,7 +80,7 @@ pub view Locator() {
     <label>
       "Position" <input inputmode="numeric" value={edit @position} on.input={read_place()}/>
     </label>
-  </div>
+  </form>
 }
 
 fn limit(things: Str, count: Int) -> Text { "{things} go from 0 to {(count - 1).with_commas()}." }

@@ -1,6 +1,6 @@
 import random
 import test_tabs { BrowserTab, css, open_tab, role }
-import ../helpers { click_at, load, open_known_drive, path_of, text_of }
+import ../helpers { click_at, load, open_known_drive, path_of, set_surfaces, text_of }
 import ../rules/layout { Layout, Place }
 
 with test_tabs
@@ -101,6 +101,18 @@ test "nor does a position with a digit too many" {
   expect_nothing_selected(tab)
   tab.press("backspace")
   expect_third_spot_selected(tab)
+}
+
+test "the fields follow a change of layout, which also takes a stale message away" {
+  tab = open_three_spots()
+  tab.type(field(1), "96300")
+  set_surfaces(tab, 2)
+  expect entries(tab) == ["96300", "0", "40", "300"]
+  tab.type(field(1), "500000")
+  expect text_of(tab, "#locator-problem") == "Sectors go from 0 to 431,999."
+  set_surfaces(tab, 4)
+  expect entries(tab) == ["", "", "", ""] and text_of(tab, "#locator-problem") == ""
+  expect_nothing_selected(tab)
 }
 
 const typos: List<Text> = ["0", "3", "9", "x", "backspace", "backspace", "backspace"]
