@@ -1,8 +1,8 @@
 import random
 import test_tabs { css, open_tab, role }
 import ../helpers {
-  enter_list, exported, known_errors, last_file_name, load, open_half_read_drive, open_known_drive,
-  set_spares, text_of, verdict_of,
+  enter_list, exported, known_errors, last_file_name, load, load_the_rest, open_half_read_drive,
+  open_known_drive, set_spares, text_of, totals_of, verdict_of,
 }
 
 with test_tabs
@@ -225,4 +225,43 @@ test "a list still loads when the browser can't save it" {
   tab.set_storage_full(true)
   load(tab, "1-3")
   expect text_of(tab, ".total") == "3 bad sectors"
+}
+
+test "a clean drive's export loads, and no other list without sectors does" {
+  tab = open_tab("/")
+  load(tab, "24300\n57900\n96300")
+  load(tab, "# Bad sectors: 0")
+  expect text_of(tab, "#drive-name, .total") == "Pasted list | 0 bad sectors"
+  expect verdict_of(tab) == "Pass 10,000 of 10,000 left"
+  tab.click("Undo")
+  expect totals_of(tab) == "3 bad sectors | 3 spots | 45"
+  tab.click("Redo")
+  tab.reload()
+  expect text_of(tab, "#drive-name, .total") == "Pasted list | 0 bad sectors"
+  tab.click("Paste errors")
+  expect tab.is_disabled("Load")
+  for text in ["# Drive 7", "#24300", "# Bad sectors: 3"] {
+    tab.type("Sector numbers", text)
+    expect tab.is_disabled("Load")
+  }
+
+  tab.click("Cancel")
+  load(tab, "# Bad sectors: 0\n24300")
+  expect totals_of(tab) == "1 bad sector | 1 spot | 15"
+}
+
+test "a clean list's unread lines count as any list's do" {
+  tab = open_tab("/")
+  load_the_rest(tab, "24300\noops")
+  tab.click("Spot 1")
+  tab.click("Dismiss")
+  text = exported(tab, "Bad sectors")
+  expect text == "# Bad sectors: 0\n# Incomplete: 1 line of the list couldn't be read.\n"
+  for (list, button) in [(text, "Load"), ("# Bad sectors: 0\noops", "Load the rest")] {
+    load(tab, "5")
+    enter_list(tab, list)
+    tab.click(button)
+    expect text_of(tab, ".total") == "0 bad sectors"
+    expect verdict_of(tab) == "Check the list | 1 line of the list couldn't be read."
+  }
 }
