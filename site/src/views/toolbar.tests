@@ -1,4 +1,4 @@
-import test_tabs { css, open_tab }
+import test_tabs { BrowserTab, css, open_tab }
 import ../helpers {
   enter_list, exported, faint_scratch, fill_line, last_file_name, load, load_the_rest,
   open_filled_drive, open_half_read_drive, open_known_drive, set_surfaces, set_spares, text_of,
@@ -135,5 +135,30 @@ test "the end of an edited name is in sight at any width, and the pictures haven
     expect name.x + name.width <= room.x + room.width + 0.5
     expect tab.bounding_box(css("#stage")) == stage
     tab.press("ctrl+z")
+  }
+}
+
+fn findings_of(tab: BrowserTab) -> List<Text> {
+  tab.texts(css(".total, #filled, .ledger dd, #spares p, #fills li, #defects tbody tr"))
+}
+
+// Dismissing all of a list leaves no errors, or only those that the layout has no place for.
+test "whatever is on the drive, its export goes through the dialog and gives the same findings" {
+  errors =
+    each("4805", "4805\n900000", "{faint_scratch}\n{fill_line}", "5 1205\n# Fill: 5 1205 round")
+  note = each("", "\n# Incomplete: 1,200 lines of the list couldn't be read.")
+  tab = open_tab("/")
+  load(tab, "{errors}{note}")
+  for is_dismissed in [false, true] {
+    if is_dismissed {
+      tab.press_in(css("#line"), "s")
+      tab.press("delete")
+      expect text_of(tab, ".total") == "0 bad sectors"
+    }
+
+    (findings, text) = (findings_of(tab), exported(tab, "Bad sectors"))
+    load(tab, "7-9")
+    load(tab, text)
+    expect findings_of(tab) == findings
   }
 }
