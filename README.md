@@ -103,7 +103,7 @@ The rules on defects and spares are claims on the type `Survey`, which holds all
   - Nothing bounds other shapes, and tight bends are cut short. A narrow V of 30 mm measures 22 to 25, a wave of 46 mm that turns every 2 mm measures 26, and an L of 6 mm measures 3.6.
   - A patch is tested for being a spot when its errors are evenly spread. One that's so thin and ragged that it barely holds together may be called a scratch.
 - **Where a fill's path runs,** which uses floating point. It's compared with thousands of points along its line. It has to have a sector within a fiftieth of a sector of each, and no other, and to be missing just when the line crosses the hub.
-- **That the exported bad sectors load again** with the same fills, defects, spares and verdict. Generated drives are written and read back, after a dismissal too. A list with no bad sectors, such as one that's had them all dismissed, can't be loaded.
+- **That the exported bad sectors load again** with the same fills, defects, spares and verdict. Generated drives are written and read back, after a dismissal too, and a few go through the dialog, clean ones among them.
 - **That one Undo takes a dismissal back exactly,** and that a dismissal keeps the count of unread lines and marks the name once.
 - **Reading lists, and the text of the CSV file.** Lists are generated with many kinds of label, padding and line ending, and each line has to be read correctly or reported. Generated lists also check the count of unread lines, that an export reads back with its count, and the warning about several numbers on a line.
 - **The rest of what the page draws and does,** such as which sector a click means, which bars are in view, and where a mark goes. Page tests also try interrupted gestures, two tabs, narrow screens and the longest list.
@@ -122,6 +122,7 @@ The limits on the settings are checked as they're typed, and again with those on
 - A click with *Fill in* takes the nearest bad sector, and a third begins again. While it's open, the defects' numbers are left off the platter, where they could hide a mark. A confirmed fill selects its defect.
 - A hundred long fills on the very finest layout add about a second to each change, even if most don't fit.
 - A file has at most 2 MB, and may be dropped anywhere on the dialog. Of several that are dropped together none is read, since they may not be of one drive, and the draft stays as it was. No dropped file is left unread without the page saying so.
+- A list with no sectors loads, as a clean drive, only if it has the comment `# Bad sectors: 0`, as that drive's export does. The comment may be indented or padded by a spreadsheet, but doesn't count on a line that can't be read. Unread lines count as they do in any list.
 - A line that can't be read is reported, and none of it is loaded. That includes `12,345`, or the same with a no-break space, which could be one number or two, and `Sector #12`, which could be a comment. A plain space always parts two numbers. Hex, `#` comments and the labels `LBA` and `sector` are accepted.
 - The dialog keeps what's typed in it when it's closed, and after *Load the rest*, so that the unread lines can be corrected or given a `#`. A paste on the page, a file or a reload replaces that.
 - A margin stops at the rim and the hub, and stays on its own surface.

@@ -69,5 +69,5 @@ test "what's left can be exported and loaded again" (
   kept = dismissal_of(before, selection_of(before, pick)) else return
   reading = read_list(errors_list(survey_of(settings, kept.errors, unread_lines, kept.fills)))
   expect reading.sectors() == kept.errors and reading.fills == kept.fills
-  expect reading.unread_lines() == unread_lines
+  expect reading.can_load() and reading.unread_lines() == unread_lines
 }

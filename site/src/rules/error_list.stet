@@ -36,20 +36,22 @@ pub data Problem { key line: Size, size: Size, word: Text, mistake: Mistake }
 
 // A line that has a problem adds nothing to `found`, since its other numbers may be a date or a
 // count. `lost_earlier` counts the lines that an exported list says were unread when it was
-// written, and `crowded_lines` the readable ones that have more than one entry.
+// written, and `crowded_lines` the readable ones that have more than one entry. `says_clean` is for
+// the comment that begins the export of a drive with no bad sectors.
 pub data Reading {
   found: RunSet,
   fills: List<Fill>,
   problems: List<Problem>,
   lost_earlier: Size,
   crowded_lines: Int,
+  says_clean: Bool = false,
 }
 
 // A line that makes sense by itself. It counts from 1.
 data Line { number: Size, size: Size, runs: List<Run>, fill: Fill? }
 
 pub fn read_list(text: Str) -> Reading {
-  var lines = List<Line>(), problems = List<Problem>(), lost_earlier: Size = 0
+  var lines = List<Line>(), problems = List<Problem>(), lost_earlier: Size = 0, says_clean = false
   for index, line in text.replace("\r\n", "\n").replace("\r", "\n").lines() {
     (runs, lost, fill) = (
       read_line(line),
@@ -65,6 +67,7 @@ pub fn read_list(text: Str) -> Reading {
     }
 
     lost_earlier = lost
+    if notes_no_errors(line) { says_clean = true }
   }
 
   // A line whose fill is refused takes any sectors on it away, and another fill may end at one.
@@ -93,7 +96,7 @@ pub fn read_list(text: Str) -> Reading {
     if not has_lost_sectors {
       problems.sort_by(problem => problem.line)
       crowded_lines = lines.count(line => line.runs.size > 1)
-      return Reading { found, fills, problems, lost_earlier, crowded_lines }
+      return Reading { found, fills, problems, lost_earlier, crowded_lines, says_clean }
     }
   }
 }
@@ -117,6 +120,11 @@ pub fn Reading.sectors(self) -> Sectors? {
   Sectors.of(@found.runs.flat_map(run => List.filled_by(run.size(), i => run.start + i)))
 }
 
+// A list with no sectors may be the wrong file, which mustn't pass for a clean drive.
+pub fn Reading.can_load(self) -> Bool {
+  @found.size() <= max_errors and (@found.size() > 0 or @says_clean)
+}
+
 pub fn Reading.unread_lines(self) -> LineCount { @problems.size + @lost_earlier }
 
 pub fn unread_sentence(count: LineCount) -> Text { "{count.with_noun("line")}{unread_words}." }
@@ -135,12 +143,20 @@ fn plus_noted_lines(total: Size, line: Str) -> Size {
   fail Unreadable { word, mistake: :not_a_count }
 }
 
-// Reads a comment such as "# Fill: 24300 163500 straight", which a spreadsheet may have padded.
+// A spreadsheet may add empty cells to the end of a line.
+fn without_padding(text: Str) -> Str {
+  text.first_bytes(text.size - text.bytes.reversed().skip(0, cell_padding))
+}
+
+fn notes_no_errors(line: Str) -> Bool {
+  line.cut('#').1 is some(comment) and without_padding(comment.trim()) == "Bad sectors: 0"
+}
+
+// Reads a comment such as "# Fill: 24300 163500 straight".
 fn noted_fill(line: Str) -> Fill? {
   comment = try line.cut('#').1
   note = try comment.trim().strip_prefix("Fill:")
-  padding = note.bytes.reversed().skip(0, cell_padding)
-  if note.first_bytes(note.size - padding).words().list() is [from, to, name]
+  if without_padding(note).words().list() is [from, to, name]
       and (read_number(from), read_number(to), FillForm.from_name(name))
         is (some(a), some(b), some(form))
       and fill_between(a, b, form) is some(fill) {

@@ -67,6 +67,24 @@ test "what's written reads back" (spans: List<(u32, u8)>) {
     == Reading { found: set, fills: [], problems: [], lost_earlier: 0, crowded_lines: 0 }
 }
 
+test "a list without sectors can be loaded just if a readable line says that it has none" {
+  for text in [
+    "\u{feff}# Bad sectors: 0\r\n",
+    "# Drive 7\n\t#Bad sectors: 0,,;",
+    "oops\n# Bad sectors: 0",
+  ] {
+    expect read_list(text).can_load() and numbers(text) == []
+  }
+
+  for text in [
+    "", "Bad sectors: 0", "oops # Bad sectors: 0", "# Bad sectors: 05", "# Bad sectors: 0,500",
+    "# Bad sectors: 10", "# Bad sectors:", "# Sectors to swap for spares: 0",
+    "# Bad sectors: 0\n0-50000",
+  ] {
+    expect not read_list(text).can_load()
+  }
+}
+
 fn note(lines: Str) -> Text { "# Incomplete: {lines} of the list couldn't be read." }
 
 test "the unread lines that exports note are added to a list's own" {

@@ -31,7 +31,7 @@ test "the bad sectors read back with the same fills, defects, spares and verdict
   errors = others.map(it => Int(it)) + fills.map(it => it.low) + fills.map(it => it.high)
   survey = survey_of(settings, Sectors.of(errors), Int(unread_lines), fills)
   reading = read_list(errors_list(survey))
-  expect reading.problems.is_empty() and reading.crowded_lines == 0
+  expect reading.can_load() and reading.problems.is_empty() and reading.crowded_lines == 0
   loaded = reading.sectors() else panic("the list is short")
   again = survey_of(settings, loaded, reading.unread_lines(), reading.fills)
   expect again == survey and again.verdict() == survey.verdict()

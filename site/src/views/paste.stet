@@ -105,7 +105,7 @@ pub view PasteDialog(on.close) {
             "Open a file"
           </uploads.FileButton>
           <button type="button" on.click={on.close()}>"Cancel"</button>
-          <button class="primary" disabled={(@sectors?.size() else 0) == 0}>
+          <button class="primary" disabled={not @reading.can_load()}>
             if @reading.problems.is_empty() { "Load" } else { "Load the rest" }
           </button>
         </footer>
