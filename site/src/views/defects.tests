@@ -1,5 +1,5 @@
-import test_tabs { css, open_tab, role }
-import ../helpers { open_known_drive, start_brush, text_of }
+import test_tabs { BrowserTab, css, open_tab, role }
+import ../helpers { exported, load, open_known_drive, start_brush, text_of, totals_of }
 
 with test_tabs
 
@@ -38,4 +38,34 @@ test "a clean drive has no defects, and passes" {
   expect text_of(tab, "#details .hint").starts_with("Paste some errors")
   expect text_of(tab, "#verdict") == "Pass 10,000 of 10,000 left"
   expect text_of(tab, "#details h2") == "One list, two pictures"
+}
+
+// The length of the only defect, which has to be the same in its row as in the CSV file.
+fn only_length(tab: BrowserTab, kind: Str) -> F64 {
+  records = exported(tab, "Defects, as CSV").lines()
+  cells = records[1].split(',').list()
+  length = cells[3].to_float() else panic("it's not a number")
+  expect records.size == 2 and cells[1] == kind
+  expect text_of(tab, "#defects tbody td:nth-child(3)") == "{length.to_fixed(1)} mm"
+  length
+}
+
+fn load_cross(tab: BrowserTab, a: Int, b: Int, c: Int, d: Int) {
+  load(tab, "{a}\n{b}\n{c}\n{d}\n# Fill: {a} {b} straight\n# Fill: {c} {d} straight")
+}
+
+test "an X of two scratches is as long as one of them" {
+  tab = open_tab("/")
+  load_cross(tab, 210_317, 811_244, 209_322, 811_755)
+  expect totals_of(tab) == "4 bad sectors | 522 filled sectors | 1 scratch | 2,266"
+  expect 27.4 <= only_length(tab, "scratch") <= 29.4
+}
+
+test "a slanting cross is as long as two of its arms, wherever it's turned" {
+  tab = open_tab("/")
+  load_cross(tab, 192_383, 736_533, 552_321, 380_439)
+  length = only_length(tab, "scratch")
+  expect 19.1 <= length <= 21.2 and text_of(tab, ".ledger .sum dd") == "1,377"
+  load_cross(tab, 192_293, 736_473, 552_251, 380_359)
+  expect only_length(tab, "scratch") == length
 }
