@@ -1,6 +1,6 @@
 import random
 import ./damage { sectors_along, spiral_path }
-import ./geometry { Point }
+import ./geometry { Point, mix }
 import ./helpers { SmallSector, small }
 
 // Its tracks are 26 / 240 mm apart, and track 0 has 1,200 sectors at a radius of 45.946 mm.
@@ -375,6 +375,89 @@ test "a square branch adds nothing to a length, and a square bend adds all of it
   expect shape_of(branched_scratch).length.is_near(22.0, 0.7)
   bent = arc_at(44.0, turn, 0.1) + stroke(44.0, 30.0, turn + 0.1, 0.0)
   expect shape_of(bent).length.is_near(27.6 + 14.0, 0.8)
+}
+
+// A slant is in turns, as an angle round the platter is.
+fn moved(from: Point, slant: F64, distance: F64) -> Point {
+  step = Polar { radius: distance, turn: slant }.point()
+  Point { x: from.x + step.x, y: from.y + step.y }
+}
+
+data Segment { from: Point, to: Point }
+
+fn Segment.distance_to(self, point: Point) -> F64 {
+  (x, y) = (@to.x - @from.x, @to.y - @from.y)
+  share = ((point.x - @from.x) * x + (point.y - @from.y) * y) / (x * x + y * y)
+  point.distance_to(@from.toward(@to, share.clamp(0.0, 1.0)))
+}
+
+fn Segment.is_on_the_tracks(self) -> Bool {
+  max(@from.polar().radius, @to.polar().radius) < 46.0
+    and @distance_to(Point { x: 0.0, y: 0.0 }) > 20.0
+}
+
+// Points all along a defect's white line, as it's drawn.
+fn points_on(spine: [Polar]) -> List<Point> {
+  List.filled_by(4 * (spine.size - 1), i => {
+    (from, to, share) = (spine[i / 4], spine[i / 4 + 1], F64(i % 4) / 4.0)
+    Polar {
+      radius: mix(from.radius, to.radius, share),
+      turn: mix(from.turn, to.turn, share),
+    }.point()
+  })
+}
+
+// Lying square to the tracks is a case of its own, which chance would never give.
+fn any_slant(edit rng: random.Rng, center: Polar) -> F64 {
+  if rng.chance(0.3) { center.turn + F64(rng.below(4)) / 4.0 } else { rng.float() }
+}
+
+// Half are the usual one.
+fn any_reach(edit rng: random.Rng) -> Reach {
+  steps = if rng.chance(0.5) { 3 } else { 1 + rng.below(8) }
+  Reach { tracks: steps, sectors: steps }
+}
+
+// The first two arms are one scratch's, and the others are the other's.
+data Cross { scratches: List<Segment>, arms: List<F64> }
+
+fn any_cross(edit rng: random.Rng) -> Cross {
+  loop {
+    center = Polar { radius: 20.0 + 26.0 * rng.float(), turn: rng.float() }
+    slant = any_slant(edit rng, center)
+    between = if rng.chance(0.2) { 0.25 } else { 0.25 * rng.float() }
+    (size, evenness) = ([3.0, 6.0, 15.0, 40.0][rng.below(4)], [0.0, 0.0, 0.8][rng.below(3)])
+    var arms = List<F64>()
+    for _ in 0..4 { arms.push(size * mix(0.01 + rng.float(), 0.6, evenness)) }
+    scratches = List.filled_by(2, i => Segment {
+      from: moved(center.point(), slant + F64(i) * between, arms[2 * i]),
+      to: moved(center.point(), slant + F64(i) * between, -arms[2 * i + 1]),
+    })
+
+    if scratches.all(it => it.is_on_the_tracks()) { return Cross { scratches, arms } }
+  }
+}
+
+test "any cross is no longer than its two longest arms, and its line follows them" (seed: u32) {
+  set_time_limit(120s)
+  var rng = random.new(seed)
+  (cross, reach) = (any_cross(edit rng), any_reach(edit rng))
+  errors = cross.scratches.flat_map(it => drawn([it.from, it.to]))
+  shape = measure(usual, Sectors.of(errors), reach)
+  arms = cross.arms.sorted_by(arm => -arm)
+  expect shape.length <= arms[0] + arms[1] + 1.0
+
+  // Of arms that are nearly alike, the trail may take the shorter.
+  longer = max(cross.arms[0] + cross.arms[1], cross.arms[2] + cross.arms[3])
+  expect shape.length >= 0.85 * longer - 1.5
+
+  // The line may pass between arms that are within the gap of each other, or cut their corner.
+  leeway = if reach.sectors <= 3 { 1.5 } else { 2.0 }
+  for point in points_on(shape.spine) {
+    expect cross.scratches.any(it => it.distance_to(point) <= leeway)
+  }
+
+  expect_same_when_turned(usual, errors, reach, rng.below(120), 120)
 }
 
 test "a sweep is the fewest slices of the platter that hold every error" (
