@@ -99,6 +99,7 @@ The rules on defects and spares are claims on the type `Survey`, which holds all
 - **Lengths, angles and kinds,** which use floating point, and that the longest defect comes first.
   - The zero angle plays no part in a length. A defect that's turned round the platter by whole sectors keeps exactly the same length and kind, whatever its shape.
   - On the usual layout, a thin straight scratch is within 0.5 mm of its true length, one with a long square branch or bend within 0.8 mm, and a ring with a scratch through it within 1%. A rectangular spot is between about its long side and its diagonal. That's tested only up to twice as long as it's wide, and REVIEWS.md has longer ones that break it.
+  - On the usual layout, two thin straight scratches that cross measure at most 1 mm more than their two longest arms together. The white line may pass between short arms or cut their corner, but stays within 1.5 mm of a scratch, or 2 mm if the gap is wider than usual.
   - On a coarser layout, a straight scratch may also be out by a sector at each end, and a band round the platter is as long as some circle inside it.
   - Nothing bounds other shapes, and tight bends are cut short. A narrow V of 30 mm measures 22 to 25, a wave of 46 mm that turns every 2 mm measures 26, and an L of 6 mm measures 3.6.
   - A patch is tested for being a spot when its errors are evenly spread. One that's so thin and ragged that it barely holds together may be called a scratch.

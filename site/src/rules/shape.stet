@@ -7,7 +7,7 @@ import ./grouping { are_on }
 import ./layout { Layout, Place }
 import ./reach { Reach }
 import ./sectors { Sectors }
-import ./spine { circling_spine, length_of, mean, radial_spine }
+import ./spine { circling_spine, has_kink, length_of, mean, radial_spine }
 import ./sweep { Sweep, sweep_of }
 import ./trail { longest_trail }
 
@@ -74,14 +74,17 @@ pub fn measure(layout: Layout, errors: Sectors, reach: Reach) -> Shape {
   is_forked = middle.has_branch or middle.widest_split > widest_gap
   is_broad = not is_ring and spot_length <= max(across, along) < compact_length
   var line = middle.points
-  if is_forked or is_broad {
+
+  // Arms that are too short to be seen as forks still pull a thin defect's middle line aside.
+  is_pulled = not is_ring and area < spot_length * length_of(line) and has_kink(line)
+  if is_forked or is_broad or is_pulled {
     trail = longest_trail(layout, errors, reach, order, middles, least_step)
     if is_broad and spot_length <= length_of(trail) < compact_length {
       // A patch's middle line may hook out to a corner at each end, and its trail may wander.
       direct: List<Polar> = [trail[0], trail[trail.size - 1]]
       if is_forked or length_of(direct) + least_step < length_of(line) { line = direct }
-    } else if is_forked and is_thorough(trail, line, is_ring) {
-      line = trail
+    } else if is_forked or (is_pulled and length_of(trail) + least_step < length_of(line)) {
+      if is_thorough(trail, line, max(across, along), is_ring) { line = trail }
     }
   }
 
@@ -98,11 +101,11 @@ fn least_step_of(layout: Layout, places: [Place]) -> F64 {
   2.0 * max(track_pitch(layout), places.map(place => sector_length(layout, place)).max() else 0.0)
 }
 
-// A trail goes only halfway round a closed loop, so one that's far shorter than the middle line
-// has missed much of the defect. A ring round the spindle is never shorter than that line.
-fn is_thorough(trail: [Polar], middle: [Polar], is_ring: Bool) -> Bool {
-  least_share = if is_ring { 1.0 } else { 0.75 }
-  length_of(trail) >= least_share * length_of(middle)
+// A trail goes only halfway round a closed loop, so one that's far shorter than the defect's `span`
+// has missed much of it. A ring round the spindle is never shorter than its middle line, but that
+// line is no guide to other forked defects, since it zigzags between their arms.
+fn is_thorough(trail: [Polar], middle: [Polar], span: F64, is_ring: Bool) -> Bool {
+  length_of(trail) >= if is_ring { length_of(middle) } else { 0.75 * span }
 }
 
 // A sweep stops at one turn, and a spiral's line goes on.

@@ -447,9 +447,9 @@ test "any cross is no longer than its two longest arms, and its line follows the
   arms = cross.arms.sorted_by(arm => -arm)
   expect shape.length <= arms[0] + arms[1] + 1.0
 
-  // Of arms that are nearly alike, the trail may take the shorter.
+  // Of arms that are nearly alike the trail may take the shorter, and a tiny V is measured across.
   longer = max(cross.arms[0] + cross.arms[1], cross.arms[2] + cross.arms[3])
-  expect shape.length >= 0.85 * longer - 1.5
+  expect shape.length >= 0.85 * longer - 2.0
 
   // The line may pass between arms that are within the gap of each other, or cut their corner.
   leeway = if reach.sectors <= 3 { 1.5 } else { 2.0 }

@@ -9,6 +9,9 @@ const slice_length = 2.0
 // No round or tapering patch has one.
 const branch_depth = 1.0
 
+// A corner is a kink if cutting it would save more than this many millimeters.
+const kink_detour = 0.1
+
 // `widest_split` is the widest gap that any slice has across it. If that's wide, the defect has
 // several strands there, and the line runs between them. The line passes by any branch.
 pub data Spine { points: List<Polar>, widest_split: F64, has_branch: Bool }
@@ -101,4 +104,13 @@ pub fn length_of(line: [Polar]) -> F64 {
   }
 
   length
+}
+
+pub fn has_kink(line: [Polar]) -> Bool {
+  for i in 2..line.size {
+    detour = length_of(line[i - 2..=i]) - length_of([line[i - 2], line[i]])
+    if detour > kink_detour { return true }
+  }
+
+  false
 }
