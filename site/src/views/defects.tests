@@ -1,5 +1,7 @@
 import test_tabs { BrowserTab, css, open_tab, role }
 import ../helpers { exported, load, open_known_drive, start_brush, text_of, totals_of }
+import ../rules/geometry { middle_of }
+import ../rules/layout { Layout, Place }
 
 with test_tabs
 
@@ -68,4 +70,35 @@ test "a slanting cross is as long as two of its arms, wherever it's turned" {
   expect 19.1 <= length <= 21.2 and text_of(tab, ".ledger .sum dd") == "1,377"
   load_cross(tab, 192_293, 736_473, 552_251, 380_359)
   expect only_length(tab, "scratch") == length
+}
+
+// The sectors of surface 0 whose middles are within `side` of the zero angle's line, and from
+// `near` to `far` out along it.
+fn load_patch(tab: BrowserTab, side: F64, near: F64, far: F64) {
+  layout = Layout {}
+  var text = ""
+  for track in 0..layout.track_count() {
+    for position in 0..layout.sectors_on(track) {
+      place = Place { surface: 0, track, position }
+      point = middle_of(layout, place).point()
+      if point.x.abs() <= side and near <= -point.y <= far {
+        text.add("{layout.sector_at(place)}\n")
+      }
+    }
+  }
+
+  load(tab, text)
+}
+
+test "a solid patch is a spot until it's slim" {
+  set_time_limit(120s)
+  tab = open_tab("/")
+  load_patch(tab, 10.0, 22.0, 28.0)
+  expect totals_of(tab) == "4,750 bad sectors | 1 spot | 5,302"
+  expect 19.0 <= only_length(tab, "spot") <= 21.9
+  load_patch(tab, 7.0, 30.0, 34.0)
+  expect text_of(tab, ".total") == "2,236 bad sectors" and 13.0 <= only_length(tab, "spot") <= 15.6
+  load_patch(tab, 10.0, 30.0, 34.0)
+  expect text_of(tab, ".total") == "3,196 bad sectors"
+  expect 19.0 <= only_length(tab, "scratch") <= 21.4
 }
