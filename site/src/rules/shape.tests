@@ -1,6 +1,6 @@
 import random
 import ./damage { sectors_along, spiral_path }
-import ./geometry { Point, mix }
+import ./geometry { Point, mix, track_at }
 import ./helpers { SmallSector, small }
 
 // Its tracks are 26 / 240 mm apart, and track 0 has 1,200 sectors at a radius of 45.946 mm.
@@ -458,6 +458,72 @@ test "any cross is no longer than its two longest arms, and its line follows the
   }
 
   expect_same_when_turned(usual, errors, reach, rng.below(120), 120)
+}
+
+// The sectors whose middles are in a rectangle, or none if some of it is off the tracks.
+fn rectangle(center: Polar, slant: F64, length: F64, width: F64) -> List<Int>? {
+  corners = [(0.5, 0.5), (0.5, -0.5), (-0.5, -0.5), (-0.5, 0.5), (0.5, 0.5)].map(
+    ((along, across)) => moved(
+      moved(center.point(), slant, along * length),
+      slant + 0.25,
+      across * width,
+    )
+  )
+  for i in 0..4 {
+    if not Segment { from: corners[i], to: corners[i + 1] }.is_on_the_tracks() { return none }
+  }
+
+  (middle, axis, extent) =
+    (center.point(), Polar { radius: 1.0, turn: slant }.point(), length.hypot(width) / 2.0)
+  var errors = List<Int>()
+  for track in track_at(usual, center.radius + extent)..=track_at(usual, center.radius - extent) {
+    sectors = usual.sectors_on(track)
+
+    // No sector is under 0.2 mm long.
+    steps = (extent / 0.2).to_int_clamped() + 2
+    for step in -steps..=steps {
+      position = ((center.turn * F64(sectors)).to_int_clamped() + step).floor_mod(sectors)
+      place = Place { surface: 0, track, position }
+      point = middle_of(usual, place).point()
+      (x, y) = (point.x - middle.x, point.y - middle.y)
+      if (x * axis.x + y * axis.y).abs() <= length / 2.0
+          and (x * axis.y - y * axis.x).abs() <= width / 2.0 {
+        errors.push(usual.sector_at(place))
+      }
+    }
+  }
+
+  errors
+}
+
+fn expect_rectangle_measured(edit rng: random.Rng, width: F64, slimness: F64) {
+  (reach, length) = (any_reach(edit rng), width * slimness)
+  loop {
+    center = Polar { radius: 20.0 + 26.0 * rng.float(), turn: rng.float() }
+    errors = rectangle(center, any_slant(edit rng, center), length, width) else continue
+    shape = measure(usual, Sectors.of(errors), reach)
+    expect if slimness <= 3.5 { shape.kind == :spot } else { shape.kind != :spot }
+    expect length - 1.0 <= shape.length <= length.hypot(width) + 1.0
+    return expect_same_when_turned(usual, errors, reach, rng.below(120), 120)
+  }
+}
+
+// The narrowest and those at the limits are the likeliest to go wrong.
+test "any solid rectangle is of the right kind, and between its long side and its diagonal" (
+  seed: u32,
+) {
+  set_time_limit(120s)
+  var rng = random.new(seed)
+  width = if rng.chance(0.4) { 2.0 } else { 2.0 + 4.0 * rng.float() * rng.float() }
+  slimness = [3.5, 4.5, 1.0 + 2.5 * rng.float(), 4.5 + 2.0 * rng.float()][rng.below(4)]
+  expect_rectangle_measured(edit rng, width, slimness)
+}
+
+test "so are the largest that there's room for" {
+  set_time_limit(120s)
+  (width, slimness) = each((22.0, 1.0), (20.0, 1.8), (14.0, 3.5), (12.0, 4.5))
+  var rng = random.new(each(1..=2))
+  expect_rectangle_measured(edit rng, width, slimness)
 }
 
 test "a sweep is the fewest slices of the platter that hold every error" (
