@@ -60,8 +60,8 @@ The owner has decided each of these.
 - **Whose is a spare that two defects' margins share?** Each defect shows what it would need on its own. The drive's total takes the overlap off, and shows that it has. So the list's column can add up to more than the total.
 - **How are sectors numbered?** Round track 0 of each surface in turn, then track 1, from the rim to the hub, with no skew. Everything but a defect counts from 0. Tracks come in zones, and those of one zone hold equally many sectors. They fill the ring from 20 to 46 mm.
 - **What's a neighbor?** An error on the same surface with at most the chosen gap between, both in tracks and in sectors. Between zones this goes by angle, and it's enough that either error reaches the other.
-- **What's a spot, an arc or a scratch?** A spot is one sector, or under 2 mm long, or under four times as long as it's wide. Its width takes in the good sectors that lie among its errors. An arc goes at least ten times as far along the tracks as across them, counting every turn of a spiral. The rest are scratches.
-- **What's a defect's length?** That of the white line that's drawn on it when it's selected. That runs down its middle, or if it branches, hooks or spirals, along its longest trail. On a broad spot it may go straight from end to end. A branch isn't added, though a stub of a millimeter or so, or a branch on a thick band, bends the line a little. A ring round the spindle is measured all the way round, and any other closed loop counts for about half its length. A spiral whose turns lie within the gap of each other is one band, and counts as one turn. Tight bends are cut short.
+- **What's a spot, an arc or a scratch?** A spot is one sector, or under 2 mm long, or under four times as long as it's wide. Its width takes in the good sectors that lie among its errors. That's worked out from whole sectors, so on the usual layout a solid rectangle that's at least 2 mm wide is a spot up to 3.5 times as long as it's wide, and no spot from 4.5 times. In between it may be either. An arc goes at least ten times as far along the tracks as across them, counting every turn of a spiral. The rest are scratches.
+- **What's a defect's length?** That of the white line that's drawn on it when it's selected. That runs down its middle, or if it branches, hooks or spirals, along its longest trail. On a broad spot or a solid, straight band it may go straight from end to end. A branch isn't added, though a stub of a millimeter or so, or a branch on a thick band, bends the line a little. A ring round the spindle is measured all the way round, and any other closed loop counts for about half its length. A spiral whose turns lie within the gap of each other is one band, and counts as one turn. Tight bends are cut short.
 - **How long may a list be?** It has at most 50,000 errors. At that size a change takes about a second, or two to three if the gap is wide and most of the errors are in one defect that branches.
 - **Does a paste on the page ask before it replaces a draft?** It doesn't.
 - **Can a scratch be drawn by keyboard?** No, drawing needs a pointer. Its sectors can be pasted instead.
@@ -98,7 +98,8 @@ The rules on defects and spares are claims on the type `Survey`, which holds all
 - **The words that the claims use:** the order of the numbering, that "near" means what's said above, and how far each slider reaches. These are compared with slow models and with answers worked out by hand.
 - **Lengths, angles and kinds,** which use floating point, and that the longest defect comes first.
   - The zero angle plays no part in a length. A defect that's turned round the platter by whole sectors keeps exactly the same length and kind, whatever its shape.
-  - On the usual layout, a thin straight scratch is within 0.5 mm of its true length, one with a long square branch or bend within 0.8 mm, and a ring with a scratch through it within 1%. A rectangular spot is between about its long side and its diagonal. That's tested only up to twice as long as it's wide, and REVIEWS.md has longer ones that break it.
+  - On the usual layout, a thin straight scratch is within 0.5 mm of its true length, one with a long square branch or bend within 0.8 mm, and a ring with a scratch through it within 1%.
+  - On the usual layout, a solid rectangle that's at least 2 mm wide is between its long side and its diagonal, give or take 1 mm, and of the kind that's given above. That's tested at any slant, place and gap.
   - On the usual layout, two thin straight scratches that cross measure at most 1 mm more than their two longest arms together. The white line may pass between short arms or cut their corner, but stays within 1.5 mm of a scratch, or 2 mm if the gap is wider than usual.
   - On a coarser layout, a straight scratch may also be out by a sector at each end, and a band round the platter is as long as some circle inside it.
   - Nothing bounds other shapes, and tight bends are cut short. A narrow V of 30 mm measures 22 to 25, a wave of 46 mm that turns every 2 mm measures 26, and an L of 6 mm measures 3.6.

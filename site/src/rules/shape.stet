@@ -1,5 +1,6 @@
 // Measures a group of errors, and says what kind of defect it is.
 import math { tau }
+import ./block { block_axis }
 import ./clockwise { clockwise_order, turn_from }
 import ./footprint { footprint_of }
 import ./geometry { Polar, middle_of, radius_at, track_pitch, turn_at }
@@ -58,6 +59,7 @@ pub fn measure(layout: Layout, errors: Sectors, reach: Reach) -> Shape {
   across = outer - inner
   full_turn = tau * mean(middles.map(middle => middle.radius))
   along = sweep.size * full_turn
+  span = max(across, along)
   widest_turn = F64(reach.sectors + 1) / F64(layout.sectors_on(inner_track))
   widest_depth = F64(reach.tracks + 1) * track_pitch(layout)
   least_step = least_step_of(layout, places)
@@ -72,19 +74,22 @@ pub fn measure(layout: Layout, errors: Sectors, reach: Reach) -> Shape {
   compact_length = (spot_slimness * area).sqrt()
   is_ring = sweep.size + widest_turn > 1.0
   is_forked = middle.has_branch or middle.widest_split > widest_gap
-  is_broad = not is_ring and spot_length <= max(across, along) < compact_length
+  is_broad = not is_ring and spot_length <= span < compact_length
   var line = middle.points
 
   // Arms that are too short to be seen as forks still pull a thin defect's middle line aside.
   is_pulled = not is_ring and area < spot_length * length_of(line) and has_kink(line)
-  if is_forked or is_broad or is_pulled {
+  may_be_block = not is_ring and spot_length <= span
+  if may_be_block and block_axis(middles, area, span, least_step / 2.0) is some(axis) {
+    if length_of(axis) < length_of(line) { line = axis }
+  } else if is_forked or is_broad or is_pulled {
     trail = longest_trail(layout, errors, reach, order, middles, least_step)
     if is_broad and spot_length <= length_of(trail) < compact_length {
       // A patch's middle line may hook out to a corner at each end, and its trail may wander.
       direct: List<Polar> = [trail[0], trail[trail.size - 1]]
       if is_forked or length_of(direct) + least_step < length_of(line) { line = direct }
     } else if is_forked or (is_pulled and length_of(trail) + least_step < length_of(line)) {
-      if is_thorough(trail, line, max(across, along), is_ring) { line = trail }
+      if is_thorough(trail, line, span, is_ring) { line = trail }
     }
   }
 
