@@ -35,7 +35,7 @@ These always hold:
 
 - A fill that fits puts both its ends in one defect, at any gap, and every sector that it fills gets exactly one spare.
 - A fill never changes which sectors are bad, and adding one never takes a spare away.
-- Exporting the bad sectors and loading them again, with the same settings, gives the same fills, defects, spares and verdict.
+- Every export of the bad sectors loads again, even a clean drive's. With the same settings it gives the same fills, defects, spares and verdict.
 
 ## Dismissing
 
@@ -45,7 +45,7 @@ Dust or a knock on the bench can fail sectors that pass a retest. Select a defec
 - **A dismissed sector is a good one again,** so it may still be in a margin, or be filled by a fill that passes over it. No record of it is kept, and a list that's loaded later has all its own errors.
 - **The list's name gains ", edited",** unless it has that already. If it's then too long to show, it loses its start and not its end. A dismissal between two strokes of *Scratch it* doesn't bring ", scratched" twice.
 - **The rest of the list is kept:** its count of unread lines, any errors that the layout has no place for, and each fill whose ends are both still bad.
-- **A fill goes when either of its ends is dismissed,** and the page says so. Its filled sectors then lose their spares, so the rest of a real scratch needs filling in again. The owner hasn't decided this. The ticket keeps every fill, but one that ends at a good sector couldn't be loaded again from the export, and that rule always holds.
+- **A fill goes when either of its ends is dismissed,** and the page says so. Its filled sectors then lose their spares, so the rest of a real scratch needs filling in again. A fill that ended at a good sector couldn't be loaded again from the export.
 - **It's one step of Undo,** and lasts through a reload and any change of settings or layout.
 
 These always hold:
@@ -102,12 +102,13 @@ The rules on defects and spares are claims on the type `Survey`, which holds all
   - On the usual layout, a solid rectangle that's at least 2 mm wide is between its long side and its diagonal, give or take 1 mm, and of the kind that's given above. That's tested at any slant, place and gap.
   - On the usual layout, two thin straight scratches that cross measure at most 1 mm more than their two longest arms together. The white line may pass between short arms or cut their corner, but stays within 1.5 mm of a scratch, or 2 mm if the gap is wider than usual.
   - On a coarser layout, a straight scratch may also be out by a sector at each end, and a band round the platter is as long as some circle inside it.
-  - Nothing bounds other shapes, and tight bends are cut short. A narrow V of 30 mm measures 22 to 25, a wave of 46 mm that turns every 2 mm measures 26, and an L of 6 mm measures 3.6.
+  - Nothing bounds other shapes, and tight bends are cut short. A V of 30 mm whose tips are 4 mm apart measures 22 to 25, a wave of 46 mm that turns every 2 mm measures 26, and an L of 6 mm measures 3.6.
   - A patch is tested for being a spot when its errors are evenly spread. One that's so thin and ragged that it barely holds together may be called a scratch.
 - **Where a fill's path runs,** which uses floating point. It's compared with thousands of points along its line. It has to have a sector within a fiftieth of a sector of each, and no other, and to be missing just when the line crosses the hub.
 - **That the exported bad sectors load again** with the same fills, defects, spares and verdict. Generated drives are written and read back, after a dismissal too, and a few go through the dialog, clean ones among them.
 - **That one Undo takes a dismissal back exactly,** and that a dismissal keeps the count of unread lines and marks the name once.
 - **Reading lists, and the text of the CSV file.** Lists are generated with many kinds of label, padding and line ending, and each line has to be read correctly or reported. Generated lists also check the count of unread lines, that an export reads back with its count, and the warning about several numbers on a line.
+- **That no dropped file is left unread in silence, and that a mistyped sector selects nothing.** Each kind of drop is tried on each part of the dialog, and keys are pressed at random in the four fields.
 - **The rest of what the page draws and does,** such as which sector a click means, which bars are in view, and where a mark goes. Page tests also try interrupted gestures, two tabs, narrow screens and the longest list.
 
 ### Checked as it runs
@@ -129,6 +130,16 @@ The limits on the settings are checked as they're typed, and again with those on
 - The dialog keeps what's typed in it when it's closed, and after *Load the rest*, so that the unread lines can be corrected or given a `#`. A paste on the page, a file or a reload replaces that.
 - A margin stops at the rim and the hub, and stays on its own surface.
 - A bar's height on the line goes by the cube root of its count of bad and filled sectors. The Line and Tracks forms of a surface are for looking at, and draw a share of the errors if there are thousands.
+
+## Known limits
+
+The owner has chosen to leave these as they are.
+
+- An export that's cut short loads without a warning, and an edited list's export doesn't say that it was edited.
+- `#24300` is a comment, and `24,300,57,900` is four sectors.
+- The sectors to swap load as any list does.
+- A narrow V can lose nearly half its length.
+- On some phones, *Dismiss* can cover the zoom buttons.
 
 ## The code
 

@@ -1,5 +1,7 @@
 # Reviews
 
+Each point in the two reviews of 2027-01-09 has since been fixed, or settled by the owner. README.md gives those that stay, under Dismissing and Known limits.
+
 ## 2027-01-09, at 0952ca7
 
 One bug was found, in a patch's kind and length. None was found in the numbering, the grouping, the spares, the verdict or Undo.
