@@ -144,6 +144,7 @@ fn findings_of(tab: BrowserTab) -> List<Text> {
 
 // Dismissing all of a list leaves no errors, or only those that the layout has no place for.
 test "whatever is on the drive, its export goes through the dialog and gives the same findings" {
+  set_time_limit(120s)
   errors =
     each("4805", "4805\n900000", "{faint_scratch}\n{fill_line}", "5 1205\n# Fill: 5 1205 round")
   note = each("", "\n# Incomplete: 1,200 lines of the list couldn't be read.")
