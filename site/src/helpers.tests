@@ -29,6 +29,12 @@ pub fn load_the_rest(tab: BrowserTab, text: Str) {
   tab.click("Load the rest")
 }
 
+pub fn open_with(list: Str) -> BrowserTab {
+  tab = open_tab("/")
+  load(tab, list)
+  tab
+}
+
 // The second line can't be read, and has far more errors than the drive has spares.
 pub fn open_half_read_drive() -> BrowserTab {
   tab = open_tab("/")
@@ -37,8 +43,7 @@ pub fn open_half_read_drive() -> BrowserTab {
 }
 
 pub fn open_known_drive() -> BrowserTab {
-  tab = open_tab("/")
-  load(tab, known_errors())
+  tab = open_with(known_errors())
   tab.click("Surface 0")
   tab
 }
@@ -83,11 +88,10 @@ pub fn last_file_name(tab: BrowserTab) -> Text {
 pub const faint_scratch = "24300\n57900\n96300\n129900\n163500"
 pub const fill_line = "# Fill: 24300 163500 straight"
 
-pub fn open_filled_drive() -> BrowserTab {
-  tab = open_tab("/")
-  load(tab, "{faint_scratch}\n{fill_line}")
-  tab
-}
+pub fn open_filled_drive() -> BrowserTab { open_with("{faint_scratch}\n{fill_line}") }
+
+// The totals of that drive.
+pub const filled_scratch = "5 bad sectors | 25 filled sectors | 1 scratch | 160"
 
 // The bad sectors, any filled ones, the kinds that there are, and the spares.
 pub fn totals_of(tab: BrowserTab) -> Text {
@@ -95,14 +99,15 @@ pub fn totals_of(tab: BrowserTab) -> Text {
   parts.filter(part => not part.starts_with("0 ")).join(" | ")
 }
 
-pub fn set_surfaces(tab: BrowserTab, count: Int) {
-  tab.click("Change the layout")
-  tab.type(css(".fields label:first-child input"), "{count}")
-  tab.click("Apply")
+// The fields of the layout's dialog, in the order that it shows them.
+pub type LayoutField = surfaces | zones | tracks_per_zone | inner_sectors | zone_step | spares
+
+pub fn layout_field(field: LayoutField) -> Text {
+  css(".fields label:nth-child({Int(field) + 1}) input")
 }
 
-pub fn set_spares(tab: BrowserTab, count: Int) {
+pub fn change_layout(tab: BrowserTab, field: LayoutField, text: Str) {
   tab.click("Change the layout")
-  tab.type(css(".fields label:last-child input"), "{count}")
+  tab.type(layout_field(field), text)
   tab.click("Apply")
 }

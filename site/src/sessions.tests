@@ -6,7 +6,7 @@ import random { Rng }
 import test_tabs { BrowserTab, css, open_blank_tab, wait }
 import ./drawing/words { millimeters }
 import ./helpers {
-  exported, last_file_name, load, load_the_rest, path_of, set_surfaces, start_brush, text_of,
+  change_layout, exported, last_file_name, load, load_the_rest, path_of, start_brush, text_of,
 }
 import ./rules/error_list { read_list }
 import ./rules/fill { Fill, FillForm }
@@ -129,7 +129,7 @@ fn take_step(tab: BrowserTab, edit model: Model, step: Step) {
       model.settings.margin_sectors = width
     }
     :surfaces(count) => {
-      set_surfaces(tab, count)
+      change_layout(tab, :surfaces, "{count}")
       model.settings.layout.surfaces = count
     }
     :fill(from, to, form) => try_fill(tab, edit model, from, to, form)

@@ -1,15 +1,10 @@
 import ./error_list { read_list }
 import ./exports { errors_list }
 import ./fill { FillForm, fill_between, max_fills }
-import ./helpers { SmallSector, small }
+import ./helpers { SmallSector, across, down, faint, small }
 import ./runs { Run }
 import ./selection { Pick, selection_of }
 import ./survey { Settings, survey_of }
-
-// Five sectors down position 300 of tracks 5 to 34, on surface 0.
-const faint: List<Int> = [24_300, 57_900, 96_300, 129_900, 163_500]
-const down = Fill { low: 24_300, high: 163_500, form: :straight }
-const across = Fill { low: 77_080, high: 77_120, form: :round }
 
 fn dismissed(errors: [Int], fills: [Fill], pick: Pick) -> Dismissal? {
   survey = survey_of(Settings {}, Sectors.of(errors), fills: fills)

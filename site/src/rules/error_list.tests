@@ -1,3 +1,5 @@
+import ./helpers { down }
+
 fn numbers(text: Str) -> List<Int> { read_list(text).sectors()?.numbers else panic("too many") }
 
 fn problems(text: Str) -> List<(Size, Text, Mistake)> {
@@ -169,8 +171,6 @@ test "any text can be read" (text: Text) {
   expect read_list(text).problems.size
     <= text.replace("\r\n", "\n").replace("\r", "\n").lines().size
 }
-
-const down = Fill { low: 24_300, high: 163_500, form: :straight }
 
 test "a fill is read wherever it stands, in either order, and once" {
   text = each(

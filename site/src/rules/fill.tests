@@ -1,7 +1,5 @@
 import ./geometry { Point, mix, place_under, turn_at }
-import ./helpers { at, small }
-
-const usual = Layout {}
+import ./helpers { at, small, usual }
 
 fn path_between(layout: Layout, a: Int, b: Int, form: FillForm) -> List<Int>? {
   fill = fill_between(a, b, form) else panic("the ends are different")
@@ -48,7 +46,8 @@ test "a straight fill may come close to the hub, but not cross it" {
   expect path_between(usual, 24_300, 24_900, :straight) is none
 }
 
-// The model goes by the ticket's words, and knows nothing of crossings.
+// A point on the line from middle to middle, which is straight across the platter, or else changes
+// evenly in radius and angle, the short way round. This model knows nothing of crossings.
 fn point_on(layout: Layout, fill: Fill, share: F64) -> Polar {
   from = middle_of(layout, layout.place_of(fill.low))
   to = middle_of(layout, layout.place_of(fill.high))

@@ -2,14 +2,9 @@ import random
 import ./damage { sectors_along }
 import ./fill { FillForm, fill_between }
 import ./geometry { Point }
-import ./helpers { SmallSector, at, small }
+import ./helpers { SmallSector, across, at, down, faint, small }
 import ./runs { Run }
 import ./survey { Gap, MarginWidth, Settings, Survey, survey_of }
-
-// Five sectors down position 300 of tracks 5 to 34, on surface 0.
-const faint: List<Int> = [24_300, 57_900, 96_300, 129_900, 163_500]
-const down = Fill { low: 24_300, high: 163_500, form: :straight }
-const across = Fill { low: 77_080, high: 77_120, form: :round }
 
 fn surveyed(errors: [Int], fills: [Fill], settings: Settings = Settings {}) -> Survey {
   survey_of(settings, Sectors.of(errors), fills: fills)

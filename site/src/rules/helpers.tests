@@ -1,6 +1,11 @@
-// A small drive, and a slow model of nearness that shares nothing with reach.stet.
+// The layouts and the faint scratch that the rules' tests share, and a slow model of nearness that
+// shares nothing with reach.stet.
+import ./fill { Fill }
 import ./layout { Layout, Place }
 import ./reach { Reach }
+
+// Its tracks are 26 / 240 mm apart, and track 0 has 1,200 sectors at a radius of 45.946 mm.
+pub const usual = Layout {}
 
 // Tracks 0 to 2 hold 48 sectors, and tracks 3 to 5 hold 32. That makes 480 on the two surfaces.
 pub const small = Layout {
@@ -12,6 +17,12 @@ pub const small = Layout {
 }
 
 pub type SmallSector = Int where 0 <= it < 480
+
+// Five sectors down position 300 of tracks 5 to 34, on surface 0 of the usual layout. One fill goes
+// down it from end to end, and the other goes across it on track 16.
+pub const faint: List<Int> = [24_300, 57_900, 96_300, 129_900, 163_500]
+pub const down = Fill { low: 24_300, high: 163_500, form: :straight }
+pub const across = Fill { low: 77_080, high: 77_120, form: :round }
 
 pub fn at(layout: Layout, surface: Int, track: Int, position: Int) -> Int {
   layout.sector_at(Place { surface, track, position })

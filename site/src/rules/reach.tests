@@ -1,8 +1,14 @@
 // Two surfaces. Tracks 0 and 1 hold 48 sectors, and tracks 2 and 3 hold 32.
-const small = Layout { surfaces: 2, zones: 2, tracks_per_zone: 2, inner_sectors: 32, zone_step: 16 }
+const four_tracks = Layout {
+  surfaces: 2,
+  zones: 2,
+  tracks_per_zone: 2,
+  inner_sectors: 32,
+  zone_step: 16,
+}
 
 fn near(track: Int, position: Int, tracks: Steps, sectors: Steps) -> List<(Int, Int)> {
-  runs = runs_near(small, Place { surface: 0, track, position }, Reach { tracks, sectors })
+  runs = runs_near(four_tracks, Place { surface: 0, track, position }, Reach { tracks, sectors })
   runs.map(run => (run.start, run.end)).sorted()
 }
 

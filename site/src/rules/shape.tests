@@ -1,10 +1,7 @@
 import random
 import ./damage { sectors_along, spiral_path }
 import ./geometry { Point, mix, track_at }
-import ./helpers { SmallSector, small }
-
-// Its tracks are 26 / 240 mm apart, and track 0 has 1,200 sectors at a radius of 45.946 mm.
-const usual = Layout {}
+import ./helpers { SmallSector, small, usual }
 
 fn block(first_track: Int, tracks: Int, first_position: Int, positions: Int) -> Shape {
   var places = List<Place>()
@@ -519,7 +516,7 @@ test "any solid rectangle is of the right kind, and between its long side and it
   expect_rectangle_measured(edit rng, width, slimness)
 }
 
-test "so are the largest that there's room for" {
+test "the largest solid rectangles are of the right kind, and between long side and diagonal" {
   set_time_limit(120s)
   (width, slimness) = each((22.0, 1.0), (20.0, 1.8), (14.0, 3.5), (12.0, 4.5))
   var rng = random.new(each(1..=2))

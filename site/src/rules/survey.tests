@@ -1,6 +1,4 @@
-import ./helpers { SmallSector, at, is_near_by_slices, small }
-
-const usual = Layout {}
+import ./helpers { SmallSector, at, is_near_by_slices, small, usual }
 
 // Two lone errors, four sectors apart, and an arc of ten on the next surface.
 fn three_defects() -> Sectors {

@@ -1,16 +1,10 @@
 import test_tabs { BrowserTab, css, open_tab }
 import ../helpers {
-  click_at, exported, faint_scratch, fill_line, load, load_the_rest, open_filled_drive,
-  open_known_drive, set_surfaces, start_brush, text_of, totals_of, verdict_of,
+  change_layout, click_at, exported, faint_scratch, fill_line, load, load_the_rest,
+  open_filled_drive, open_known_drive, open_with, start_brush, text_of, totals_of, verdict_of,
 }
 
 with test_tabs
-
-fn open_with(list: Str) -> BrowserTab {
-  tab = open_tab("/")
-  load(tab, list)
-  tab
-}
 
 fn dismiss(tab: BrowserTab, sector: Int) {
   tab.type(css("#find"), "{sector}")
@@ -38,8 +32,8 @@ test "a dismissal renames the list, is one step of Undo, and lasts" {
   tab.click("Redo")
   expect list_of(tab) == four_spots
   tab.reload()
-  set_surfaces(tab, 3)
-  set_surfaces(tab, 4)
+  change_layout(tab, :surfaces, "3")
+  change_layout(tab, :surfaces, "4")
   expect list_of(tab) == four_spots
   dismiss(tab, 57_900)
   expect list_of(tab) == "Pasted list, edited: 3 bad sectors | 3 spots | 45"

@@ -1,6 +1,6 @@
 import test_tabs { css, open_tab, role }
 import ../helpers {
-  click_at, faint_scratch, load, open_known_drive, start_brush, set_spares, text_of, totals_of,
+  change_layout, click_at, faint_scratch, load, open_known_drive, start_brush, text_of, totals_of,
   verdict_of,
 }
 import ../rules/runs { Run }
@@ -98,7 +98,7 @@ test "text that's pasted on the page opens for a look before it's loaded" {
 
 test "Delete dismisses the defect whose row was clicked, and the drive then passes" {
   tab = open_tab("/")
-  set_spares(tab, 100)
+  change_layout(tab, :spares, "100")
   load(tab, "49200-49249\n50350-50399\n24300")
   expect verdict_of(tab) == "Fail 227 over its 100"
   tab.click("Arc 1")

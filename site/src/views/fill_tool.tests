@@ -1,19 +1,12 @@
-import test_tabs { BrowserTab, css, open_blank_tab, open_tab, wait }
+import test_tabs { BrowserTab, css, open_blank_tab, wait }
 import ../helpers {
-  click_at, exported, faint_scratch, load, open_filled_drive, path_of, set_surfaces, text_of,
-  totals_of, verdict_of,
+  change_layout, click_at, exported, faint_scratch, filled_scratch, load, open_filled_drive,
+  open_with, path_of, text_of, totals_of, verdict_of,
 }
 
 with test_tabs
 
 const five_spots = "5 bad sectors | 5 spots | 75"
-const filled_scratch = "5 bad sectors | 25 filled sectors | 1 scratch | 160"
-
-fn open_with(list: Str) -> BrowserTab {
-  tab = open_tab("/")
-  load(tab, list)
-  tab
-}
 
 fn draft(tab: BrowserTab, from: Str, to: Str, form: Str) {
   if tab.count(css("#fill-tool")) == 0 { tab.click("Fill in") }
@@ -104,7 +97,7 @@ test "a draft follows the settings and the list, and goes when another is loaded
   draft(tab, "24300", "163500", "Straight")
   tab.type("Margin along", "0")
   expect text_of(tab, "#proposal") == "The drive would need 17 more spares."
-  set_surfaces(tab, 3)
+  change_layout(tab, :surfaces, "3")
   expect text_of(tab, "#proposal") == "Its ends are on different surfaces."
   tab.click("Undo")
   expect text_of(tab, "#proposal") == "Sector 24,300 isn't bad."

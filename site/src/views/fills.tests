@@ -1,6 +1,6 @@
 import test_tabs { css, open_tab }
 import ../helpers {
-  faint_scratch, fill_line, load, open_filled_drive, set_surfaces, text_of, totals_of, verdict_of,
+  change_layout, faint_scratch, fill_line, load, open_filled_drive, text_of, totals_of, verdict_of,
 }
 
 with test_tabs
@@ -24,7 +24,7 @@ test "removing one of two fills that cross leaves the other whole, and is one st
 test "a fill that doesn't fit is marked, and removing it lets the drive pass" {
   tab = open_filled_drive()
   expect text_of(tab, "#fills .badge, #fills small") == ""
-  set_surfaces(tab, 3)
+  change_layout(tab, :surfaces, "3")
   expect text_of(tab, "#fills .badge, #fills small")
     == "Doesn't fit | Its ends are on different surfaces."
   tab.press_in("Remove 24,300 to 163,500, straight", "enter")

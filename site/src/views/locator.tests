@@ -1,6 +1,6 @@
 import random
-import test_tabs { BrowserTab, css, open_tab, role }
-import ../helpers { click_at, load, open_known_drive, path_of, set_surfaces, text_of }
+import test_tabs { BrowserTab, css, role }
+import ../helpers { change_layout, click_at, open_known_drive, open_with, path_of, text_of }
 import ../rules/layout { Layout, Place }
 
 with test_tabs
@@ -54,11 +54,7 @@ test "a good sector says whether it's in a margin, which the line draws from clo
   expect path_of(tab, "#line .margins") == "M145.83 100V86H520.83V100Z"
 }
 
-fn open_three_spots() -> BrowserTab {
-  tab = open_tab("/")
-  load(tab, "24300\n57900\n96300")
-  tab
-}
+fn open_three_spots() -> BrowserTab { open_with("24300\n57900\n96300") }
 
 fn expect_nothing_selected(tab: BrowserTab) {
   expect text_of(tab, "#details h2") == "One list, two pictures" and not tab.is_visible("Dismiss")
@@ -90,7 +86,7 @@ test "a number with a digit too many doesn't leave the sector before it selected
   expect_nothing_selected(tab)
 }
 
-test "nor does a position with a digit too many" {
+test "a position with a digit too many doesn't leave the sector before it selected" {
   tab = open_three_spots()
   tab.type(field(1), "96300")
   expect_third_spot_selected(tab)
@@ -106,11 +102,11 @@ test "nor does a position with a digit too many" {
 test "the fields follow a change of layout, which also takes a stale message away" {
   tab = open_three_spots()
   tab.type(field(1), "96300")
-  set_surfaces(tab, 2)
+  change_layout(tab, :surfaces, "2")
   expect entries(tab) == ["96300", "0", "40", "300"]
   tab.type(field(1), "500000")
   expect text_of(tab, "#locator-problem") == "Sectors go from 0 to 431,999."
-  set_surfaces(tab, 4)
+  change_layout(tab, :surfaces, "4")
   expect entries(tab) == ["", "", "", ""] and text_of(tab, "#locator-problem") == ""
   expect_nothing_selected(tab)
 }

@@ -1,8 +1,8 @@
 import random
 import test_tabs { css, open_tab, role }
 import ../helpers {
-  enter_list, exported, known_errors, last_file_name, load, load_the_rest, open_half_read_drive,
-  open_known_drive, set_spares, text_of, totals_of, verdict_of,
+  change_layout, enter_list, exported, known_errors, last_file_name, load, load_the_rest,
+  open_half_read_drive, open_known_drive, text_of, totals_of, verdict_of,
 }
 
 with test_tabs
@@ -141,7 +141,7 @@ test "a dropped file names the drive, and one that isn't text is refused" {
 
 test "of several files that are dropped together, none is read" {
   tab = open_tab("/")
-  set_spares(tab, 100)
+  change_layout(tab, :spares, "100")
   tab.add_file("a.txt", "text/plain", "24300".bytes)
   tab.add_file("b.txt", "text/plain", "49200-49249\n50350-50399".bytes)
   tab.add_file("c.txt", "text/plain", "7".bytes)

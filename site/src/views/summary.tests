@@ -1,27 +1,27 @@
 import test_tabs { css, open_blank_tab, open_tab }
 import ../helpers {
-  enter_list, fill_line, load, load_the_rest, open_filled_drive, open_half_read_drive, set_surfaces,
-  text_of, totals_of, verdict_of,
+  change_layout, enter_list, fill_line, filled_scratch, load, load_the_rest, open_filled_drive,
+  open_half_read_drive, text_of, totals_of, verdict_of,
 }
 
 with test_tabs
 
-const one_unread = "Check the list | 1 line of the list couldn't be read."
+const unread_verdict = "Check the list | 1 line of the list couldn't be read."
 
 test "a drive doesn't pass if a line of its list couldn't be read" {
   tab = open_half_read_drive()
   expect text_of(tab, ".total") == "1 bad sector" and text_of(tab, ".ledger .sum dd") == "15"
-  expect verdict_of(tab) == one_unread
+  expect verdict_of(tab) == unread_verdict
 }
 
 test "a heading that's made a comment lets the drive pass, and that can be undone" {
   tab = open_tab("/")
   load_the_rest(tab, "Drive 7\n4805")
-  expect verdict_of(tab) == one_unread
+  expect verdict_of(tab) == unread_verdict
   load(tab, "# Drive 7\n4805")
   expect verdict_of(tab) == "Pass 9,985 of 10,000 left"
   tab.click("Undo")
-  expect verdict_of(tab) == one_unread
+  expect verdict_of(tab) == unread_verdict
   tab.click("Redo")
   expect verdict_of(tab) == "Pass 9,985 of 10,000 left"
 }
@@ -44,7 +44,7 @@ test "a scratch or a change of margins doesn't make a list whole" {
   tab.pointer_up()
   tab.type("Margin across", "0")
   tab.type("Margin along", "0")
-  expect text_of(tab, ".ledger .sum dd") == "29" and verdict_of(tab) == one_unread
+  expect text_of(tab, ".ledger .sum dd") == "29" and verdict_of(tab) == unread_verdict
 }
 
 test "a made-up drive has no unread lines" {
@@ -53,7 +53,7 @@ test "a made-up drive has no unread lines" {
   tab.click("Clean drive")
   expect verdict_of(tab) == "Pass 10,000 of 10,000 left"
   tab.click("Undo")
-  expect verdict_of(tab) == one_unread
+  expect verdict_of(tab) == unread_verdict
   tab.click("Make up a drive")
   tab.click("Head crash")
   expect text_of(tab, "#verdict .badge") == "Fail" and tab.count(css("#unread")) == 0
@@ -70,26 +70,24 @@ test "a second tab's unread lines show in the first, though its errors are the s
   first = open_tab("/")
   load(first, "4805")
   _ = open_half_read_drive()
-  expect verdict_of(first) == one_unread and first.is_disabled("Undo")
+  expect verdict_of(first) == unread_verdict and first.is_disabled("Undo")
 }
-
-const filled_scratch = "5 bad sectors | 25 filled sectors | 1 scratch | 160"
 
 test "a fill is kept while the layout doesn't suit it, and holds back the pass" {
   tab = open_filled_drive()
   expect totals_of(tab) == filled_scratch and verdict_of(tab) == "Pass 9,840 of 10,000 left"
-  set_surfaces(tab, 3)
+  change_layout(tab, :surfaces, "3")
   tab.reload()
   expect totals_of(tab) == "5 bad sectors | 5 spots | 75"
   expect verdict_of(tab) == "Check the fills | 1 fill doesn't fit."
-  set_surfaces(tab, 4)
+  change_layout(tab, :surfaces, "4")
   expect totals_of(tab) == filled_scratch and verdict_of(tab) == "Pass 9,840 of 10,000 left"
 }
 
 test "fills that don't fit are counted beside another verdict" {
   tab = open_tab("/")
   load_the_rest(tab, "0 1200 oops\n0\n1200\n# Fill: 0 1200 round\n# Fill: 0 1200 straight")
-  expect verdict_of(tab) == "{one_unread} | 2 fills don't fit."
+  expect verdict_of(tab) == "{unread_verdict} | 2 fills don't fit."
 }
 
 test "a fill whose line can't be read counts as an unread line" {
@@ -102,7 +100,7 @@ test "a fill whose line can't be read counts as an unread line" {
   expect text_of(tab, "#reading .danger")
     == "Line 2: “163500” is the end of a fill, but isn't a bad sector in this list."
   tab.click("Load the rest")
-  expect verdict_of(tab) == one_unread and totals_of(tab) == "1 bad sector | 1 spot | 15"
+  expect verdict_of(tab) == unread_verdict and totals_of(tab) == "1 bad sector | 1 spot | 15"
 }
 
 test "a fill fits up to the 50,000th sector, and no further" {
@@ -129,5 +127,5 @@ test "a list that was saved before there were fills has none" {
   tab = open_blank_tab()
   tab.store(:local, "report", `{"name":"Pasted list","errors":[24300,163500],"unread_lines":1}`)
   tab.visit("/")
-  expect totals_of(tab) == "2 bad sectors | 2 spots | 30" and verdict_of(tab) == one_unread
+  expect totals_of(tab) == "2 bad sectors | 2 spots | 30" and verdict_of(tab) == unread_verdict
 }

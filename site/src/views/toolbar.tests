@@ -1,8 +1,8 @@
 import test_tabs { BrowserTab, css, open_tab }
 import ../helpers {
-  enter_list, exported, faint_scratch, fill_line, last_file_name, load, load_the_rest,
-  open_filled_drive, open_half_read_drive, open_known_drive, set_surfaces, set_spares, text_of,
-  totals_of, verdict_of,
+  change_layout, enter_list, exported, faint_scratch, fill_line, last_file_name, load,
+  load_the_rest, open_filled_drive, open_half_read_drive, open_known_drive, text_of, totals_of,
+  verdict_of,
 }
 
 with test_tabs
@@ -33,14 +33,14 @@ test "the bad sectors can be pasted back, even those that the layout has no plac
   expect text_of(tab, ".total") == "3 bad sectors"
 }
 
-const one_unread = "# Incomplete: 1 line of the list couldn't be read."
+const unread_comment = "# Incomplete: 1 line of the list couldn't be read."
 
 test "each export of a list with an unread line says that it's incomplete" {
   tab = open_half_read_drive()
   expect exported(tab, "Sectors to swap for spares")
-    == "# Sectors to swap for spares: 15\n{one_unread}\n3-7\n4803-4807\n9603-9607\n"
+    == "# Sectors to swap for spares: 15\n{unread_comment}\n3-7\n4803-4807\n9603-9607\n"
   expect last_file_name(tab) == "spares.txt"
-  expect exported(tab, "Bad sectors") == "# Bad sectors: 1\n{one_unread}\n4805\n"
+  expect exported(tab, "Bad sectors") == "# Bad sectors: 1\n{unread_comment}\n4805\n"
   expect last_file_name(tab) == "bad-sectors.txt"
   csv = exported(tab, "Defects, as CSV")
   expect csv.lines().size == 2 and last_file_name(tab) == "defects-incomplete.csv"
@@ -54,7 +54,7 @@ test "errors with no place are noted before unread lines, and mark the CSV too" 
   spares = "3-7\n4803-4807\n9603-9607\n"
   tab = open_tab("/")
   load_the_rest(tab, "4805\noops\n900000")
-  expect exported(tab, "Sectors to swap for spares") == "{heading}\n{one_unread}\n{spares}"
+  expect exported(tab, "Sectors to swap for spares") == "{heading}\n{unread_comment}\n{spares}"
   load(tab, "4805\n900000")
   expect exported(tab, "Sectors to swap for spares") == "{heading}\n{spares}"
   _ = exported(tab, "Defects, as CSV")
@@ -82,7 +82,7 @@ test "the table of defects counts filled sectors apart from bad ones" {
 
 test "a fill that doesn't fit marks the spares and the CSV, and stays in the bad sectors" {
   tab = open_filled_drive()
-  set_surfaces(tab, 3)
+  change_layout(tab, :surfaces, "3")
   expect exported(tab, "Sectors to swap for spares")
     .starts_with("# Sectors to swap for spares: 75\n# Incomplete: 1 fill doesn't fit.\n20698-")
   _ = exported(tab, "Defects, as CSV")
@@ -95,17 +95,22 @@ test "what's said of fills comes after the other comments" {
   load_the_rest(tab, "# Fill: 900000 0 round\n# Fill: 0 1200 straight\n0\n1200\n900000\noops")
   expect exported(tab, "Sectors to swap for spares").lines()[1..5] == [
     "# Incomplete: the layout has no place for 1 of the errors.",
-    one_unread,
+    unread_comment,
     "# Incomplete: 2 fills don't fit.",
     "0-2",
   ]
-  expect exported(tab, "Bad sectors").lines()[..5]
-    == ["# Bad sectors: 3", one_unread, "# Fill: 0 900000 round", "# Fill: 0 1200 straight", "0"]
+  expect exported(tab, "Bad sectors").lines()[..5] == [
+    "# Bad sectors: 3",
+    unread_comment,
+    "# Fill: 0 900000 round",
+    "# Fill: 0 1200 straight",
+    "0",
+  ]
 }
 
 test "a drive that its fill has failed still fails when it's exported and loaded again" {
   tab = open_tab("/")
-  set_spares(tab, 100)
+  change_layout(tab, :spares, "100")
   load(tab, faint_scratch)
   expect verdict_of(tab) == "Pass 25 of 100 left"
   load(tab, "{faint_scratch}\n{fill_line}")
