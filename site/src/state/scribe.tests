@@ -1,5 +1,7 @@
 import test_tabs { BrowserTab, css }
-import ../helpers { click_at, load, open_filled_drive, open_known_drive, text_of, totals_of }
+import ../helpers {
+  click_at, fill_line, load, open_filled_drive, open_known_drive, open_with, text_of, totals_of,
+}
 
 with test_tabs
 
@@ -74,4 +76,18 @@ test "a filled sector that's spoiled becomes bad, and its fill stays" {
   // This is the middle of position 300 on track 6.
   click_at(tab, "#platter", 45.296, 0.119)
   expect totals_of(tab) == "6 bad sectors | 24 filled sectors | 1 scratch | 160"
+}
+
+test "a stroke may take the room that a fill had, and Undo gives it back" {
+  set_time_limit(120s)
+  tab = open_with("24300\n163500\n300000-349969\n{fill_line}")
+  before = "Pasted list | 49,972 bad sectors | 28 filled sectors"
+  expect text_of(tab, "#drive-name, .total, #filled, #misfits") == before
+  tab.click("Surface 0")
+  tab.click("Scratch it")
+  click_at(tab, "#platter", -44.0, 0.0)
+  expect text_of(tab, "#drive-name, .total, #filled, #misfits")
+    == "Pasted list, scratched | 49,973 bad sectors | 1 fill doesn't fit."
+  tab.click("Undo")
+  expect text_of(tab, "#drive-name, .total, #filled, #misfits") == before
 }

@@ -72,6 +72,13 @@ test "a slanting cross is as long as two of its arms, wherever it's turned" {
   expect only_length(tab, "scratch") == length
 }
 
+test "a cross whose arms are only 2 mm long is as long as two of them" {
+  tab = open_tab("/")
+  load_cross(tab, 558_924, 464_886, 558_935, 464_873)
+  expect exported(tab, "Defects, as CSV").lines()[1..]
+    == ["1,scratch,0,3.952,4,318,106,132,87.38,5.25,72"]
+}
+
 // The sectors of surface 0 whose middles are within `side` of the zero angle's line, and from
 // `near` to `far` out along it.
 fn load_patch(tab: BrowserTab, side: F64, near: F64, far: F64) {

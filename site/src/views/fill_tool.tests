@@ -122,6 +122,29 @@ test "only one tool is in hand at a time" {
   expect tab.count(css(".pad")) == 1 and tab.count(css("#fill-tool")) == 0
 }
 
+test "Escape puts Fill in down before it clears the selection" {
+  tab = open_with("24300\n57900")
+  tab.click("Spot 1")
+  tab.click("Fill in")
+  tab.type("From", "57900")
+  tab.press_in(css("#line"), "escape")
+  expect tab.count(css("#fill-tool")) == 0 and text_of(tab, "#details h2") == "Spot 1"
+  tab.press("escape")
+  expect text_of(tab, "#details h2") == "One list, two pictures"
+}
+
+test "a change of tool forgets the draft, and Scratch it stays in hand for another list" {
+  tab = open_with("24300\n57900")
+  tab.click("Fill in")
+  tab.type("From", "57900")
+  tab.click("Scratch it")
+  tab.click("Fill in")
+  expect tab.value("From") == ""
+  tab.click("Scratch it")
+  load(tab, "5")
+  expect tab.attribute(css(".scribe"), "aria-pressed") == "true" and tab.count(css(".pad")) == 1
+}
+
 test "a fill can be cancelled, made and removed with the keyboard alone" {
   tab = open_with(faint_scratch)
   tab.press_in("Fill in", "enter")

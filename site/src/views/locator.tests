@@ -1,6 +1,6 @@
 import random
 import test_tabs { BrowserTab, css, role }
-import ../helpers { change_layout, click_at, open_known_drive, open_with, path_of, text_of }
+import ../helpers { change_layout, click_at, load, open_known_drive, open_with, path_of, text_of }
 import ../rules/layout { Layout, Place }
 
 with test_tabs
@@ -97,6 +97,28 @@ test "a position with a digit too many doesn't leave the sector before it select
   expect_nothing_selected(tab)
   tab.press("backspace")
   expect_third_spot_selected(tab)
+}
+
+test "a selection replaces mistyping, and a number that's typed with a comma keeps it" {
+  tab = open_three_spots()
+  tab.type(field(1), "963000")
+  tab.click("Spot 1")
+  expect entries(tab) == ["24300", "0", "5", "300"] and text_of(tab, "#locator-problem") == ""
+  tab.type(field(1), "x")
+  tab.click("Spot 2")
+  expect entries(tab) == ["57900", "0", "12", "300"]
+  tab.type(field(1), "96,300")
+  expect entries(tab) == ["96,300", "0", "20", "300"] and text_of(tab, "#details h2") == "Spot 3"
+}
+
+test "mistyping outlasts a change of margin, of spares or of the list" {
+  tab = open_three_spots()
+  tab.type(field(1), "963000")
+  tab.type("Margin across", "0")
+  change_layout(tab, :spares, "100")
+  load(tab, "5")
+  expect entries(tab) == ["963000", "", "", ""]
+  expect text_of(tab, "#locator-problem") == "Sectors go from 0 to 863,999."
 }
 
 test "the fields follow a change of layout, which also takes a stale message away" {

@@ -38,6 +38,26 @@ test "a line that can't be read is named, and the rest can be loaded" {
   expect text_of(tab, ".total") == "4 bad sectors"
 }
 
+test "mistakes of several kinds are named in the order of their lines, and all are counted" {
+  tab = open_tab("/")
+  enter_list(
+    tab,
+    "4805\noops # Fill: 1 2 wavy\n9-5\n12,345\n7 # Fill: 7 8 round\nSector #12\n2.5\n"
+      + "# Incomplete: 2 lines of the list couldn't be read.",
+  )
+  expect tab.texts(css("#reading p")) == [
+    "1 bad sector read.",
+    "Line 2: “oops” isn't a sector number or a range.",
+    "Line 3: “9-5” is a range that runs backward.",
+    "Line 4: “12,345” could be one number or several, so drop its commas or put a space after each.",
+    "Line 5: “8” is the end of a fill, but isn't a bad sector in this list.",
+    "2 more lines can't be read.",
+  ]
+  tab.click("Load the rest")
+  expect text_of(tab, ".total") == "1 bad sector"
+  expect verdict_of(tab) == "Check the list | 8 lines of the list couldn't be read."
+}
+
 test "after Load the rest, the dialog keeps its text to be corrected" {
   tab = open_half_read_drive()
   tab.click("Paste errors")
@@ -137,6 +157,24 @@ test "a dropped file names the drive, and one that isn't text is refused" {
   tab.drop_files("Sector numbers", ["bay-7.txt"])
   tab.click("Load")
   expect text_of(tab, "#drive-name") == "bay-7.txt" and text_of(tab, ".total") == "132 bad sectors"
+}
+
+test "a chosen file's name outlasts Cancel, and goes once its text is typed in" {
+  tab = open_tab("/")
+  tab.add_file("bay-7.txt", "text/plain", "24300".bytes)
+  tab.click("Paste errors")
+  tab.type(css("input[type=file]"), "bay-7.txt")
+  tab.click("Cancel")
+  tab.click("Paste errors")
+  tab.click("Load")
+  expect text_of(tab, "#drive-name") == "bay-7.txt"
+  expect verdict_of(tab) == "Pass 9,985 of 10,000 left"
+  tab.click("Paste errors")
+  tab.type(css("input[type=file]"), "bay-7.txt")
+  for key in ["end", "enter", "7"] { tab.press_in("Sector numbers", key) }
+  tab.click("Load")
+  expect text_of(tab, "#drive-name") == "Pasted list"
+  expect totals_of(tab) == "2 bad sectors | 2 spots | 25"
 }
 
 test "of several files that are dropped together, none is read" {

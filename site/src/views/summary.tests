@@ -129,3 +129,21 @@ test "a list that was saved before there were fills has none" {
   tab.visit("/")
   expect totals_of(tab) == "2 bad sectors | 2 spots | 30" and verdict_of(tab) == unread_verdict
 }
+
+test "a saved list opens with all its parts, unless a fill's end is missing from it" {
+  saved = `{"name":"bay-7.txt","errors":[24300,163500],"unread_lines":1,`
+    + `"fills":[{"low":24300,"high":163500,"form":"straight"}]}`
+  tab = open_blank_tab()
+  tab.store(:local, "report", saved)
+  tab.visit("/")
+  expect text_of(tab, "#drive-name") == "bay-7.txt" and verdict_of(tab) == unread_verdict
+  expect totals_of(tab) == "2 bad sectors | 28 filled sectors | 1 scratch | 160"
+
+  // It's saved again in just the same form.
+  load(tab, "5")
+  tab.click("Undo")
+  expect tab.stored(:local, "report") == saved
+  tab.store(:local, "report", saved.replace("[24300,163500]", "[24300]"))
+  tab.reload()
+  expect text_of(tab, "#drive-name") == "Rough handling"
+}

@@ -16,6 +16,26 @@ test "the table of defects has each one's measurements" {
   ]
 }
 
+fn longest_seven(csv: Str) -> Text {
+  csv.lines()[1..=7].map(row => row.split(',').list()[3]).join(" ")
+}
+
+test "the made-up drives have their known verdicts and lengths" {
+  tab = open_tab("/")
+  expect totals_of(tab) == "1,508 bad sectors | 5 scratches | 2 arcs | 34 spots | 7,481"
+  expect verdict_of(tab) == "Pass 2,519 of 10,000 left"
+  csv = exported(tab, "Defects, as CSV")
+  expect csv.lines()[0]
+    == "defect,kind,surface,length_mm,bad_sectors,spares_on_its_own,"
+      + "outer_track,inner_track,start_degrees,sweep_degrees,filled_sectors"
+  expect longest_seven(csv) == "58.674 37.565 35.899 27.128 23.688 23.128 14.722"
+  tab.click("Make up a drive")
+  tab.click("Head crash")
+  expect verdict_of(tab) == "Fail 727 over its 10,000"
+  expect longest_seven(exported(tab, "Defects, as CSV"))
+    == "162.930 151.433 150.258 105.179 74.262 39.522 28.078"
+}
+
 test "the list of spares has a sector once, though two margins cover it" {
   tab = open_tab("/")
   load(tab, "96600 96604")
