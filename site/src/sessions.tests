@@ -11,9 +11,9 @@ import ./helpers {
 import ./rules/error_list { read_list }
 import ./rules/fill { Fill, FillForm }
 import ./rules/geometry { Point, Polar, place_under }
+import ./rules/kind { Kind }
 import ./rules/layout { Layout, SurfaceCount }
 import ./rules/sectors { Sectors }
-import ./rules/shape { Kind }
 import ./rules/survey { Gap, MarginWidth, Settings, Survey, survey_of }
 
 with test_tabs

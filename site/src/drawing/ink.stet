@@ -1,5 +1,5 @@
 // The colors in which damaged sectors are drawn.
-import ../rules/shape { Kind }
+import ../rules/kind { Kind }
 import ../rules/survey { Survey }
 
 // An error has the color of its defect's kind. Filled sectors come first, so that they lie beneath.

@@ -1,6 +1,6 @@
 // What the list of defects shows.
 import fields
-import ../rules/shape { Kind }
+import ../rules/kind { Kind }
 import ../rules/survey { Survey, spares_needed }
 import ./words { defect_name }
 

@@ -1,7 +1,9 @@
+import math { tau }
 import random
 import ./damage { sectors_along, spiral_path }
-import ./geometry { Point, mix, track_at }
+import ./geometry { Point, middle_of, mix, radius_at, track_at, track_pitch }
 import ./helpers { SmallSector, small, usual }
+import ./layout { Place }
 
 fn block(first_track: Int, tracks: Int, first_position: Int, positions: Int) -> Shape {
   var places = List<Place>()

@@ -12,32 +12,43 @@ const branch_depth = 1.0
 // A corner is a kink if cutting it would save more than this many millimeters.
 const kink_detour = 0.1
 
-// `widest_split` is the widest gap that any slice has across it. If that's wide, the defect has
-// several strands there, and the line runs between them. The line passes by any branch.
-pub data Spine { points: List<Polar>, widest_split: F64, has_branch: Bool }
+// A defect is forked if it has a branch, which the line passes by, or if a slice has several
+// strands, which the line runs between.
+pub data Spine { points: List<Polar>, is_forked: Bool }
 
-// For a defect that runs mostly from the rim toward the hub. Its split is in turns.
-pub fn radial_spine(middles: [Polar], inner: F64, outer: F64, least_step: F64) -> Spine {
+// For a defect that runs mostly from the rim toward the hub. Its strands are more than `gap_turns`
+// apart.
+pub fn radial_spine(
+  middles: [Polar],
+  inner: F64,
+  outer: F64,
+  least_step: F64,
+  gap_turns: F64,
+) -> Spine {
   marks = middles.map(middle => Mark { main: middle.radius, side: middle.turn })
   slices = slices_of(marks, inner, outer, outer - inner, least_step)
   trunk = without_branches(slices, branch_depth / (tau * outer))
   Spine {
     points: middle_line(trunk, inner, outer).map(it => Polar { radius: it.main, turn: it.side }),
-    widest_split: widest_split_of(slices),
-    has_branch: trunk.size < slices.size,
+    is_forked: trunk.size < slices.size or widest_split_of(slices) > gap_turns,
   }
 }
 
 // For one that runs mostly round the spindle, from angle 0 for `turns`, which is `along`
-// millimeters. Its split is in millimeters.
-pub fn circling_spine(middles: [Polar], turns: F64, along: F64, least_step: F64) -> Spine {
+// millimeters. Its strands are more than `gap_depth` millimeters apart.
+pub fn circling_spine(
+  middles: [Polar],
+  turns: F64,
+  along: F64,
+  least_step: F64,
+  gap_depth: F64,
+) -> Spine {
   marks = middles.map(middle => Mark { main: middle.turn, side: middle.radius })
   slices = slices_of(marks, 0.0, turns, along, least_step)
   trunk = without_branches(slices, branch_depth)
   Spine {
     points: middle_line(trunk, 0.0, turns).map(it => Polar { radius: it.side, turn: it.main }),
-    widest_split: widest_split_of(slices),
-    has_branch: trunk.size < slices.size,
+    is_forked: trunk.size < slices.size or widest_split_of(slices) > gap_depth,
   }
 }
 

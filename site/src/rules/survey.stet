@@ -4,11 +4,12 @@ import ./error_list { LineCount }
 import ./fill { Fill }
 import ./filling { Filling, filling_of }
 import ./grouping { are_neighbors, are_on, group_errors, is_clean_cut }
+import ./kind { Kind }
 import ./layout { Layout }
 import ./reach { Reach }
 import ./runs { Run, RunSet, covers }
 import ./sectors { Sectors }
-import ./shape { Kind, Shape, measure }
+import ./shape { Shape, measure }
 import ./spares { needs_spare, spares_for }
 
 part survey_lemmas

@@ -4,7 +4,7 @@ import widgets/shortcuts
 import ../rules/error_list { max_errors }
 import ../rules/fill { max_fills }
 import ../rules/geometry { hub_radius, rim_radius }
-import ../rules/shape { arc_slimness, spot_length, spot_slimness }
+import ../rules/kind { arc_slimness, spot_length, spot_slimness }
 import ../state/keys
 
 pub view HelpDialog(on.close) {
