@@ -1,7 +1,7 @@
 import test_tabs { BrowserTab, css, open_tab, role }
 import ../helpers { exported, load, open_known_drive, start_brush, text_of, totals_of }
-import ../rules/geometry { middle_of }
-import ../rules/layout { Layout, Place }
+import ../rules/geometry { Polar }
+import ../rules/shape_helpers { Rectangle }
 
 with test_tabs
 
@@ -79,33 +79,21 @@ test "a cross whose arms are only 2 mm long is as long as two of them" {
     == ["1,scratch,0,3.952,4,318,106,132,87.38,5.25,72"]
 }
 
-// The sectors of surface 0 whose middles are within `side` of the zero angle's line, and from
-// `near` to `far` out along it.
-fn load_patch(tab: BrowserTab, side: F64, near: F64, far: F64) {
-  layout = Layout {}
-  var text = ""
-  for track in 0..layout.track_count() {
-    for position in 0..layout.sectors_on(track) {
-      place = Place { surface: 0, track, position }
-      point = middle_of(layout, place).point()
-      if point.x.abs() <= side and near <= -point.y <= far {
-        text.add("{layout.sector_at(place)}\n")
-      }
-    }
-  }
-
-  load(tab, text)
+// The patch lies across the zero angle, with its center at `radius`.
+fn load_patch(tab: BrowserTab, radius: F64, length: F64, width: F64) {
+  patch = Rectangle { center: Polar { radius, turn: 0.0 }, slant: 0.25, length, width }
+  load(tab, patch.sectors().map(sector => "{sector}").join("\n"))
 }
 
 test "a solid patch is a spot until it's slim" {
   set_time_limit(120s)
   tab = open_tab("/")
-  load_patch(tab, 10.0, 22.0, 28.0)
+  load_patch(tab, 25.0, 20.0, 6.0)
   expect totals_of(tab) == "4,750 bad sectors | 1 spot | 5,302"
   expect 19.0 <= only_length(tab, "spot") <= 21.9
-  load_patch(tab, 7.0, 30.0, 34.0)
+  load_patch(tab, 32.0, 14.0, 4.0)
   expect text_of(tab, ".total") == "2,236 bad sectors" and 13.0 <= only_length(tab, "spot") <= 15.6
-  load_patch(tab, 10.0, 30.0, 34.0)
+  load_patch(tab, 32.0, 20.0, 4.0)
   expect text_of(tab, ".total") == "3,196 bad sectors"
   expect 19.0 <= only_length(tab, "scratch") <= 21.4
 }
