@@ -1,9 +1,9 @@
 // How the page puts its measurements into words.
-import ../rules/error_list { max_errors }
 import ../rules/fill { Fill, max_fills }
 import ../rules/filling { Misfit }
 import ../rules/layout { Layout }
 import ../rules/proposal { Proposal }
+import ../rules/report { max_errors }
 import ../rules/shape { Shape }
 import ../rules/sweep { Sweep }
 

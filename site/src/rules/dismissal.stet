@@ -5,8 +5,8 @@ import ./sectors { Sectors }
 import ./selection { Selection }
 import ./survey { Survey }
 
-// `errors` and `fills` are those that stay, and `count` is how many bad sectors go.
-pub data Dismissal { errors: Sectors, fills: List<Fill>, count: Int }
+// `reported` and `fills` are those that stay, and `count` is how many bad sectors go.
+pub data Dismissal { reported: Sectors, fills: List<Fill>, count: Int }
 
 spec fn is_selected(survey: Survey, selection: Selection, sector: Int) -> Bool {
   match selection {
@@ -25,27 +25,27 @@ pub fn dismissal_of(survey: Survey, selection: Selection) -> Dismissal? {
 
   claim if selection.is_of(survey) and result is some(left) {
     every sector: Int {
-      left.errors.numbers.has(sector)
+      left.reported.numbers.has(sector)
         == (bad.has(sector) and not is_selected(survey, selection, sector))
     }
   }
 
   claim if result is some(left) {
     left.count > 0
-      and left.errors.size() + left.count == bad.size
+      and left.reported.size() + left.count == bad.size
       and left.fills == survey.fills.filter(fill => {
-        left.errors.numbers.has(fill.low) and left.errors.numbers.has(fill.high)
+        left.reported.numbers.has(fill.low) and left.reported.numbers.has(fill.high)
       })
   }
 
   selected = selection.sectors(survey)
-  errors = survey.reported.without(selected)
-  count = survey.reported.size() - errors.size()
+  reported = survey.reported.without(selected)
+  count = survey.reported.size() - reported.size()
   if count == 0 { return none }
 
   // A fill that ended at a good sector couldn't be loaded again from the exported bad sectors.
-  fills = survey.fills.filter(fill => errors.has(fill.low) and errors.has(fill.high))
-  Dismissal { errors, fills, count }
+  fills = survey.fills.filter(fill => reported.has(fill.low) and reported.has(fill.high))
+  Dismissal { reported, fills, count }
 }
 
 // Whatever is dismissed, an error that wasn't selected keeps its spare, and one that the layout has
@@ -59,7 +59,7 @@ pub proof fn other_errors_still_count(
   require selection.is_of(before) and after.settings == before.settings
   require before.reported.numbers.has(error)
   claim if dismissal_of(before, selection) returns dismissal {
-    if dismissal is some(left) and after.reported == left.errors {
+    if dismissal is some(left) and after.reported == left.reported {
       if not before.settings.layout.has_sector(error) {
         after.reported.numbers.has(error) and after.verdict() == :wrong_layout
       } else if not is_selected(before, selection, error) {

@@ -12,7 +12,7 @@ fn dismissed(errors: [Int], fills: [Fill], pick: Pick) -> Dismissal? {
 }
 
 fn left(errors: [Int], fills: [Fill], count: Int) -> Dismissal {
-  Dismissal { errors: Sectors.of(errors), fills, count }
+  Dismissal { reported: Sectors.of(errors), fills, count }
 }
 
 fn between(first: Int, last: Int) -> Pick { :range(Run { start: first, end: last + 1 }) }
@@ -62,7 +62,7 @@ test "what's left can be exported and loaded again" (
   before = survey_of(settings, errors, unread_lines, fills)
   pick = if first <= last { between(first, last) } else { :sector(errors.numbers.first() else 0) }
   kept = dismissal_of(before, selection_of(before, pick)) else return
-  reading = read_list(errors_list(survey_of(settings, kept.errors, unread_lines, kept.fills)))
-  expect reading.sectors() == kept.errors and reading.fills == kept.fills
+  reading = read_list(errors_list(survey_of(settings, kept.reported, unread_lines, kept.fills)))
+  expect reading.sectors() == kept.reported and reading.fills == kept.fills
   expect reading.can_load() and reading.unread_lines() == unread_lines
 }

@@ -1,11 +1,9 @@
 // Reads and writes a list of sector numbers as text.
 import ./fill { Fill, FillForm, fill_between, max_fills }
 import ./list_format { reads_one_more_line, spans_in, spans_of, spans_on }
+import ./report { LineCount, max_errors }
 import ./runs { Run, RunSet }
 import ./sectors { Sectors }
-
-// A range takes only a few characters to type, so without a limit a slip could hang the page.
-pub const max_errors = 50_000
 
 // Test logs often put one of these before a number.
 const labels: List<Text> = ["lba", "lba:", "sector", "sector:"]
@@ -26,8 +24,6 @@ pub table Mistake | advice: Str {
   not_bad         | "is the end of a fill, but isn't a bad sector in this list"
   too_many_fills  | "is a fill too many, since a list has at most 100"
 }
-
-pub type LineCount = Int where it >= 0
 
 type Unreadable { word: Text, mistake: Mistake }
 

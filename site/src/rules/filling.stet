@@ -1,7 +1,7 @@
 // Which of a list's fills fit its drive, and the good sectors that they fill.
-import ./error_list { max_errors }
 import ./fill { Fill }
 import ./layout { Layout }
+import ./report { max_errors }
 import ./sectors { Sectors }
 
 // Why a fill doesn't fit.

@@ -1,9 +1,9 @@
 // Made-up drives. The damage is drawn in millimeters, so it suits any layout.
 import random { Rng }
 import ./damage { bowed_path, sectors_along, spiral_path }
-import ./error_list { max_errors }
 import ./geometry { Point, Polar, hub_radius, mix, rim_radius }
 import ./layout { Layout }
+import ./report { max_errors }
 import ./sectors { Sectors }
 
 pub table Sample | title: Str {

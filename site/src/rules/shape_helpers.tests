@@ -12,9 +12,7 @@ import ./spine { length_of }
 
 pub const usual_reach = Reach { tracks: 3, sectors: 3 }
 
-pub fn shape_of(errors: [Int]) -> Shape {
-  measure(usual, Sectors.of(errors), usual_reach)
-}
+pub fn shape_of(errors: [Int]) -> Shape { measure(usual, Sectors.of(errors), usual_reach) }
 
 pub fn drawn(path: [Point]) -> List<Int> { sectors_along(usual, 0, path) }
 
@@ -109,7 +107,13 @@ pub fn turned(layout: Layout, errors: [Int], steps: Int, per_turn: Int) -> List<
   })
 }
 
-pub fn expect_same_when_turned(layout: Layout, errors: [Int], reach: Reach, steps: Int, per_turn: Int) {
+pub fn expect_same_when_turned(
+  layout: Layout,
+  errors: [Int],
+  reach: Reach,
+  steps: Int,
+  per_turn: Int,
+) {
   before = measure(layout, Sectors.of(errors), reach)
   after = measure(layout, Sectors.of(turned(layout, errors, steps, per_turn)), reach)
   expect (after.length, after.kind, after.sweep.size)

@@ -1,12 +1,12 @@
 // All that the page works out from a list of errors: the defects, and the spares that they need.
 import json { Json }
-import ./error_list { LineCount }
 import ./fill { Fill }
 import ./filling { Filling, filling_of }
 import ./grouping { are_neighbors, are_on, group_errors, is_clean_cut }
 import ./kind { Kind }
 import ./layout { Layout }
 import ./reach { Reach }
+import ./report { LineCount }
 import ./runs { Run, RunSet, covers }
 import ./sectors { Sectors }
 import ./shape { Shape, measure }

@@ -1,12 +1,13 @@
-// The drive that's on the bench, and what's been worked out about it. Both its errors and its
+// The drive that's on the bench, and what's been worked out about it. Both its list and its
 // settings are kept in the browser.
-import json { Json }
 import storage
-import extra/undo
+import extra/undo as undoing
 import ../drawing/paths { marks_by_surface }
-import ../rules/error_list { LineCount, max_errors }
-import ../rules/fill { Fill, max_fills }
+import ../rules/dismissal { Dismissal }
+import ../rules/fill { Fill }
 import ../rules/layout { Layout }
+import ../rules/list_name { edited_name, scratched_name }
+import ../rules/report { Report }
 import ../rules/samples { Sample, make_up }
 import ../rules/sectors { Sectors }
 import ../rules/survey { Gap, MarginWidth, Pool, Settings, survey_of }
@@ -14,27 +15,22 @@ import ../rules/survey { Gap, MarginWidth, Pool, Settings, survey_of }
 // Each sample but the lucky dip is the same every time.
 const sample_seed = 7
 
-// Saved text that breaks these limits is ignored.
-data Report { name: Text, errors: List<Int>, unread_lines: LineCount = 0, fills: List<Fill> = [] }
-  where errors.size <= max_errors,
-    errors.all(error => 0 <= error < Int.max_value()),
-    fills.size <= max_fills,
-    Set.of(fills).size == fills.size,
-    fills.all(fill => errors.has(fill.low) and errors.has(fill.high))
-
-Report is Json
-
-fn first_report() -> Report {
-  Report { name: Sample.handling.title, errors: make_up(:handling, Layout {}, sample_seed).numbers }
+fn made_up(sample: Sample, layout: Layout, seed: Int) -> Report {
+  Report { name: sample.title, reported: make_up(sample, layout, seed).numbers }
 }
 
 // Undo would erase what another tab has loaded, so the history ends there.
-live saved_report = storage.slot("report", first_report(), on.outside_change: @history.clear())
+live saved_report = storage.slot(
+  "report",
+  made_up(:handling, Layout {}, sample_seed),
+  on.outside_change: @history.clear(),
+)
+
 live saved_settings = storage.slot("settings", Settings {})
-var history = undo.History<Report>.new()
+var history = undoing.History<Report>.new()
 
 pub live name = @saved_report.value.name
-pub live reported = Sectors.of(@saved_report.value.errors)
+pub live reported = Sectors.of(@saved_report.value.reported)
 pub live unread_lines = @saved_report.value.unread_lines
 pub live fills = @saved_report.value.fills
 pub live settings = @saved_settings.value
@@ -52,30 +48,46 @@ tested claim @survey.reported == @reported
   and @survey.fills == @saved_report.value.fills
   and @survey.settings == @saved_settings.value
 
-pub fn load(name: Str, errors: Sectors, unread_lines: LineCount, fills: [Fill]) {
-  report = Report { name, errors: errors.numbers, unread_lines, fills }
+// Every change to the list comes through here, and is one step of Undo.
+pub fn set_report(report: Report) {
   if report == @saved_report.value { return }
   @history.record(@saved_report.value)
   @saved_report.set(report)
 }
 
-pub fn load_sample(sample: Sample) {
-  seed = if sample == :surprise { Random.below(1 << 30) } else { sample_seed }
-  load(sample.title, make_up(sample, @layout, seed), unread_lines: 0, fills: [])
+pub fn sample_report(sample: Sample) -> Report {
+  made_up(sample, @layout, if sample == :surprise { Random.below(1 << 30) } else { sample_seed })
 }
 
-pub fn add_fill(fill: Fill) { load(@name, @reported, @unread_lines, @fills + [fill]) }
+pub fn add_fill(fill: Fill) {
+  set_report(Report { ..@saved_report.value, fills: @fills + [fill] })
+}
 
 pub fn remove_fill(fill: Fill) {
-  load(@name, @reported, @unread_lines, @fills.filter(other => other != fill))
+  set_report(Report { ..@saved_report.value, fills: @fills.filter(other => other != fill) })
 }
 
-pub fn undo_load() {
+// `after` has the list's own sectors and those that a stroke has spoiled.
+pub fn scratch(after: Sectors) {
+  if after == @reported { return }
+  set_report(Report { ..@saved_report.value, name: scratched_name(@name), reported: after.numbers })
+}
+
+pub fn dismiss(left: Dismissal) {
+  set_report(Report {
+    ..@saved_report.value,
+    name: edited_name(@name),
+    reported: left.reported.numbers,
+    fills: left.fills,
+  })
+}
+
+pub fn undo() {
   var report = copy @saved_report.value
   if @history.undo(edit report) { @saved_report.set(report) }
 }
 
-pub fn redo_load() {
+pub fn redo() {
   var report = copy @saved_report.value
   if @history.redo(edit report) { @saved_report.set(report) }
 }

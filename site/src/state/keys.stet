@@ -51,8 +51,8 @@ pub fn press(event: KeyEvent) {
     } else {
       picking.clear()
     }
-    :undo => drive.undo_load()
-    :redo => drive.redo_load()
+    :undo => drive.undo()
+    :redo => drive.redo()
     :help => sheets.open(:help)
   }
 }

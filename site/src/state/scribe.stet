@@ -1,9 +1,8 @@
 // A tool for scratching the platter by hand, to see what that does to the list.
 import widgets/toasts
 import ../rules/damage { sectors_along }
-import ../rules/error_list { max_errors }
 import ../rules/geometry { Point }
-import ../rules/list_name { scratched_name }
+import ../rules/report { max_errors }
 import ../rules/sectors { Sectors }
 import ./camera
 import ./drive
@@ -43,16 +42,12 @@ pub fn finish() {
   if held.surface != camera.surface { return }
   spoiled = sectors_along(drive.layout, held.surface, held.points)
   last = spoiled.last() else return
-  errors = Sectors.of(drive.reported.numbers + spoiled)
-  if errors.size() > max_errors {
+  after = Sectors.of(drive.reported.numbers + spoiled)
+  if after.size() > max_errors {
     toasts.show("That would make more than {max_errors.with_commas()} errors.", kind: :warning)
     return
   }
 
-  // The name changes, so that a real test's list isn't mistaken for this one.
-  if errors != drive.reported {
-    drive.load(scratched_name(drive.name), errors, drive.unread_lines, drive.fills)
-  }
-
+  drive.scratch(after)
   picking.pick_sector(last)
 }

@@ -1,10 +1,10 @@
 // Says how the page works things out, and how to get about in it.
 import widgets/dialog
 import widgets/shortcuts
-import ../rules/error_list { max_errors }
 import ../rules/fill { max_fills }
 import ../rules/geometry { hub_radius, rim_radius }
 import ../rules/kind { arc_slimness, spot_length, spot_slimness }
+import ../rules/report { max_errors }
 import ../state/keys
 
 pub view HelpDialog(on.close) {

@@ -2,7 +2,8 @@
 import uploads
 import extra/code_view { CodeField, Mark }
 import widgets/dialog
-import ../rules/error_list { Problem, max_errors, read_list }
+import ../rules/error_list { Problem, read_list }
+import ../rules/report { Report, max_errors }
 import ../rules/runs { Run }
 import ../rules/sectors { Sectors }
 import ../state/commands
@@ -61,8 +62,13 @@ pub view PasteDialog(on.close) {
   }
 
   fn load() {
-    errors = @sectors else return
-    commands.open_list(@draft_name, errors, @reading.unread_lines(), @reading.fills)
+    found = @sectors else return
+    commands.open_list(Report {
+      name: @draft_name,
+      reported: found.numbers,
+      unread_lines: @reading.unread_lines(),
+      fills: @reading.fills,
+    })
 
     // A draft that has unread lines stays, so that they can be corrected.
     if @reading.problems.is_empty() { (@draft, @draft_name) = ("", pasted_name) }

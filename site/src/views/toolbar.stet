@@ -3,8 +3,8 @@ import icons { Icon }
 import widgets/menus
 import ../rules/exports { defects_csv, defects_file_name, errors_list, spares_list }
 import ../rules/list_name { is_edited }
+import ../rules/report { Report }
 import ../rules/samples { Sample }
-import ../rules/sectors { Sectors }
 import ../rules/survey { Survey }
 import ../state/commands
 import ../state/drive
@@ -23,7 +23,7 @@ pub view Toolbar() {
         aria-label="Undo"
         data-tip="Undo"
         disabled={not drive.can_undo}
-        on.click={drive.undo_load()}
+        on.click={drive.undo()}
       >
         <Icon name={icons.undo_2}/>
       </button>
@@ -32,7 +32,7 @@ pub view Toolbar() {
         aria-label="Redo"
         data-tip="Redo"
         disabled={not drive.can_redo}
-        on.click={drive.redo_load()}
+        on.click={drive.redo()}
       >
         <Icon name={icons.redo_2}/>
       </button>
@@ -57,12 +57,12 @@ view SampleMenu() {
   <menus.Menu>
     view label() { <Icon name={icons.dices}/>"Make up a drive" }
     for sample in Sample.all {
-      <menus.MenuItem on.click={commands.open_sample(sample)}>{sample.title}</menus.MenuItem>
+      <menus.MenuItem on.click={commands.open_list(drive.sample_report(sample))}>
+        {sample.title}
+      </menus.MenuItem>
     }
     <hr/>
-    <menus.MenuItem
-      on.click={commands.open_list("Clean drive", Sectors.of([]), unread_lines: 0, fills: [])}
-    >
+    <menus.MenuItem on.click={commands.open_list(Report { name: "Clean drive", reported: [] })}>
       "Clean drive"
     </menus.MenuItem>
   </menus.Menu>
