@@ -59,9 +59,9 @@ pub fn tracks_path(layout: Layout, surface: Int, progress: F64) -> Text {
   path
 }
 
-// Of very many errors, this keeps an even share.
-pub fn thinned(errors: [Int]) -> List<Int> {
-  errors.chunks(max(errors.size.ceil_div(most_dots), 1)).map(chunk => chunk[0])
+// Of very many sectors, this keeps an even share.
+pub fn thinned(sectors: [Int]) -> List<Int> {
+  sectors.chunks(max(sectors.size.ceil_div(most_dots), 1)).map(chunk => chunk[0])
 }
 
 pub fn dots_path(layout: Layout, places: [Place], progress: F64) -> Text {

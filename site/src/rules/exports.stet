@@ -85,11 +85,10 @@ pub fn errors_list(survey: Survey) -> Text {
       == Int(survey.reported.numbers.has(sector))
   }
 
-  errors = survey.reported
-  set = RunSet.of_sectors(errors.numbers)
+  set = RunSet.of_sectors(survey.reported.numbers)
   proof spans_hold_each_once(set)
   text = with_unread_note(survey, with_fills(survey.fills, write_list(set.runs)))
-  with_comment("Bad sectors: {errors.size()}", text)
+  with_comment("Bad sectors: {survey.reported.size()}", text)
 }
 
 fn with_fills(fills: [Fill], list: Str) -> Text {

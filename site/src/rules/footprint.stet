@@ -1,4 +1,4 @@
-// How much of the platter a defect takes up, with the good sectors that lie among its bad ones.
+// How much of the platter a defect takes up, with the good sectors that lie among its own.
 import math { tau }
 import ./clockwise { turn_from }
 import ./geometry { radius_at, track_pitch }
@@ -8,8 +8,8 @@ import ./reach { Reach }
 // A part of a track, in turns from the defect's origin.
 data Span { from: F64, to: F64 }
 
-// A point counts if there are errors close by all round it: before and after it on its own track or
-// those further out, and likewise further in. So a patch is filled in, and a line gets no wider.
+// A point counts if the defect is close by all round it: before and after it on its own track or
+// those further out, and likewise further in. So a patch is made solid, and a line gets no wider.
 // The places come in their clockwise order, and the answer is in square millimeters.
 pub fn footprint_of(layout: Layout, places: [Place], reach: Reach) -> F64 {
   var from_outside = Map<Int, List<Span>>(), from_inside = Map<Int, List<Span>>()

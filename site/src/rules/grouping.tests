@@ -3,7 +3,7 @@ import ./helpers { SmallSector, at, is_near_by_slices, small }
 const touching = Reach { tracks: 1, sectors: 1 }
 
 fn groups_of(errors: [Int], reach: Reach) -> List<List<Int>> {
-  group_errors(small, Sectors.of(errors), reach)
+  group_sectors(small, Sectors.of(errors), reach)
 }
 
 test "errors that are one number apart stay apart if they're on different surfaces" {

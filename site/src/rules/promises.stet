@@ -25,7 +25,7 @@ pub proof fn neighbors_share_a_defect(survey: Survey, a: Int, b: Int) {
   prove survey.defects[survey.owners[a]].sectors.has(b)
 }
 
-// Two errors are never joined unless a chain of neighbors links them.
+// Two sectors are never joined unless a chain of neighbors links them.
 pub proof fn clean_cuts_part_defects(survey: Survey, side: [Int], a: Int, b: Int) {
   require is_clean_cut(
     survey.settings.layout,
@@ -63,19 +63,20 @@ pub proof fn stays_whole_over_zero(survey: Survey, last: Place, first: Place) {
 // track.
 pub proof fn a_clean_band_parts_defects(survey: Survey, from: Int, outer: Int, inner: Int) {
   spec layout = survey.settings.layout
-  spec errors = survey.damaged.numbers
+  spec damaged = survey.damaged.numbers
 
-  require errors.has(outer) and errors.has(inner)
+  require damaged.has(outer) and damaged.has(inner)
   require layout.place_of(outer).track < from <= layout.place_of(inner).track
-  require every error in errors {
-    layout.place_of(error).surface != layout.place_of(outer).surface
-      or not from <= layout.place_of(error).track <= from + survey.settings.gap
+  require every sector in damaged {
+    layout.place_of(sector).surface != layout.place_of(outer).surface
+      or not from <= layout.place_of(sector).track <= from + survey.settings.gap
   }
 
   claim survey.owners.get(outer) != survey.owners.get(inner)
 
   surface = layout.place_of(outer).surface
-  outside =
-    errors.filter(it => layout.place_of(it).surface == surface and layout.place_of(it).track < from)
+  outside = damaged.filter(
+    it => layout.place_of(it).surface == surface and layout.place_of(it).track < from
+  )
   clean_cuts_part_defects(survey, outside, outer, inner)
 }

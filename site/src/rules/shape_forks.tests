@@ -35,7 +35,7 @@ test "a forked scratch is measured whole where only the inner zone's wider secto
   })
 
   errors = main + stroke(41.6, 45.0, 177.0 / 720.0, 0.012)
-  expect grouping.group_errors(usual, Sectors.of(errors), usual_reach).size == 1
+  expect grouping.group_sectors(usual, Sectors.of(errors), usual_reach).size == 1
   expect shape_of(errors).length.is_near(26.0, 0.8)
 }
 

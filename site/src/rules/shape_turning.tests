@@ -42,7 +42,7 @@ test "any defect measures exactly the same when it's turned" (seed: u32, reach: 
 
   // Some are the same in both halves of the platter, and so have no one place to start from.
   if rng.chance(0.3) { errors.append(turned(coarse, errors, 1, 2)) }
-  for group in grouping.group_errors(coarse, Sectors.of(errors), reach) {
+  for group in grouping.group_sectors(coarse, Sectors.of(errors), reach) {
     expect_same_when_turned(coarse, group, reach, steps, 16)
   }
 }

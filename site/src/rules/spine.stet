@@ -52,7 +52,7 @@ pub fn circling_spine(
   }
 }
 
-// An error's two coordinates: the one in which the defect mostly runs, and the other.
+// A sector's two coordinates: the one in which the defect mostly runs, and the other.
 data Mark { main: F64, side: F64 }
 
 fn slices_of(marks: [Mark], from: F64, to: F64, length: F64, least_step: F64) -> List<List<Mark>> {

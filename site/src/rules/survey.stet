@@ -2,7 +2,7 @@
 import json { Json }
 import ./fill { Fill }
 import ./filling { Filling, filling_of }
-import ./grouping { are_neighbors, are_on, group_errors, is_clean_cut }
+import ./grouping { are_neighbors, are_on, group_sectors, is_clean_cut }
 import ./kind { Kind }
 import ./layout { Layout }
 import ./reach { Reach }
@@ -41,9 +41,12 @@ pub fn Defect.filled_count(self) -> Int { @sectors.size - @errors.size }
 
 pub fn Defect.middle_error(self) -> Int { @errors[@errors.size / 2] }
 
-// `errors` has those of `reported` that are on the drive, and `strays` counts the others.
-// `damaged` has the errors and the filled sectors, which count alike for defects and spares. The
-// longest defect comes first, and `owners` gives each damaged sector's defect by its index.
+// Three words for sets of sectors mean the same all through the code:
+// - `reported` has all that the list gives as bad.
+// - `errors` has those of them that are on the drive, and `strays` counts the others.
+// - `damaged` has the errors and the filled sectors, which count alike for defects and spares.
+//
+// The longest defect comes first, and `owners` gives each damaged sector's defect by its index.
 // `unread_lines` counts the lines of the list that couldn't be read, whose errors `reported` lacks.
 //
 // No other file can make or change a Survey, so whatever is read from one fits the rest of it.
@@ -169,10 +172,10 @@ pub spec fn are_owners_of(defects: [Defect], owners: Map<Int, Int>) -> Bool {
     }
 }
 
-// Asks of each sector of the drive, once, whether it's in any of these errors' margins.
-pub spec fn spares_needed(settings: Settings, errors: [Int]) -> Int {
+// Asks of each sector of the drive, once, whether it's in any damaged sector's margin.
+pub spec fn spares_needed(settings: Settings, damaged: [Int]) -> Int {
   range_list(0, settings.layout.sector_count())
-    .count(sector => needs_spare(settings.layout, errors, settings.margin(), sector))
+    .count(sector => needs_spare(settings.layout, damaged, settings.margin(), sector))
 }
 
 // Each damaged sector is in exactly one defect, which has all that a chain of neighbors links to
@@ -225,7 +228,7 @@ fn find_defects(settings: Settings, damaged: Sectors, bad: Sectors) -> List<Defe
   claim result.sum(defect => defect.errors.size)
     == damaged.numbers.count(sector => bad.numbers.has(sector))
 
-  groups = group_errors(settings.layout, damaged, settings.reach())
+  groups = group_sectors(settings.layout, damaged, settings.reach())
   var defects = List<Defect>()
   for at, group in groups {
     invariant defects.size == at and every i in 0..at {

@@ -1,21 +1,21 @@
 // The steps that prove that the overlap in survey.stet is never negative.
 part of survey
 
-proof fn sharing_saves_spares(settings: Settings, errors: [Int], defects: [Defect]) {
+proof fn sharing_saves_spares(settings: Settings, damaged: [Int], defects: [Defect]) {
   require every defect in defects { defect.spares == spares_needed(settings, defect.sectors) }
-  require every error in errors {
-    any defect in defects { defect.sectors.has(error) }
+  require every sector in damaged {
+    any defect in defects { defect.sectors.has(sector) }
   }
 
-  claim spares_needed(settings, errors) <= defects.sum(defect => defect.spares)
+  claim spares_needed(settings, damaged) <= defects.sum(defect => defect.spares)
   decreases defects.size
 
   last = defects.last() else return
-  others = errors.filter(error => not last.sectors.has(error))
+  others = damaged.filter(sector => not last.sectors.has(sector))
   sharing_saves_spares(settings, others, defects[..defects.size - 1])
   count_either(
     range_list(0, settings.layout.sector_count()),
-    sector => needs_spare(settings.layout, errors, settings.margin(), sector),
+    sector => needs_spare(settings.layout, damaged, settings.margin(), sector),
     sector => needs_spare(settings.layout, others, settings.margin(), sector),
     sector => needs_spare(settings.layout, last.sectors, settings.margin(), sector),
   )
