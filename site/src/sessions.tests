@@ -8,11 +8,11 @@ import ./drawing/words { millimeters }
 import ./helpers {
   change_layout, exported, last_file_name, load, load_the_rest, path_of, start_brush, text_of,
 }
-import ./rules/error_list { read_list }
 import ./rules/fill { Fill, FillForm }
 import ./rules/geometry { Point, Polar, place_under }
 import ./rules/kind { Kind }
 import ./rules/layout { Layout, SurfaceCount }
+import ./rules/list_reader { read_list }
 import ./rules/sectors { Sectors }
 import ./rules/survey { Gap, MarginWidth, Settings, Survey, survey_of }
 

@@ -1,7 +1,7 @@
-import ./error_list { read_list }
 import ./exports { errors_list }
 import ./fill { FillForm, fill_between, max_fills }
 import ./helpers { SmallSector, across, down, faint, small }
+import ./list_reader { read_list }
 import ./runs { Run }
 import ./selection { Pick, selection_of }
 import ./survey { Settings, survey_of }

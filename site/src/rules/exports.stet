@@ -1,12 +1,13 @@
 // The files that the page can write about a drive.
 import csv
-import ./error_list { fill_entry, unread_sentence, write_list }
 import ./fill { Fill }
 import ./filling { misfit_sentence }
 import ./list_format {
   fill_notes, misfit_note, reads_line_by_line, spans_hold_each_once, spans_in, spans_of,
   unread_note,
 }
+import ./list_notes { bad_sectors_note, fill_note, incomplete_note, unread_sentence }
+import ./list_writer { write_list }
 import ./runs { RunSet }
 import ./spares { needs_spare }
 import ./survey { Survey }
@@ -68,8 +69,8 @@ pub fn spares_list(survey: Survey) -> Text {
   proof spans_hold_each_once(survey.spares)
   var text = with_unread_note(survey, with_misfit_note(survey, write_list(survey.spares.runs)))
   if survey.strays > 0 {
-    text =
-      with_comment("Incomplete: the layout has no place for {survey.strays} of the errors.", text)
+    reason = "the layout has no place for {survey.strays} of the errors."
+    text = with_comment(incomplete_note(reason), text)
   }
 
   with_comment("Sectors to swap for spares: {survey.spare_count}", text)
@@ -88,7 +89,7 @@ pub fn errors_list(survey: Survey) -> Text {
   set = RunSet.of_sectors(survey.reported.numbers)
   proof spans_hold_each_once(set)
   text = with_unread_note(survey, with_fills(survey.fills, write_list(set.runs)))
-  with_comment("Bad sectors: {survey.reported.size()}", text)
+  with_comment(bad_sectors_note(survey.reported.size()), text)
 }
 
 fn with_fills(fills: [Fill], list: Str) -> Text {
@@ -99,7 +100,7 @@ fn with_fills(fills: [Fill], list: Str) -> Text {
     invariant text.bytes == fill_notes(fills[at..]) + list.bytes
       and spans_in(text) == spans_in(list)
 
-    text = with_comment(fill_entry(fill), text)
+    text = with_comment(fill_note(fill), text)
   }
 
   text
@@ -110,7 +111,7 @@ fn with_misfit_note(survey: Survey, list: Str) -> Text {
     and spans_in(result) == spans_in(list)
 
   if survey.misfit_count() == 0 { return list }
-  with_comment("Incomplete: {misfit_sentence(survey.misfit_count())}", list)
+  with_comment(incomplete_note(misfit_sentence(survey.misfit_count())), list)
 }
 
 fn with_unread_note(survey: Survey, list: Str) -> Text {
@@ -118,7 +119,7 @@ fn with_unread_note(survey: Survey, list: Str) -> Text {
     and spans_in(result) == spans_in(list)
 
   if survey.unread_lines == 0 { return list }
-  with_comment("Incomplete: {unread_sentence(survey.unread_lines)}", list)
+  with_comment(incomplete_note(unread_sentence(survey.unread_lines)), list)
 }
 
 fn with_comment(comment: Str, list: Str) -> Text {

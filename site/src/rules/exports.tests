@@ -1,6 +1,6 @@
-import ./error_list { read_list }
 import ./fill { FillForm, fill_between }
 import ./helpers { small }
+import ./list_reader { read_list }
 import ./sectors { Sectors }
 import ./survey { Gap, Settings, survey_of }
 

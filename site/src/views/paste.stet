@@ -2,7 +2,7 @@
 import uploads
 import extra/code_view { CodeField, Mark }
 import widgets/dialog
-import ../rules/error_list { Problem, read_list }
+import ../rules/list_reader { Problem, read_list }
 import ../rules/report { Report, max_errors }
 import ../rules/runs { Run }
 import ../rules/sectors { Sectors }

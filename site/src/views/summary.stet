@@ -1,7 +1,7 @@
 // The drive's totals, and whether it has spares enough.
-import ../rules/error_list { unread_sentence }
 import ../rules/filling { misfit_sentence }
 import ../rules/kind { Kind }
+import ../rules/list_notes { unread_sentence }
 import ../state/drive
 
 pub view Summary() {

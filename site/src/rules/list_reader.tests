@@ -1,4 +1,5 @@
 import ./helpers { down }
+import ./list_writer { write_list }
 
 fn numbers(text: Str) -> List<Int> { read_list(text).sectors()?.numbers else panic("too many") }
 

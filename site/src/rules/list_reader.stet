@@ -1,6 +1,6 @@
-// Reads and writes a list of sector numbers as text.
+// Reads a list of sector numbers and fills from text, and says which lines it couldn't read.
 import ./fill { Fill, FillForm, fill_between, max_fills }
-import ./list_format { reads_one_more_line, spans_in, spans_of, spans_on }
+import ./list_notes { fill_note, note_in }
 import ./report { LineCount, max_errors }
 import ./runs { Run, RunSet }
 import ./sectors { Sectors }
@@ -8,10 +8,8 @@ import ./sectors { Sectors }
 // Test logs often put one of these before a number.
 const labels: List<Text> = ["lba", "lba:", "sector", "sector:"]
 
-const unread_words = " of the list couldn't be read"
 const no_break_space = "\u{a0}"
 const digits = ascii_set("0123456789")
-const cell_padding = ascii_set(",; \t")
 
 pub table Mistake | advice: Str {
   not_a_number    | "isn't a sector number or a range"
@@ -43,73 +41,6 @@ pub data Reading {
   says_clean: Bool = false,
 }
 
-// A line that makes sense by itself. It counts from 1.
-data Line { number: Size, size: Size, runs: List<Run>, fill: Fill? }
-
-pub fn read_list(text: Str) -> Reading {
-  var lines = List<Line>(), problems = List<Problem>(), lost_earlier: Size = 0, says_clean = false
-  for index, line in text.replace("\r\n", "\n").replace("\r", "\n").lines() {
-    (runs, lost, fill) = (
-      read_line(line),
-      plus_noted_lines(lost_earlier, line),
-      noted_fill(line),
-    ) catch e {
-      problems.push(Problem { line: index + 1, size: line.size, word: e.word, mistake: e.mistake })
-      continue
-    }
-
-    if not runs.is_empty() or fill is not none {
-      lines.push(Line { number: index + 1, size: line.size, runs, fill })
-    }
-
-    lost_earlier = lost
-    if notes_no_errors(line) { says_clean = true }
-  }
-
-  // A line whose fill is refused takes any sectors on it away, and another fill may end at one.
-  loop {
-    found = RunSet.of(lines.flat_map(line => line.runs))
-    var kept = List<Line>(), fills = List<Fill>(), has_lost_sectors = false
-    for line in take lines {
-      if line.fill is some(fill) {
-        admit(fill, found, edit fills) catch e {
-          problems.push(Problem {
-            line: line.number,
-            size: line.size,
-            word: e.word,
-            mistake: e.mistake,
-          })
-
-          if not line.runs.is_empty() { has_lost_sectors = true }
-          continue
-        }
-      }
-
-      kept.push(line)
-    }
-
-    lines = kept
-    if not has_lost_sectors {
-      problems.sort_by(problem => problem.line)
-      crowded_lines = lines.count(line => line.runs.size > 1)
-      return Reading { found, fills, problems, lost_earlier, crowded_lines, says_clean }
-    }
-  }
-}
-
-fn admit(fill: Fill, bad: RunSet, edit fills: List<Fill>) {
-  for end in [fill.low, fill.high] {
-    if not bad.has(end) { fail Unreadable { word: "{end}", mistake: :not_bad } }
-  }
-
-  if fills.has(fill) { return }
-  if fills.size == max_fills {
-    fail Unreadable { word: fill_entry(fill), mistake: :too_many_fills }
-  }
-
-  fills.push(fill)
-}
-
 // Gives none if there are too many.
 pub fn Reading.sectors(self) -> Sectors? {
   if @found.size() > max_errors { return none }
@@ -123,14 +54,103 @@ pub fn Reading.can_load(self) -> Bool {
 
 pub fn Reading.unread_lines(self) -> LineCount { @problems.size + @lost_earlier }
 
-pub fn unread_sentence(count: LineCount) -> Text { "{count.with_noun("line")}{unread_words}." }
+pub fn read_list(text: Str) -> Reading {
+  var reader = Reader {}
+  for index, line in text.replace("\r\n", "\n").replace("\r", "\n").lines() {
+    source = Source { line: index + 1, size: line.size }
+    reader.read_line(source, line) catch e { reader.refuse(source, e) }
+  }
 
-// Adds the count from a comment such as "# Incomplete: 1,200 lines of the list couldn't be read."
-fn plus_noted_lines(total: Size, line: Str) -> Size {
-  comment = line.cut('#').1 else return total
-  note = comment.trim().strip_prefix("Incomplete: ") else return total
-  if not note.contains(unread_words) { return total }
-  word = note.cut(' ').0
+  (found, fills) = reader.settle_fills()
+  Reader { lines, problems, lost_earlier, says_clean } = take reader
+  Reading {
+    found,
+    fills,
+    problems: problems.sorted_by(problem => problem.line),
+    lost_earlier,
+    crowded_lines: lines.count(line => line.runs.size > 1),
+    says_clean,
+  }
+}
+
+// Which line something came from, as a Problem gives it.
+data Source { line: Size, size: Size }
+
+// A line that has sectors or a fill, and makes sense by itself.
+data Line { source: Source, runs: List<Run>, fill: Fill? }
+
+// What's been made of a list so far.
+type Reader {
+  lines: List<Line> = [],
+  problems: List<Problem> = [],
+  lost_earlier: Size = 0,
+  says_clean: Bool = false,
+}
+
+fn Reader.refuse(edit self, source: Source, why: Unreadable) {
+  @problems.push(Problem {
+    line: source.line,
+    size: source.size,
+    word: why.word,
+    mistake: why.mistake,
+  })
+}
+
+// A line that fails changes nothing.
+fn Reader.read_line(edit self, source: Source, line: Str) {
+  (content, after_hash) = line.cut('#')
+  comment = after_hash else ""
+  runs = read_runs(content, comment)
+  var fill: Fill? = none
+  match note_in(comment.trim()) {
+    some(:clean) => @says_clean = true
+    some(:unread_lines(count)) => @lost_earlier = plus_count(@lost_earlier, count)
+    some(:fill(terms)) => fill = read_fill(terms)
+      else fail Unreadable { word: comment.trim(), mistake: :not_a_fill }
+    none => {}
+  }
+
+  if not runs.is_empty() or fill is not none { @lines.push(Line { source, runs, fill }) }
+}
+
+// Refuses each line whose fill the whole list can't have, and gives the sectors and fills that are
+// left. Such a line takes any sectors on it away, and another fill may end at one, so this goes
+// round again until no more are lost.
+fn Reader.settle_fills(edit self) -> (RunSet, List<Fill>) {
+  loop {
+    found = RunSet.of(@lines.flat_map(line => line.runs))
+    var fills = List<Fill>(), has_lost_sectors = false
+    lines = replace(edit @lines, [])
+    for line in take lines {
+      if line.fill is some(fill) {
+        admit(fill, found, edit fills) catch e {
+          @refuse(line.source, e)
+          if not line.runs.is_empty() { has_lost_sectors = true }
+          continue
+        }
+      }
+
+      @lines.push(line)
+    }
+
+    if not has_lost_sectors { return (found, fills) }
+  }
+}
+
+fn admit(fill: Fill, bad: RunSet, edit fills: List<Fill>) {
+  for end in [fill.low, fill.high] {
+    if not bad.has(end) { fail Unreadable { word: "{end}", mistake: :not_bad } }
+  }
+
+  if fills.has(fill) { return }
+  if fills.size == max_fills {
+    fail Unreadable { word: fill_note(fill), mistake: :too_many_fills }
+  }
+
+  fills.push(fill)
+}
+
+fn plus_count(total: Size, word: Str) -> Size {
   if word.replace(",", "").parse_digits(10) is some(count)
       and Size.of(i128(total) + count) is some(sum) {
     return sum
@@ -139,33 +159,13 @@ fn plus_noted_lines(total: Size, line: Str) -> Size {
   fail Unreadable { word, mistake: :not_a_count }
 }
 
-// A spreadsheet may add empty cells to the end of a line.
-fn without_padding(text: Str) -> Str {
-  text.first_bytes(text.size - text.bytes.reversed().skip(0, cell_padding))
+fn read_fill(terms: Str) -> Fill? {
+  [from, to, form] = terms.words().list() else return none
+  fill_between(try read_number(from), try read_number(to), try FillForm.from_name(form))
 }
 
-fn notes_no_errors(line: Str) -> Bool {
-  line.cut('#').1 is some(comment) and without_padding(comment.trim()) == "Bad sectors: 0"
-}
-
-// Reads a comment such as "# Fill: 24300 163500 straight".
-fn noted_fill(line: Str) -> Fill? {
-  comment = try line.cut('#').1
-  note = try comment.trim().strip_prefix("Fill:")
-  if without_padding(note).words().list() is [from, to, name]
-      and (read_number(from), read_number(to), FillForm.from_name(name))
-        is (some(a), some(b), some(form))
-      and fill_between(a, b, form) is some(fill) {
-    return fill
-  }
-
-  fail Unreadable { word: comment.trim(), mistake: :not_a_fill }
-}
-
-pub fn fill_entry(fill: Fill) -> Text { "Fill: {fill.low} {fill.high} {fill.form.name}" }
-
-fn read_line(line: Str) -> List<Run> {
-  (content, comment) = line.cut('#')
+// `content` is what comes before a line's #, and `comment` is what comes after.
+fn read_runs(content: Str, comment: Str) -> List<Run> {
   for word in content.words() {
     if may_have_spaced_thousands(word) { fail Unreadable { word, mistake: :unclear_space } }
   }
@@ -175,10 +175,8 @@ fn read_line(line: Str) -> List<Run> {
   words = tidied.words().list()
 
   // In "Sector #12", the # means "number".
-  if words.last() is some(last)
-      and is_label(last)
-      and (comment else "").bytes.any(c => c.is_digit()) {
-    fail Unreadable { word: "{last} #{comment else ""}", mistake: :unclear_comment }
+  if words.last() is some(last) and is_label(last) and comment.bytes.any(c => c.is_digit()) {
+    fail Unreadable { word: "{last} #{comment}", mistake: :unclear_comment }
   }
 
   var runs = List<Run>()
@@ -233,27 +231,4 @@ fn read_number(text: Str) -> Int? {
 
   // A run ends one past its last number, so that has to fit too.
   if number < Int.max_value() { number } else { none }
-}
-
-// Writes a line for each run, which `read_list` can read back.
-pub fn write_list(runs: [Run]) -> Text {
-  claim spans_in(result) == spans_of(runs)
-
-  var text = ""
-  for at, run in runs {
-    invariant spans_in(text) == spans_of(runs[..at])
-    invariant text.is_empty() or text[text.size - 1] == '\n'
-
-    entry = entry_for(run)
-    proof reads_one_more_line(text, entry)
-    text.add("{entry}\n")
-  }
-
-  text
-}
-
-fn entry_for(run: Run) -> Text {
-  claim spans_on(result) == [(run.start, run.end - 1)] and not result.bytes.has('\n')
-
-  if run.size() == 1 { "{run.start}" } else { "{run.start}-{run.end - 1}" }
 }
