@@ -6,17 +6,29 @@ import ./drive
 import ./filler
 import ./line_camera
 import ./picking
+import ./tools
 import ./winding
 
 // A new drive is seen whole, on the surface that has its longest defect.
 pub fn open_list(report: Report) {
   drive.set_report(report)
   picking.clear()
-  filler.put_down()
+
+  // A draft fill names the old list's sectors, but Scratch it suits any list.
+  if tools.in_hand == :filler { tools.put_down() }
   winding.skip_to_platter()
   line_camera.show_all()
   camera.show_all()
   camera.show_surface(drive.survey.defects.first()?.surface else 0)
+}
+
+// Returns false if there's no fill that may be added.
+pub fn confirm_fill() -> Bool {
+  some(:fits(added, _)) = filler.proposal else return false
+  tools.put_down()
+  drive.add_fill(added)
+  picking.pick_sector(added.low)
+  true
 }
 
 pub fn dismiss_selection() {

@@ -3,13 +3,10 @@ import ../rules/fill { FillForm, fill_between }
 import ../rules/proposal { propose }
 import ./camera
 import ./drive
-import ./picking
-import ./winding
 
 // Nothing changes until the draft is confirmed. Its ends are as they stand in their fields.
 pub data Draft { from: Text = "", to: Text = "", form: FillForm = :straight }
 
-pub var is_in_hand = false
 pub var draft = Draft {}
 
 pub live from = read_sector(@draft.from)
@@ -34,12 +31,7 @@ pub live proposal = if (@from, @to) is (some(a), some(b)) {
 // The page writes numbers with commas, so they may be typed that way.
 fn read_sector(text: Str) -> Int? { text.trim().replace(",", "").parse_digits(10) }
 
-pub fn pick_up() {
-  @is_in_hand = true
-  winding.skip_to_platter()
-}
-
-pub fn put_down() { (@is_in_hand, @draft) = (false, Draft {}) }
+pub fn cancel() { @draft = Draft {} }
 
 // A click beside the marks does nothing, and a third mark begins again.
 pub fn click(sector: Int) {
@@ -70,12 +62,3 @@ fn bring_into_sight(end: Int?) {
 }
 
 pub fn set_form(form: FillForm) { @draft.form = form }
-
-// Returns false if there's no fill that may be added.
-pub fn confirm() -> Bool {
-  some(:fits(added, _)) = @proposal else return false
-  put_down()
-  drive.add_fill(added)
-  picking.pick_sector(added.low)
-  true
-}

@@ -2,11 +2,10 @@
 import widgets/shortcuts { Command, Listener }
 import ./commands as page_commands
 import ./drive
-import ./filler
 import ./line_camera
 import ./picking
-import ./scribe
 import ./sheets
+import ./tools
 
 pub type Shortcut =
   | next
@@ -44,13 +43,7 @@ pub fn press(event: KeyEvent) {
     :zoom => picking.zoom_to_selection()
     :dismiss => page_commands.dismiss_selection()
     :find => Window.focus("find")
-    :back_out => if scribe.is_in_hand {
-      scribe.put_down()
-    } else if filler.is_in_hand {
-      filler.put_down()
-    } else {
-      picking.clear()
-    }
+    :back_out => if tools.in_hand is none { picking.clear() } else { tools.put_down() }
     :undo => drive.undo()
     :redo => drive.redo()
     :help => sheets.open(:help)

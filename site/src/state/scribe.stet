@@ -7,20 +7,11 @@ import ../rules/sectors { Sectors }
 import ./camera
 import ./drive
 import ./picking
-import ./winding
 
 // Nothing is spoiled until the pointer that began the stroke is lifted.
 pub data Stroke { pointer: Int, surface: Int, points: List<Point> }
 
-pub var is_in_hand = false
 pub var stroke: Stroke? = none
-
-pub fn toggle() {
-  (@is_in_hand, @stroke) = (not @is_in_hand, none)
-  if @is_in_hand { winding.skip_to_platter() }
-}
-
-pub fn put_down() { (@is_in_hand, @stroke) = (false, none) }
 
 // A second finger means that the person wanted to pinch, so it drops the stroke.
 pub fn begin(pointer: Int, point: Point) {

@@ -6,6 +6,7 @@ import ../state/camera
 import ../state/drive
 import ../state/filler
 import ../state/picking
+import ../state/tools
 import ./disc { Upright }
 
 // More numbers than this would hide the defects.
@@ -24,7 +25,7 @@ pub view Callouts() {
   }
 
   // A number stands in line with its scratch, and so may hide the next piece of a faint one.
-  if filler.is_in_hand { <DraftFill/> } else { <Badges/> }
+  if tools.in_hand == :filler { <DraftFill/> } else { <Badges/> }
   <Ring class="hover" sector={picking.hovered}/>
   <Ring class="cursor" sector={picking.current.cursor()}/>
 }

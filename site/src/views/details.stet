@@ -6,8 +6,8 @@ import ../rules/runs { Run }
 import ../rules/survey { Defect }
 import ../state/commands
 import ../state/drive
-import ../state/filler
 import ../state/picking
+import ../state/tools
 import ../state/winding
 
 const double_tap_ms = 500.0
@@ -90,7 +90,7 @@ view DismissButton() {
   <button
     id="dismiss"
     class="small"
-    class.floating={not filler.is_in_hand}
+    class.floating={tools.in_hand != :filler}
     on.pointerdown={@was_touched = true}
     on.click={press(event)}
   >

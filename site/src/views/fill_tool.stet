@@ -2,14 +2,14 @@
 import icons { Icon }
 import ../drawing/words { proposal_text }
 import ../rules/fill { FillForm }
+import ../state/commands
 import ../state/filler
-import ../state/scribe
+import ../state/tools
 
 pub view FillButton() {
   fn toggle() {
-    if filler.is_in_hand { return filler.put_down() }
-    scribe.put_down()
-    filler.pick_up()
+    tools.toggle(:filler)
+    if tools.in_hand is none { return }
 
     // A phone's keyboard would cover the marks.
     if Window.matches_media("(pointer: coarse)") {
@@ -22,7 +22,7 @@ pub view FillButton() {
   <button
     id="fill-in"
     class="small"
-    aria-pressed={filler.is_in_hand}
+    aria-pressed={tools.in_hand == :filler}
     data-tip="Join two errors of a faint scratch"
     on.click={toggle()}
   >
@@ -34,14 +34,14 @@ pub view FillTool() {
   live fits = filler.proposal is some(:fits(_, _))
 
   fn cancel() {
-    filler.put_down()
+    tools.put_down()
     Window.focus("fill-in")
   }
 
   <form
     id="fill-tool"
     aria-label="Fill in"
-    on.submit={if filler.confirm() { Window.focus("fill-in") }}
+    on.submit={if commands.confirm_fill() { Window.focus("fill-in") }}
     on.keydown.escape={
       event.stop_propagation()
       cancel()

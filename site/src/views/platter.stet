@@ -8,6 +8,7 @@ import ../state/drive
 import ../state/filler
 import ../state/picking
 import ../state/scribe
+import ../state/tools
 import ./callouts { Callouts }
 import ./disc { Disc }
 
@@ -29,7 +30,7 @@ fn point_of(event: PointerEvent) -> Point {
 
 fn sector_under(event: PointerEvent) -> Int? {
   slack = (if event.touch { finger_slack } else { mouse_slack }) * picture_size / event.width
-  marks = if filler.is_in_hand { drive.survey.errors } else { drive.survey.damaged }
+  marks = if tools.in_hand == :filler { drive.survey.errors } else { drive.survey.damaged }
   snap_on_platter(drive.layout, marks, camera.surface, point_of(event), slack)
 }
 
@@ -58,11 +59,11 @@ fn follow_press(event: PointerEvent) {
 
 fn end_press() {
   held = @press.take() else return
-  match (held.sector, filler.is_in_hand) {
-    (some(sector), true) => filler.click(sector)
-    (some(sector), false) => picking.pick_sector(sector)
-    (none, true) => {}
-    (none, false) => picking.clear()
+  match (held.sector, tools.in_hand) {
+    (some(sector), some(:filler)) => filler.click(sector)
+    (some(sector), _) => picking.pick_sector(sector)
+    (none, some(:filler)) => {}
+    (none, _) => picking.clear()
   }
 }
 
@@ -105,7 +106,7 @@ pub view Platter() {
       <g class="selected"><Errors marks={picking.marks[camera.surface]}/></g>
       <path class="grid" d={@grid}/>
       <Callouts/>
-      if scribe.is_in_hand { <ScratchPad/> }
+      if tools.in_hand == :scribe { <ScratchPad/> }
     </svg>
   </camera.Lens>
 }

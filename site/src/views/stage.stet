@@ -6,9 +6,8 @@ import ../drawing/paths { Marks }
 import ../drawing/words { defect_name, place_text }
 import ../state/camera
 import ../state/drive
-import ../state/filler
 import ../state/picking
-import ../state/scribe
+import ../state/tools
 import ../state/winding
 import ./fill_tool { FillButton, FillTool }
 import ./platter { Platter }
@@ -34,7 +33,7 @@ pub view Stage() {
         if winding.is_platter { <Platter/><Readout/> } else { <Unwrapped/> } <FormSwitch/>
         if winding.is_platter { <div class="tools"><ScribeButton/><FillButton/></div> }
       </tabs.Panel>
-      if winding.is_platter and filler.is_in_hand { <FillTool/> }
+      if winding.is_platter and tools.in_hand == :filler { <FillTool/> }
     </div>
   </section>
 }
@@ -42,12 +41,9 @@ pub view Stage() {
 view ScribeButton() {
   <button
     class="small scribe"
-    aria-pressed={scribe.is_in_hand}
+    aria-pressed={tools.in_hand == :scribe}
     data-tip="Drag on the platter to add errors"
-    on.click={
-      filler.put_down()
-      scribe.toggle()
-    }
+    on.click={tools.toggle(:scribe)}
   >
     <Icon name={icons.pencil_line}/>"Scratch it"
   </button>
