@@ -10,41 +10,43 @@ pub view Locator() {
   var position: Int? = none
   var problem = ""
 
-  // Only one side is filled in while what's typed names no sector.
-  live names_a_sector = @sector is not none and @surface is not none
+  // The layout in which what's typed names no sector, or none if the fields show the selection.
+  var mistyped_in: Layout? = none
 
-  // Typing that names no sector clears the selection, and has to outlast that.
+  // Mistyping itself clears the selection, so it stays until something else is selected, or until
+  // another layout gives the numbers a new meaning.
+  live keeps_typing = @mistyped_in == drive.layout and picking.current == :nothing
+
   task follow_selection {
-    restart on picking.current
+    restart on picking.current, drive.layout
 
-    if @names_a_sector or picking.current != :nothing { fill_in(picking.current.cursor()) }
+    if not @keeps_typing { show(picking.current.cursor()) }
   }
 
-  task follow_layout {
-    restart on drive.layout
-
-    fill_in(picking.current.cursor())
+  fn show(number: Int?) {
+    (@sector, @problem, @mistyped_in) = (number, "", none)
+    show_place(number.map(it => drive.layout.place_of(it)))
   }
 
-  fn fill_in(number: Int?) {
-    @sector = number
-    fill_in_place(number.map(it => drive.layout.place_of(it)))
-  }
-
-  fn fill_in_place(place: Place?) {
-    (@surface, @track, @position, @problem) = (place?.surface, place?.track, place?.position, "")
+  fn show_place(place: Place?) {
+    (@surface, @track, @position) = (place?.surface, place?.track, place?.position)
   }
 
   fn go_to(number: Int) {
-    fill_in(number)
+    show(number)
     picking.pick_sector(number)
   }
 
-  // Nothing is selected, and the side that isn't being typed in is blank, until the other side
-  // makes sense.
-  fn read_number() {
+  // Typing counts as mistyping until it's found to name a sector. Meanwhile nothing is selected,
+  // and the side that isn't being typed in is blank.
+  fn begin_reading() {
     picking.clear()
-    fill_in_place(none)
+    (@problem, @mistyped_in) = ("", drive.layout)
+  }
+
+  fn read_number() {
+    begin_reading()
+    show_place(none)
     number = @sector else return
     if drive.layout.has_sector(number) {
       go_to(number)
@@ -54,8 +56,8 @@ pub view Locator() {
   }
 
   fn read_place() {
-    picking.clear()
-    (@sector, @problem) = (none, "")
+    begin_reading()
+    @sector = none
     (some(on_surface), some(on_track), some(along)) = (@surface, @track, @position) else return
     place = Place { surface: on_surface, track: on_track, position: along }
     if drive.layout.has_place(place) {
