@@ -92,8 +92,8 @@ pub fn bars_of(columns: [Column], view: Stretch, fullest_count: Int) -> List<Mar
     for i, part in column.counts {
       if part == 0 { continue }
       top = bottom - height * F64(part) / count
-      width = if bars[i].ink == :filled { 0.4 } else { 0.8 }
-      bars[i].path.add(block(view, column.run, top, bottom, filled: width))
+      width_share = if bars[i].ink == :filled { 0.4 } else { 0.8 }
+      bars[i].path.add(box_path(view, column.run, top, bottom, width_share: width_share))
       bottom = top
     }
   }
@@ -101,10 +101,10 @@ pub fn bars_of(columns: [Column], view: Stretch, fullest_count: Int) -> List<Mar
   bars
 }
 
-// A rectangle over the middle of a run, or over all of it.
-pub fn block(view: Stretch, run: Run, top: F64, bottom: F64, filled: F64 = 1.0) -> Text {
+// A rectangle that's centered on a run, and takes up `width_share` of it.
+pub fn box_path(view: Stretch, run: Run, top: F64, bottom: F64, width_share: F64 = 1.0) -> Text {
   (from, to) = (view.share_of(run.start), view.share_of(run.end))
-  inset = (to - from) * (1.0 - filled) / 2.0
+  inset = (to - from) * (1.0 - width_share) / 2.0
   (left, right) = (x_of(from + inset), x_of(to - inset))
   "M{left} {bottom.round_to(1)}V{top.round_to(1)}H{right}V{bottom.round_to(1)}Z"
 }

@@ -132,8 +132,7 @@ view DefectFacts(defect: Defect, index: Int, sector: Int) {
 view GoodSector(sector: Int) {
   live place = drive.layout.place_of(sector)
   live middle = middle_of(drive.layout, @place)
-  live is_retired =
-    not drive.survey.spares.runs_meeting(Run { start: sector, end: sector + 1 }).is_empty()
+  live is_retired = drive.survey.spares.has(sector)
 
   <Heading>"Sector {sector.with_commas()}"</Heading>
   <dl>

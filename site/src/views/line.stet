@@ -1,6 +1,5 @@
 // The errors as the drive's test listed them: in order of sector number, on one long line.
 import icons { Icon }
-import icons { Icon }
 import ../drawing/bars { column_size }
 import ../drawing/stretch { Stretch }
 import ../state/line_camera

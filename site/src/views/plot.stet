@@ -1,7 +1,7 @@
 // The number line's picture, and what the pointer and the keys do on it.
 import extra/gestures
 import ../drawing/bars {
-  bands_of, bars_of, block, column_size, columns_of, fullest, line_height, line_width,
+  bands_of, bars_of, box_path, column_size, columns_of, fullest, line_height, line_width,
 }
 import ../drawing/paths { Marks }
 import ../drawing/stretch { Stretch }
@@ -104,7 +104,7 @@ pub view Plot(view: Stretch) {
       on.keydown={press_key(event)}
     >
       if picking.current is :range(run) {
-        <path class="range" d={block(view, run, -1.0, line_height + 1.0)}/>
+        <path class="range" d={box_path(view, run, -1.0, line_height + 1.0)}/>
       }
       if column_size(view) <= margins_shown_from { <path class="margins" d={margins_path(view)}/> }
       <g class="all" class.dimmed={picking.is_dimming}>
@@ -138,10 +138,10 @@ view Bands(view: Stretch) {
 }
 
 fn needle(view: Stretch, sector: Int) -> Text {
-  block(view, Run { start: sector, end: sector + 1 }, 22.0, line_height + 1.0)
+  box_path(view, Run { start: sector, end: sector + 1 }, 22.0, line_height + 1.0)
 }
 
 fn margins_path(view: Stretch) -> Text {
   runs = drive.survey.spares.runs_meeting(view.shown())
-  runs.map(run => block(view, run, line_height - 14.0, line_height)).join("")
+  runs.map(run => box_path(view, run, line_height - 14.0, line_height)).join("")
 }
