@@ -1,5 +1,5 @@
 import test_tabs { css, open_tab, role, wait }
-import ./helpers { click_at, exported, load, start_brush, text_of }
+import ./helpers { click_at, exported, load, open_with, start_brush, text_of, verdict_of }
 
 with test_tabs
 
@@ -7,6 +7,36 @@ test "the page opens on a made-up drive, with a scratch on show" {
   tab = open_tab("/")
   expect tab.texts(css(".kinds li"))[..2] == ["5 scratches", "2 arcs"]
   expect tab.attribute(css("#platter .all .kind-scratch .cells"), "d") != ""
+}
+
+const readme_example = """
+  # A scratch, which fails a sector on every third track
+  24300
+  38700
+  53100
+  67500
+  81900
+  96300
+  110700
+  # An arc that crosses the zero angle
+  49200-49249
+  50350-50399
+  # Two spots that are close together
+  96600
+  96604
+  """
+
+test "the README's example gives the defects, spares and verdict that it shows" {
+  tab = open_with(readme_example)
+  expect text_of(tab, ".total") == "109 bad sectors"
+  expect tab.texts(css("#defects tbody tr:has(.row-link)")) == [
+    "Arc 1 1 23.5 mm 100 312",
+    "Scratch 2 0 2.1 mm 7 105",
+    "Spot 3 0 0.23 mm 1 15",
+    "Spot 4 0 0.23 mm 1 15",
+  ]
+  expect text_of(tab, ".ledger dd") == "447 | 3 | 444"
+  expect verdict_of(tab) == "Pass 9,556 of 10,000 left"
 }
 
 test "a thumbnail puts its own surface on show" {
